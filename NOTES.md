@@ -1,0 +1,21 @@
+# Notes
+
+## Open questions about the spec
+- **Does a variant for exactly 1 also take 1.0?** Here it doesn't, since "numbers are judged by their
+  written digits": `=1` takes "1", and `=1.0` takes "1.0". ICU compares by value instead.
+- **Which variant is the catch-all?** Here it's the one with `*` for every argument, as in
+  MessageFormat 2. `other` is an ordinary category, so a message with only `one` and `other` is refused.
+- **When is a variant "missing", if the catch-all takes every number?** Here `*` is taken to be worded
+  for `other`. Numbers are uncovered when the variant that they get has `*` for one in another category.
+- **How are rules written?** The spec gives no syntax, so this uses that of Unicode's CLDR.
+
+## Rules that must always hold
+1. A number's category is the one that my rules give for its written digits, however many there are,
+   so 1 and 1.0 can differ and nothing is rounded.
+2. I never get a wording whose keys don't fit my numbers.
+3. A variant for an exact number beats one for its category, which beats `*`, and earlier arguments
+   decide first. The order in which I list the variants doesn't matter.
+4. A message without a catch-all is refused, so one that's accepted has a wording for any numbers.
+5. Every sample really is in its category, and no category that has numbers is shown without any.
+6. Every variant that's listed as missing has an example that really isn't covered, and once I add
+   them all, nothing is missing.
