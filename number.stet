@@ -1,15 +1,15 @@
 // Numbers as they're written. They're kept as digits, so they can be of any length, and 1 is not
 // 1.0.
 
-pub type Digit = u8 where it <= 9
+internal type Digit = u8 where it <= 9
 
 // Two Numbers are equal when they have the same sign, whole part and visible fraction digits. So
 // that `==` means that, the whole part has no leading zeros (0 has no digits), and zero has no
 // sign.
 pub type Number {
-  pub readonly is_negative: Bool,
-  pub readonly whole: List<Digit>,
-  pub readonly fraction: List<Digit>,
+  internal readonly is_negative: Bool,
+  internal readonly whole: List<Digit>,
+  internal readonly fraction: List<Digit>,
 }
 
 Number is Equal

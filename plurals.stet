@@ -2,13 +2,17 @@
 
 pub module
 
+import scan
 import ./number
+import ./rules
 
 // Rules, messages and numbers may all come from outside, and none of them should cause a crash.
 must only panic explicitly
 
-pub type Digit = number.Digit
-
 pub type Number = number.Number
 pub type Count = number.Count
 pub type InvalidNumber = number.InvalidNumber
+
+pub type Category = rules.Category
+pub type Rules = rules.Rules
+pub type InvalidRules = scan.ParseError

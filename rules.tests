@@ -1,0 +1,62 @@
+import ./languages { arabic, english, english_ordinals, french, icelandic, latvian, russian }
+import ./number
+
+fn categories(rules: Str, numbers: Str) -> Text {
+  parsed = Rules(rules)
+  written = numbers.words().map(word => number.parse(word) else panic("not a number"))
+  written.map(each_number => parsed.number_category(each_number).name).join(" ")
+}
+
+test categories {
+  "", "0 1 1.5"                               => "other other other"
+  english, "1 -1 1.0 0 2"                     => "one one other other other"
+  english_ordinals, "1 2 3 4 11 112 123"      => "one two few other other other few"
+  french, "0 1.99 2 1000000 1000000.0"        => "one one other many other"
+  russian, "1 11 21 22 112 5 0 1.0"           => "one many one few many many many other"
+  russian, "100000000000000000000000000021"   => "one"
+  arabic, "0.00 1.0 2 103 111 100 3.5"        => "zero one two few many other other"
+  latvian, "10 0.1 0.10 0.11 0.011 0.21 21.0" => "zero one other zero one one one"
+  icelandic, "21 21.00 2.10 2.11 2.01"        => "one one one other one"
+}
+
+test "the first rule that fits wins" {
+  expect categories("few: n = 1..5; one: n = 1", "1") == "few"
+  expect categories("one: n = 1; few: n = 1..5", "1 2") == "one few"
+}
+
+test "and binds more tightly than or" {
+  expect categories("one: n = 1 or n = 2 and v = 1", "1 2 2.0") == "one other one"
+}
+
+test "rules can be pasted from CLDR, or written without spaces" {
+  text = each(
+    "one: i = 1 and v = 0 @integer 1\r\nother:  @integer 0, 2~16, 1c6, … @decimal 0.0~1.5, …\r\n",
+    "other: ; one:i=1and v=0and c=0;;",
+    "\n other:\n one: i = 1 and\n v = 0 \n",
+  )
+
+  expect categories(text, "1 1.0 2") == "one other other"
+}
+
+fn refusal(text: Str) -> Text {
+  _ = Rules(text) catch e { return "{e.line}:{e.column} {e.message}" }
+  "accepted"
+}
+
+test refusal {
+  "single: n = 1"                => "1:1 expected zero, one, two, few, many or other"
+  "one:"                         => "1:5 expected n, i, v, w, f, t, e or c"
+  "one: n = 1 and"               => "1:15 expected n, i, v, w, f, t, e or c"
+  "one: n = 1\ntwo: x = 2"       => "2:6 expected n, i, v, w, f, t, e or c"
+  "one: n < 2"                   => "1:8 expected = or !="
+  "one: n = -1"                  => "1:10 expected a whole number"
+  "one: n = 1.5"                 => "1:11 expected the end of the rule"
+  "one: n = 1 two: n = 2"        => "1:12 expected the end of the rule"
+  "one: n=1 @integer 1 two: n=2" => "1:24 expected the end of the rule"
+  "other: n = 2"                 => "1:8 expected the end of the rule"
+  "one: n % 0 = 1"               => "1:10 can't divide by 0"
+  "one: n = 4..2"                => "1:10 4..2 runs backward"
+  "one: n = 1; one: n = 2"       => "1:13 one has two rules"
+  "one: n = 9223372036854775807" => "accepted"
+  "one: n = 9223372036854775808" => "1:10 this number is above 2^63 - 1"
+}
