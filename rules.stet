@@ -1,41 +1,84 @@
-// A language's plural rules, and the category that they give a number.
+// A language's plural rules, and the category that they give a number or a range.
 
 import scan { ParseError, Scanner }
 import ./condition { Condition, meets }
 import ./condition_syntax { read_condition, read_name }
-import ./number { Number }
+import ./number { Count, Number }
 
 pub type Category = zero | one | two | few | many | other
 
 internal data Rule { category: Category, condition: Condition }
 
-// The rules are in the order that they were written. `other` has none, and takes what's left.
-pub type Rules { internal readonly list: List<Rule> }
+pub type Rules {
+  // These are in the order that they were written. `other` has none, and takes what's left.
+  internal readonly list: List<Rule>,
+
+  // The category of a range, by those of its start and its end.
+  ranges: Map<(Category, Category), Category>,
+}
 
 // Reads rules such as "one: i = 1 and v = 0; few: n % 10 = 2..4", in the syntax of Unicode's CLDR.
 // They're separated by semicolons or line breaks. CLDR's samples, from "@" on, are skipped.
+//
+// A rule such as "other..one: few" gives the category of a range, from those of its two ends.
 pub fn Rules.new(text: Str) -> Rules fails ParseError {
-  var scanner = scan.new(text), list = List<Rule>(), named = List<Category>()
+  var scanner = scan.new(text), rules = Rules { list: [], ranges: Map() }
+  var range_results = List<(Size, Category)>()
   while scanner.skip_to_token() is not none {
     if scanner.eat(";") { continue }
     start = scanner.offset()
     category = read_category(edit scanner)
-    scanner.expect_token(":")
-    if named.has(category) {
-      fail scanner.error_at(start, "{category.name} has two rules")
+    if scanner.eat_token("..") {
+      range_results.push((start, rules.read_range_rule(edit scanner, start, category)))
+    } else {
+      rules.read_number_rule(edit scanner, start, category)
     }
 
-    named.push(category)
-
-    if category != :other {
-      list.push(Rule { category, condition: read_condition(edit scanner) })
-    }
-
-    if scanner.eat_token("@") { _ = scanner.eat_until_one_of(sample_ends) }
     expect_separator(edit scanner)
   }
 
-  Rules { list }
+  // Translators are never asked to word a category that the language doesn't have.
+  for (start, category) in range_results {
+    if category != :other and not rules.has_rule(category) {
+      fail scanner.error_at(start, "there's no rule for {category.name}")
+    }
+  }
+
+  rules
+}
+
+fn Rules.has_rule(self, category: Category) -> Bool { @list.any(rule => rule.category == category) }
+
+// Reads what follows the category in "one: n = 1". Errors about the whole rule point to `start`.
+fn Rules.read_number_rule(edit self, edit scanner: Scanner, start: Size, category: Category) {
+  scanner.expect_token(":")
+  if @has_rule(category) {
+    fail scanner.error_at(start, "{category.name} has two rules")
+  }
+
+  if category != :other {
+    @list.push(Rule { category, condition: read_condition(edit scanner) })
+  }
+
+  if scanner.eat_token("@") { _ = scanner.eat_until_one_of(sample_ends) }
+}
+
+// Reads what follows the dots in "other..one: few", and returns the category that it gives.
+fn Rules.read_range_rule(
+  edit self,
+  edit scanner: Scanner,
+  start: Size,
+  first: Category,
+) -> Category {
+  last = read_category(edit scanner)
+  scanner.expect_token(":")
+  if @ranges.has((first, last)) {
+    fail scanner.error_at(start, "{first.name}..{last.name} has two rules")
+  }
+
+  category = read_category(edit scanner)
+  @ranges[(first, last)] = category
+  category
 }
 
 // A colon is here so that a rule which follows samples with no separator is refused, and not
@@ -57,9 +100,31 @@ fn expect_separator(edit scanner: Scanner) {
   }
 }
 
+// Returns the category of a number or a range. A range that has no rule takes that of its end.
+pub fn Rules.category(self, count: Count) -> Category {
+  claim if count is :number(number) { @gives(number, result) }
+  claim if count is :range(start, end) {
+    every first: Category {
+      every last: Category {
+        if @gives(start, first) and @gives(end, last) {
+          result == (@ranges.get((first, last)) else last)
+        }
+      }
+    }
+  }
+
+  match count {
+    :number(number) => @number_category(number)
+    :range(start, end) => {
+      last = @number_category(end)
+      @ranges.get((@number_category(start), last)) else last
+    }
+  }
+}
+
 // Returns the category of the first rule that the number meets, or `other` if it meets none.
 internal fn Rules.number_category(self, number: Number) -> Category {
-  claim @gives(number, result)
+  claim every category: Category { @gives(number, category) == (category == result) }
 
   rule = @list.first_where(rule => rule.condition.is_met_by(number)) else return :other
   rule.category

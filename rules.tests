@@ -1,10 +1,8 @@
 import ./languages { arabic, english, english_ordinals, french, icelandic, latvian, russian }
-import ./number
 
-fn categories(rules: Str, numbers: Str) -> Text {
+fn categories(rules: Str, counts: Str) -> Text {
   parsed = Rules(rules)
-  written = numbers.words().map(word => number.parse(word) else panic("not a number"))
-  written.map(each_number => parsed.number_category(each_number).name).join(" ")
+  counts.words().map(word => parsed.category(Count(word)).name).join(" ")
 }
 
 test categories {
@@ -28,6 +26,16 @@ test "and binds more tightly than or" {
   expect categories("one: n = 1 or n = 2 and v = 1", "1 2 2.0") == "one other one"
 }
 
+test "a range takes the category of its end, unless a rule says otherwise" {
+  expect categories(russian, "1–2 2–5 5–21 1–1.5") == "few many one other"
+  expect categories("{english}; other..one: other", "0–1 1–2 1–1") == "other other one"
+}
+
+test "a range rule tells its start from its end, and may come first" {
+  rules = "two..one: few; one: n % 100 = 1; two: n % 100 = 2; few: n % 100 = 3..4"
+  expect categories(rules, "2–101 1–2 5–101") == "few two one"
+}
+
 test "rules can be pasted from CLDR, or written without spaces" {
   text = each(
     "one: i = 1 and v = 0 @integer 1\r\nother:  @integer 0, 2~16, 1c6, … @decimal 0.0~1.5, …\r\n",
@@ -44,19 +52,22 @@ fn refusal(text: Str) -> Text {
 }
 
 test refusal {
-  "single: n = 1"                => "1:1 expected zero, one, two, few, many or other"
-  "one:"                         => "1:5 expected n, i, v, w, f, t, e or c"
-  "one: n = 1 and"               => "1:15 expected n, i, v, w, f, t, e or c"
-  "one: n = 1\ntwo: x = 2"       => "2:6 expected n, i, v, w, f, t, e or c"
-  "one: n < 2"                   => "1:8 expected = or !="
-  "one: n = -1"                  => "1:10 expected a whole number"
-  "one: n = 1.5"                 => "1:11 expected the end of the rule"
-  "one: n = 1 two: n = 2"        => "1:12 expected the end of the rule"
-  "one: n=1 @integer 1 two: n=2" => "1:24 expected the end of the rule"
-  "other: n = 2"                 => "1:8 expected the end of the rule"
-  "one: n % 0 = 1"               => "1:10 can't divide by 0"
-  "one: n = 4..2"                => "1:10 4..2 runs backward"
-  "one: n = 1; one: n = 2"       => "1:13 one has two rules"
-  "one: n = 9223372036854775807" => "accepted"
-  "one: n = 9223372036854775808" => "1:10 this number is above 2^63 - 1"
+  "single: n = 1"                 => "1:1 expected zero, one, two, few, many or other"
+  "one:"                          => "1:5 expected n, i, v, w, f, t, e or c"
+  "one: n = 1 and"                => "1:15 expected n, i, v, w, f, t, e or c"
+  "one: n = 1\ntwo: x = 2"        => "2:6 expected n, i, v, w, f, t, e or c"
+  "one: n < 2"                    => "1:8 expected = or !="
+  "one: n = -1"                   => "1:10 expected a whole number"
+  "one: n = 1.5"                  => "1:11 expected the end of the rule"
+  "one: n = 1 two: n = 2"         => "1:12 expected the end of the rule"
+  "one: n=1 @integer 1 two: n=2"  => "1:24 expected the end of the rule"
+  "one..other: few"               => "1:1 there's no rule for few"
+  "one..: other"                  => "1:6 expected zero, one, two, few, many or other"
+  "one..one:other;one..one:other" => "1:16 one..one has two rules"
+  "other: n = 2"                  => "1:8 expected the end of the rule"
+  "one: n % 0 = 1"                => "1:10 can't divide by 0"
+  "one: n = 4..2"                 => "1:10 4..2 runs backward"
+  "one: n = 1; one: n = 2"        => "1:13 one has two rules"
+  "one: n = 9223372036854775807"  => "accepted"
+  "one: n = 9223372036854775808"  => "1:10 this number is above 2^63 - 1"
 }
