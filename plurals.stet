@@ -3,6 +3,7 @@
 pub module
 
 import scan
+import ./message
 import ./number
 import ./rules
 
@@ -16,3 +17,6 @@ pub type InvalidNumber = number.InvalidNumber
 pub type Category = rules.Category
 pub type Rules = rules.Rules
 pub type InvalidRules = scan.ParseError
+
+pub type Message = message.Message
+pub type InvalidMessage = message.InvalidMessage
