@@ -1,7 +1,7 @@
 // A message's variants, and the choice among them.
 
 import ./number { Count, Number }
-import ./rules { Category }
+import ./rules { Category, Rules }
 
 // What a variant asks of one argument.
 internal type Selector = exact(Number) | category(Category) | anything
@@ -76,4 +76,154 @@ fn parse_key(key: Str) -> Selector? {
   if key == "*" { return :anything }
   if Category.from_name(key) is some(category) { return :category(category) }
   :exact(try number.parse(key.trim_prefix("=")))
+}
+
+pub data WrongArgumentCount { expected: Size, given: Size }
+
+WrongArgumentCount is Shown {
+  fn text(self) -> Text {
+    "the message takes {@expected.with_noun("number", "numbers")}, but was given {@given}"
+  }
+}
+
+// Returns the wording for these counts, as it was given. Among the variants that fit, an exact
+// number beats a category, which beats "*", and the first argument where they differ decides.
+pub fn Message.choose(self, rules: Rules, counts: [Count]) -> Str fails WrongArgumentCount {
+  claim fails == (counts.size != @argument_count)
+  claim if succeeds {
+    any variant in @variants {
+      result == variant.wording
+        and @is_best(variant, counts, counts.map(count => rules.category(count)))
+    }
+  }
+
+  // A wording that was written for exactly these numbers is never passed over.
+  claim every variant in @variants {
+    if succeeds and names_exactly(variant, counts) { result == variant.wording }
+  }
+
+  if counts.size != @argument_count {
+    fail WrongArgumentCount { expected: @argument_count, given: counts.size }
+  }
+
+  @variants[@find_best(counts, counts.map(count => rules.category(count)))].wording
+}
+
+// Returns the position of the variant for these counts, which are in these categories.
+internal fn Message.find_best(self, counts: [Count], categories: [Category]) -> Size {
+  require counts.size == @argument_count, categories.size == @argument_count
+  claim result < @variants.size and @is_best(@variants[result], counts, categories)
+
+  var best = @variants.find_where(is_catch_all) else panic("a Message has a catch-all")
+  for at, variant in @variants {
+    invariant best < @variants.size and fits(@variants[best], counts, categories)
+    invariant every done in 0..at {
+      if fits(@variants[done], counts, categories) {
+        ties_or_beats(@variants[best], @variants[done])
+      }
+    }
+
+    if not variant.accepts(counts, categories) { continue }
+    if variant.outranks(@variants[best]) {
+      prove every done in 0..at {
+        if ties_or_beats(@variants[best], @variants[done]) {
+          ties_or_beats(variant, @variants[done])
+        }
+      } by {
+        beats_in_turn(variant, @variants[best], @variants[done])
+      }
+
+      best = at
+    }
+  }
+
+  best
+}
+
+fn Variant.accepts(self, counts: [Count], categories: [Category]) -> Bool {
+  require counts.size == @selectors.size, categories.size == @selectors.size
+  claim result == fits(self, counts, categories)
+
+  for at, selector in @selectors {
+    is_accepted = match selector {
+      :exact(exact) => counts[at] is :number(number) and number == exact
+      :category(category) => categories[at] == category
+      :anything => true
+    }
+
+    if not is_accepted { return false }
+  }
+
+  true
+}
+
+// Compares two variants that fit the same counts, so keys of the same kind are the same key.
+fn Variant.outranks(self, other: Variant) -> Bool {
+  require @selectors.size == other.selectors.size
+  proved require every at, mine in @selectors {
+    if specificity(mine) == specificity(other.selectors[at]) { mine == other.selectors[at] }
+  }
+
+  claim if result { beats(self, other) } else { ties_or_beats(other, self) }
+
+  for at, selector in @selectors {
+    invariant every earlier in 0..at { @selectors[earlier] == other.selectors[earlier] }
+
+    mine = specificity(selector)
+    theirs = specificity(other.selectors[at])
+    if mine != theirs { return mine > theirs }
+  }
+
+  false
+}
+
+table specificity(selector: Selector) -> Int {
+  :exact(_)    => 2
+  :category(_) => 1
+  :anything    => 0
+}
+
+// What the right choice is, in the spec's words. Only claims use these.
+
+// The variant fits, and beats every other that does. Their order in the message plays no part.
+spec fn Message.is_best(self, variant: Variant, counts: [Count], categories: [Category]) -> Bool {
+  fits(variant, counts, categories) and every other in @variants {
+    if fits(other, counts, categories) { ties_or_beats(variant, other) }
+  }
+}
+
+spec fn fits(variant: Variant, counts: [Count], categories: [Category]) -> Bool {
+  variant.selectors.size == counts.size == categories.size
+    and every at, selector in variant.selectors {
+      selector == :anything
+        or selector == :category(categories[at])
+        or (counts[at] is :number(number) and selector == :exact(number))
+    }
+}
+
+spec fn ties_or_beats(winner: Variant, loser: Variant) -> Bool {
+  winner.selectors == loser.selectors or beats(winner, loser)
+}
+
+// The winner has the better key for the first argument where their keys differ.
+spec fn beats(winner: Variant, loser: Variant) -> Bool {
+  any at in 0..min(winner.selectors.size, loser.selectors.size) {
+    (every earlier in 0..at { winner.selectors[earlier] == loser.selectors[earlier] })
+      and is_better_key(winner.selectors[at], loser.selectors[at])
+  }
+}
+
+spec fn is_better_key(winner: Selector, loser: Selector) -> Bool {
+  (winner is :exact(_) and loser is not :exact(_))
+    or (winner is :category(_) and loser is :anything)
+}
+
+spec fn names_exactly(variant: Variant, counts: [Count]) -> Bool {
+  variant.selectors.size == counts.size and every at, count in counts {
+    count is :number(number) and variant.selectors[at] == :exact(number)
+  }
+}
+
+proof fn beats_in_turn(first: Variant, second: Variant, third: Variant) {
+  claim if beats(first, second) and ties_or_beats(second, third) { beats(first, third) }
 }

@@ -1,3 +1,6 @@
+import ./languages { english, russian }
+import ./rules
+
 fn refusal(keys: [Str]) -> InvalidMessage? {
   _ = Message(keys.map(each_keys => (each_keys, "wording"))) catch e { return e }
   none
@@ -24,4 +27,45 @@ test "two variants can't have the same keys, however they're spelled" {
 test "a misspelled key is refused" {
   key = each("One", "several", "=", "=one", "=1..2", "==1", "**")
   expect refusal([key, "*"]) == :unknown_key(key)
+}
+
+// Returns the keys of the variant that's chosen.
+fn chosen(rules_text: Str, keys: [Str], counts: Str) -> Text {
+  message = Message(keys.map(each_keys => (each_keys, each_keys)))
+  message.choose(Rules(rules_text), counts.words().map(word => Count(word)))
+}
+
+test "an exact number beats its category, which beats the catch-all" {
+  keys = each(["=1", "one", "few", "*"], ["*", "few", "one", "=1"])
+  expect chosen(russian, keys, "1") == "=1"
+  expect chosen(russian, keys, "21") == "one"
+  expect chosen(russian, keys, "5") == "*"
+}
+
+test "an exact key takes only the number that's written the same way" {
+  keys = ["=1", "=1.50", "one", "other", "*"]
+  expect chosen(english, keys, "1.0") == "other" and chosen(english, keys, "1.5") == "other"
+  expect chosen(english, keys, "1.50") == "=1.50"
+  expect chosen(english, keys, "-1") == "one"
+}
+
+test "a range is chosen by its category, and never by an exact key" {
+  keys = ["=1", "=2", "one", "few", "*"]
+  expect chosen(russian, keys, "1–2") == "few" and chosen(russian, keys, "1–1") == "one"
+}
+
+test "earlier arguments decide first" {
+  expect chosen(english, ["* =1 =1", "one * *", "* * *"], "1 1 1") == "one * *"
+  expect chosen(english, ["one =1", "=1 *", "* *"], "1 1") == "=1 *"
+  expect chosen(english, ["one *", "one one", "* *"], "1 1") == "one one"
+}
+
+test "a variant that starts well loses if a later key doesn't fit" {
+  expect chosen(english, ["=1 =5", "* one", "* *"], "1 1") == "* one"
+}
+
+test "a message needs one count for each argument" {
+  expect chosen(english, ["* *"], "1") fails WrongArgumentCount { expected: 2, given: 1 }
+  expect chosen(english, ["*"], "1 2") fails WrongArgumentCount { expected: 1, given: 2 }
+  expect chosen(english, [""], "") == ""
 }

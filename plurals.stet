@@ -20,3 +20,4 @@ pub type InvalidRules = scan.ParseError
 
 pub type Message = message.Message
 pub type InvalidMessage = message.InvalidMessage
+pub type WrongArgumentCount = message.WrongArgumentCount
