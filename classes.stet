@@ -3,7 +3,7 @@
 // starts at 10^18 as quickly as one that starts at 1, and it can tell that a class is empty.
 
 import big { Nat }
-import ./budget { Budget }
+import ./budget { Budget, steps_to_keep }
 
 // Both ends are included.
 internal data Interval { low: Nat, high: Nat }
@@ -15,6 +15,12 @@ data Demand { question: Frozen<Question>, answer: Bool }
 
 // The numbers that meet all the demands. There's at least one, and `first` is the smallest.
 internal type Class { internal readonly first: Nat, demands: List<Demand> }
+
+internal fn only_zero() -> Class {
+  zero = Interval { low: Nat.zero(), high: Nat.zero() }
+  is_zero = Frozen.of(Question { modulus: none, intervals: [zero] })
+  Class { first: Nat.zero(), demands: [Demand { question: is_zero, answer: true }] }
+}
 
 // Returns a class for each combination of answers that some number gives.
 internal fn split_by(take questions: List<Question>, edit budget: Budget) -> List<Class> {
@@ -30,6 +36,7 @@ internal fn split_by(take questions: List<Question>, edit budget: Budget) -> Lis
       budget.spend(classes[at].demands.size)
       demands = classes[at].demands + [Demand { question: shared, answer: not answer }]
       first = find(demands, classes[at].first, edit budget) else continue
+      budget.spend(steps_to_keep)
       classes[at].demands.push(Demand { question: shared, answer })
       classes.push(Class { first, demands })
     }
@@ -45,12 +52,13 @@ fn is_asked_earlier(a: Question, b: Question) -> Bool {
 }
 
 // Returns the smallest members in order, up to `count` of them, and only those below `end`.
-internal fn Class.members(self, count: Size, end: Nat?, edit budget: Budget) -> List<Nat> {
+internal fn Class.members(self, count: Int, end: Nat?, edit budget: Budget) -> List<Nat> {
   var members = List<Nat>(), from = @first
   while members.size < count {
     member = find(@demands, from, edit budget) else break
     if end is some(limit) and not is_less(member, limit) { break }
     from = successor(member)
+    budget.spend(steps_to_keep)
     members.push(member)
   }
 

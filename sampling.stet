@@ -1,0 +1,175 @@
+// Finds sample numbers for each category.
+//
+// Every relation asks about the whole part or about the fraction, and one about n also asks whether
+// the fraction is zero. So each part is sorted into classes by itself, and all the numbers made
+// from one class of each are in the same category. Trying each pair of classes then misses nothing.
+
+import big { Nat }
+import ./budget { Budget, steps_to_keep }
+import ./classes { Class, Interval, Question, is_less }
+import ./condition { Natural, Relation }
+import ./number { Count, Number }
+import ./rules { Category, Rules }
+
+// Which numbers a search covers, and how long it may take. The whole part can be of any size.
+pub data Search {
+  // Numbers may show this many fraction digits. Use 0 if the counts are always whole.
+  max_decimals: Size = 20,
+
+  // A search that needs more fails with TooComplex. The default is some seconds of work.
+  max_steps: Size = 100_000_000,
+}
+
+// The first numbers of a category. Those that show a fraction are listed apart, with the fewest
+// decimals first.
+pub data Samples { category: Category, integers: List<Count>, decimals: List<Count> }
+
+pub type SampleCount = Int where it >= 1
+
+// Returns samples for each category that has any, in the order of Category.all.
+internal fn samples(rules: Rules, count: SampleCount, search: Search) -> List<Samples> {
+  claim if succeeds {
+    every found in result {
+      (every sample in found.integers { rules.category(sample) == found.category })
+        and every sample in found.decimals { rules.category(sample) == found.category }
+    }
+  }
+
+  var budget = Budget(search.max_steps), all = List<Samples>()
+  numbers = first_numbers(rules, count, search.max_decimals, edit budget)
+  for category in Category.all {
+    var found = Samples { category, integers: [], decimals: [] }
+    for number in numbers {
+      if rules.number_category(number) != category { continue }
+      if number.fraction.is_empty() {
+        if found.integers.size < count { found.integers.push(:number(number)) }
+      } else {
+        if found.decimals.size < count { found.decimals.push(:number(number)) }
+      }
+    }
+
+    if found.integers.size + found.decimals.size > 0 { all.push(found) }
+  }
+
+  all
+}
+
+// Returns numbers in order of their count of decimals and then their value. Among them are each
+// category's first `count` integers and first `count` decimals, or as many as it has.
+internal fn first_numbers(
+  rules: Rules,
+  count: SampleCount,
+  max_decimals: Size,
+  edit budget: Budget,
+) -> List<Number> {
+  relations = rules.list.flat_map(rule => rule.condition.alternatives.flat_map(all => all))
+  wholes = classes.split_by(relations.filter_map(whole_question), edit budget)
+
+  var fractions: List<Class> = [classes.only_zero()], numbers = List<Number>()
+  var taken = Map<(Category, Bool), Natural>()
+  for decimals in 0..=max_decimals {
+    if decimals > 0 {
+      fractions.append(fraction_classes(relations, decimals - 1, edit budget))
+    }
+
+    end = power_of_ten(decimals)
+
+    var level = List<(Number, Category)>()
+    for fraction in fractions {
+      if not is_less(fraction.first, end) { continue }
+      for whole in wholes {
+        budget.spend(decimals)
+        budget.spend_on_rules(rules)
+        category = rules.number_category(written(whole.first, fraction.first, decimals))
+        wanted = count - (taken.get((category, decimals > 0)) else 0)
+        if wanted <= 0 { continue }
+        for number in first_pairs(whole, fraction, decimals, wanted, edit budget) {
+          budget.spend_on_rules(rules)
+          level.push((number, category))
+        }
+      }
+    }
+
+    level.sort_by(((number, _)) => (number.whole.size, number.whole[..], number.fraction[..]))
+    for (number, category) in take level {
+      edit so_far = taken.get_or_insert((category, decimals > 0), 0)
+      if so_far >= count { continue }
+      so_far += 1
+      numbers.push(number)
+    }
+  }
+
+  numbers
+}
+
+// Returns the smallest numbers, up to `count` of them, whose two parts are from these classes.
+fn first_pairs(
+  whole: Class,
+  fraction: Class,
+  decimals: Size,
+  count: Int,
+  edit budget: Budget,
+) -> List<Number> {
+  fractions = fraction.members(count, power_of_ten(decimals), edit budget)
+  var numbers = List<Number>()
+  for whole_part in whole.members(count, none, edit budget) {
+    for fraction_part in fractions {
+      if numbers.size == count { return numbers }
+      budget.spend(decimals)
+      budget.spend(steps_to_keep)
+      numbers.push(written(whole_part, fraction_part, decimals))
+    }
+  }
+
+  numbers
+}
+
+fn whole_question(relation: Relation) -> Question? {
+  match relation.operand {
+    :absolute_value | :whole => scaled_question(relation, power_of_ten(0))
+    :decimals | :trimmed_decimals | :fraction | :trimmed_fraction | :exponent => none
+  }
+}
+
+// Returns the classes of the values of f that end in exactly this many zeros. For those, f is t
+// times a fixed power of ten, so a question about t can be asked of f, and w follows from v.
+fn fraction_classes(relations: [Relation], zeros: Size, edit budget: Budget) -> List<Class> {
+  scale = power_of_ten(zeros)
+  var questions = relations.filter_map(relation => match relation.operand {
+    :fraction => some(scaled_question(relation, power_of_ten(0)))
+    :trimmed_fraction => some(scaled_question(relation, scale))
+    :absolute_value | :whole | :decimals | :trimmed_decimals | :exponent => none
+  })
+
+  last_digits = List.filled_by(9, at => scale.mul(Nat.from_u64(u64(at + 1))))
+  has_those_zeros = Question {
+    modulus: scale.mul(power_of_ten(1)),
+    intervals: last_digits.map(value => Interval { low: value, high: value }),
+  }
+
+  questions.push(has_those_zeros)
+  classes.split_by(questions, edit budget).filter(class => has_those_zeros.answer_for(class.first))
+}
+
+// Asks of a multiple of `scale` what the relation asks of the multiplier.
+fn scaled_question(relation: Relation, scale: Nat) -> Question {
+  Question {
+    modulus: relation.modulus.map(modulus => scale.mul(Nat.from_u64(u64(modulus)))),
+    intervals: relation.spans.map(span => Interval {
+      low: scale.mul(Nat.from_u64(u64(span.low))),
+      high: scale.mul(Nat.from_u64(u64(span.high))),
+    }),
+  }
+}
+
+fn power_of_ten(exponent: Size) -> Nat { Nat.from_u64(10).pow(exponent) }
+
+fn written(whole: Nat, fraction: Nat, decimals: Size) -> Number {
+  text = if decimals == 0 {
+    whole.decimal()
+  } else {
+    "{whole.decimal()}.{fraction.decimal().pad_start(decimals, '0')}"
+  }
+
+  number.parse(text) else panic("digits make a number")
+}

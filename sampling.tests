@@ -1,0 +1,67 @@
+import ./budget { TooComplex }
+import ./languages { arabic, english, french, latvian, russian }
+import ./model { Form, ModelRules }
+
+fn shown(rules: Str, count: SampleCount, search: Search = Search {}) -> Text {
+  lines = samples(Rules(rules), count, search).map(found => {
+    "{found.category.name}: {(found.integers + found.decimals).map(sample => "{sample}").join(" ")}"
+  })
+
+  lines.join("; ")
+}
+
+test "each category shows its first integers and its first decimals" {
+  expect shown("", 2) == "other: 0 1 0.0 0.1"
+  expect shown(english, 3) == "one: 1; other: 0 2 3 0.0 0.1 0.2"
+  expect shown(russian, 3) == "one: 1 21 31; few: 2 3 4; many: 0 5 6; other: 0.0 0.1 0.2"
+  expect shown(french, 2) == "one: 0 1 0.0 0.1; many: 1000000 2000000; other: 2 3 2.0 2.1"
+  expect shown(latvian, 2) == "zero: 0 10 0.0 10.0; one: 1 21 0.1 1.0; other: 2 3 0.2 0.3"
+  expect shown(arabic, 2)
+    .starts_with("zero: 0 0.0 0.00; one: 1 1.0 1.00; two: 2 2.0 2.00; few: 3 4")
+}
+
+test "a category that no number has is left out" {
+  expect shown("one: n = 0..9; two: n = 2; few: i % 10 = 1 and i % 100 = 22", 1)
+    == "one: 0 0.0; other: 10 0.1"
+
+  expect shown("one: t % 10 = 0 and t != 0; few: w = 2 and v = 1", 1) == "other: 0 0.0"
+  expect shown(russian, 1, Search { max_decimals: 0 }) == "one: 1; few: 2; many: 0"
+}
+
+test "a rare category is found, even beyond the range of an Int" {
+  expect shown("one: i % 1009 = 5 and i % 1013 = 7 and v = 0", 1).starts_with("one: 510559;")
+  expect shown("one: t = 123 and f = 12300 and v = 7 and i = 5", 9).starts_with("one: 5.0012300;")
+  expect shown("one: i != 0..9223372036854775807 and i % 10 = 3", 1)
+    .starts_with("one: 9223372036854775813 9223372036854775813.0;")
+}
+
+test "max_decimals says how far fractions are searched" {
+  expect shown("one: w = 21", 1) == "other: 0 0.0"
+  expect shown("one: w = 21", 1, Search { max_decimals: 21 })
+    == "one: 0.000000000000000000001; other: 0 0.0"
+}
+
+test "a search that's too long fails, and doesn't return a part of the list" {
+  search = Search { max_steps: 10_000 }
+  expect shown("one: i % 999983 = 5 and i % 1000003 = 7", 1, search) fails TooComplex { .. }
+  expect shown(english, Int.max_value(), search) fails TooComplex { .. }
+  expect shown(english, 1, Search { ..search, max_decimals: 1 << 50 }) fails TooComplex { .. }
+}
+
+// The model's spans end at 20 and its remainders repeat every 30, so a category's first two samples
+// of each kind are below 81.
+test "the samples are those that trying every number finds" (rules: ModelRules) {
+  var found = Map<(Form, Bool), List<Text>>()
+  for number in model.all_numbers(81, 2) {
+    edit first = found.get_or_insert((model.form_of(rules, number), number.decimals > 0), [])
+    if first.size < 2 { first.push(number.show()) }
+  }
+
+  var lines = List<Text>()
+  for form in Form.all {
+    both = (found.get((form, false)) else []) + (found.get((form, true)) else [])
+    if not both.is_empty() { lines.push("{form.name}: {both.join(" ")}") }
+  }
+
+  expect shown(model.rules_text(rules), 2, Search { max_decimals: 2 }) == lines.join("; ")
+}
