@@ -186,7 +186,12 @@ table specificity(selector: Selector) -> Int {
 // What the right choice is, in the spec's words. Only claims use these.
 
 // The variant fits, and beats every other that does. Their order in the message plays no part.
-spec fn Message.is_best(self, variant: Variant, counts: [Count], categories: [Category]) -> Bool {
+internal spec fn Message.is_best(
+  self,
+  variant: Variant,
+  counts: [Count],
+  categories: [Category],
+) -> Bool {
   fits(variant, counts, categories) and every other in @variants {
     if fits(other, counts, categories) { ties_or_beats(variant, other) }
   }

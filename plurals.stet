@@ -4,7 +4,8 @@ pub module
 
 import scan
 import ./budget
-import ./message
+import ./coverage
+import ./message as variants
 import ./number
 import ./rules as plural_rules
 import ./sampling
@@ -20,18 +21,30 @@ pub type Category = plural_rules.Category
 pub type Rules = plural_rules.Rules
 pub type InvalidRules = scan.ParseError
 
-pub type Message = message.Message
-pub type InvalidMessage = message.InvalidMessage
-pub type WrongArgumentCount = message.WrongArgumentCount
+pub type Message = variants.Message
+pub type InvalidMessage = variants.InvalidMessage
+pub type WrongArgumentCount = variants.WrongArgumentCount
 
 pub type Search = sampling.Search
 pub type TooComplex = budget.TooComplex
 pub type SampleCount = sampling.SampleCount
 pub type Samples = sampling.Samples
+pub type MissingVariant = coverage.MissingVariant
 
 // Returns the first `count` integers and the first `count` decimals of each category, from 0 up. A
 // category is left out only if none of the numbers that `search` covers is in it.
 pub fn samples(rules: Rules, count: SampleCount = 5, search: Search = Search {}) -> List<Samples>
     fails TooComplex {
   sampling.samples(rules, count, search)
+}
+
+// Lists the variants that a message needs in this language, each with numbers that show why. A "*"
+// is taken to be worded for `other`, so numbers are uncovered if the variant that they get has "*"
+// for one in any other category. Once all of these are added, nothing is missing.
+pub fn missing_variants(
+  message: Message,
+  rules: Rules,
+  search: Search = Search {},
+) -> List<MissingVariant> fails TooComplex {
+  coverage.missing_variants(message, rules, search)
 }
