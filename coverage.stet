@@ -39,7 +39,7 @@ internal fn missing_variants(
     }
 
     if keys_to_add(message, rules, example) is some(keys) and not seen.has(keys) {
-      budget.spend(steps_to_keep)
+      for _ in example { budget.spend(steps_to_keep) }
       seen.add(keys)
       found.push(MissingVariant { keys, example })
     }

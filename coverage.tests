@@ -43,6 +43,11 @@ test "too many combinations fail, and don't give a part of the list" {
   expect gaps(arabic, "* ".repeat(30), Search { max_steps: 1_000_000 }) fails TooComplex { .. }
 }
 
+test "every number of an example counts against max_steps, so that memory is bounded too" {
+  expect gaps(english, "* ".repeat(10), Search { max_steps: 400_000 }) fails TooComplex { .. }
+  expect gaps(english, "* ".repeat(10), Search { max_steps: 800_000 }).count("(") == 1023
+}
+
 table Key     | text: Str | rank: Int {
   anything    | "*"       | 0
   zero        | "zero"    | 1
