@@ -19,3 +19,14 @@
 5. Every sample really is in its category, and no category that has numbers is shown without any.
 6. Every variant that's listed as missing has an example that really isn't covered, and once I add
    them all, nothing is missing.
+
+## Other rules
+- A "+", leading zeros and the sign of zero are dropped, so "007" is 7 and "-0" is 0.
+- A number has ASCII digits on both sides of any point, and no spaces, grouping or exponent.
+- A range's ends may be equal, negative or in either order.
+- An exact key may leave out its "=". Two variants whose keys mean the same are refused.
+- A key for a category that the language lacks is accepted, and never fits.
+- Rules are refused for a repeated category or range, a condition on `other`, `% 0`, a backward span,
+  a constant above 2^63 - 1, or a range that's given a category with no rule.
+- CLDR's retired words (`is`, `in`, `within`, `mod`, `not`) aren't read.
+- A missing variant's keys never have `*`, since a new one could take numbers from another variant.

@@ -1,2 +1,88 @@
 # plurals
-Chooses a message's wording for one or more numbers, from plural rules that you supply.
+Chooses a message's wording for one or more numbers, from plural rules that you supply. Numbers are
+judged by their written digits, however many, so 1 and 1.0 can differ and nothing is rounded. For
+translators, it finds sample numbers for each category, and the variants that a message lacks.
+
+Add it with `stet add PATH/TO/THIS/FOLDER you/plurals`. demo/main.stet is a whole program.
+
+```stet
+import you/plurals { Count, Message, Rules }
+
+test "choosing a wording" {
+  english = Rules("one: i = 1 and v = 0; other..one: other")
+  expect english.category(Count("1")) == :one
+  expect english.category(Count("1.0")) == :other
+  expect english.category(Count("0–1")) == :other
+
+  found = Message([
+    ("one one", "a file in a folder"),
+    ("=2 one", "a pair of files in a folder"),
+    ("* one", "files in a folder"),
+    ("* *", "files in folders"),
+  ])
+
+  expect found.choose(english, [Count("2"), Count.of_int(1)]) == "a pair of files in a folder"
+
+  // This is what a translator needs.
+  expect plurals.samples(english)[0].integers == [Count("1")]
+  missing = plurals.missing_variants(found, english)
+  expect missing.size == 1 and missing[0].keys == "one other"
+  expect missing[0].example == [Count("1"), Count("0")]
+}
+```
+
+| Call | What it does | Fails with |
+|-|-|-|
+| `Count(text)` | Reads a number such as `-1.50`, or a range such as `1..3`, `1–3` or `1-3`. | `InvalidNumber` |
+| `Count.of_int(n)` | Makes a count with no decimals. | |
+| `Rules(text)` | Reads a language's rules. | `InvalidRules`, with a line and a column |
+| `rules.category(count)` | Returns `zero`, `one`, `two`, `few`, `many` or `other`. | |
+| `Message(variants)` | Makes a message from pairs of keys and a wording. | `InvalidMessage` |
+| `message.choose(rules, counts)` | Returns a wording as you gave it. Putting the numbers in is up to you. | `WrongArgumentCount` |
+| `samples(rules, count, search)` | Lists each category's first `count` (5) integers and decimals. | `TooComplex` |
+| `missing_variants(message, rules, search)` | Lists keys to add, each with example numbers. | `TooComplex` |
+
+## Rules
+Rules are written as in Unicode's CLDR, and separated by semicolons or line breaks. The first that a
+number meets gives its category, and one that meets none is `other`. CLDR's `@integer` and `@decimal`
+lists are skipped.
+
+    one: v = 0 and i % 10 = 1 and i % 100 != 11
+    few: v = 0 and i % 10 = 2..4 and i % 100 != 12..14 or n = 1000,2000
+    other..one: few
+
+| Operand | Meaning | For -12.50 |
+|-|-|-|
+| `n` | The value, without its sign. With a nonzero fraction, it equals nothing in a list or a span. | 12.5 |
+| `i` | The whole part | 12 |
+| `v`, `w` | How many fraction digits are shown, with and without trailing zeros | 2, 1 |
+| `f`, `t` | Those digits as a number, with and without trailing zeros | 50, 5 |
+| `e`, `c` | The compact exponent. It's always 0, since numbers like `1.2c6` aren't read. | 0 |
+
+The last line above is for ranges: one that starts in `other` and ends in `one` is `few`. A range with
+no such rule takes the category of its end.
+
+## Messages
+A variant has one key for each argument: an exact number such as `=1`, a category, or `*`. An exact
+number beats a category, which beats `*`, and the first argument where two variants differ decides.
+`=1` doesn't take 1.0, -1 or a range. A message is refused unless one variant has only `*`.
+
+A `*` is taken to be worded for `other`. So a variant is missing when some numbers get a `*` for one
+in any other category. Both searches cover single numbers from 0 up, of any size, with up to 20
+decimals. They don't try ranges, or negative numbers that no key names. If your counts are whole, pass
+`search: Search { max_decimals: 0 }`. A search that needs more than `max_steps` (a few seconds' worth,
+unless you change it) fails, and never returns part of a list.
+
+## What's proved
+- Once the rules and a number have been read, its category is that of the first rule that it meets,
+  in exact arithmetic on any number of digits. A range's follows from those of its ends.
+- Every `Message` has a catch-all, and no two variants with the same keys.
+- `choose` fails only for the wrong number of counts. Otherwise its variant fits them, and beats every
+  other that fits, so a variant for exactly those numbers is never passed over.
+- Every sample is in its category, and every missing variant's example really is uncovered.
+
+## What's only tested
+- Reading numbers, rules and keys from text, and that valid ones are accepted.
+- That the searches find everything, that samples are the smallest, and that adding the missing
+  variants leaves none missing. These run on generated rules and messages, and the first two are
+  compared with a slow model that tries every small number.
