@@ -63,11 +63,7 @@ fn without_trailing_zeros(digits: [Digit]) -> [Digit] {
   claim result == digits[..trimmed_size(digits)]
 
   var size = digits.size
-  while size > 0 and digits[size - 1] == 0 {
-    invariant 0 <= size <= digits.size and trimmed_size(digits[..size]) == trimmed_size(digits)
-
-    size -= 1
-  }
+  while size > 0 and digits[size - 1] == 0 { size -= 1 }
 
   digits[..size]
 }
@@ -84,11 +80,7 @@ fn remainder(digits: [Digit], divisor: Modulus) -> Int {
   claim result == value_of(digits) % divisor
 
   var rest: i128 = 0
-  for at, digit in digits {
-    invariant rest == value_of(digits[..at]) % divisor
-
-    rest = (rest * 10 + digit) % divisor
-  }
+  for digit in digits { rest = (rest * 10 + digit) % divisor }
 
   Int(rest)
 }

@@ -117,6 +117,8 @@ internal fn Message.find_best(self, counts: [Count], categories: [Category]) -> 
   var best = @variants.find_where(is_catch_all) else panic("a Message has a catch-all")
   for at, variant in @variants {
     invariant best < @variants.size and fits(@variants[best], counts, categories)
+
+    // No variant that fits, among those seen so far, is better.
     invariant every done in 0..at {
       if fits(@variants[done], counts, categories) {
         ties_or_beats(@variants[best], @variants[done])
@@ -167,8 +169,6 @@ fn Variant.outranks(self, other: Variant) -> Bool {
   claim if result { beats(self, other) } else { ties_or_beats(other, self) }
 
   for at, selector in @selectors {
-    invariant every earlier in 0..at { @selectors[earlier] == other.selectors[earlier] }
-
     mine = specificity(selector)
     theirs = specificity(other.selectors[at])
     if mine != theirs { return mine > theirs }
