@@ -1,6 +1,6 @@
 import ./budget { TooComplex }
 import ./languages { arabic, english, french, russian }
-import ./model { Form, ModelRules, Written }
+import ./model { Form, ModelRule, Written }
 
 fn message_of(keys: [Text]) -> Message {
   Message(keys.map(each_keys => (each_keys[..], each_keys[..])))
@@ -63,7 +63,7 @@ type Pairs = List<(Key, Key)> where it.size <= 8
 // What a key can see of a number: its exact key if there's one, and its category.
 data Seen { exact: Text, form: Form }
 
-fn seen_as(rules: ModelRules, number: Written) -> Seen {
+fn seen_as(rules: [ModelRule], number: Written) -> Seen {
   exact = "={number.show()}"
   is_named = Key.all.any(key => key.text == exact)
   Seen { exact: if is_named { exact } else { "" }, form: model.form_of(rules, number) }
@@ -77,7 +77,8 @@ fn key_to_add(key: Key, seen: Seen) -> Str {
   if key == :anything { seen.form.name } else { key.text }
 }
 
-test "choices and gaps are those that trying every number finds" (rules: ModelRules, drawn: Pairs) {
+test "choices and gaps are those that trying every number finds" (seed: u64, drawn: Pairs) {
+  rules = model.drawn_rules(seed)
   pairs = Set.of(drawn + [(Key.anything, Key.anything)]).keys()
   keys = pairs.map(((a, b)) => "{a.text} {b.text}")
   translation = message_of(keys)
@@ -105,9 +106,10 @@ test "choices and gaps are those that trying every number finds" (rules: ModelRu
 type Triples = List<(Key, Key, Key)> where it.size <= 8
 
 test "once the missing variants are added, their examples get them and none is missing" (
-  rules: ModelRules,
+  seed: u64,
   drawn: Triples,
 ) {
+  rules = model.drawn_rules(seed)
   keys = Set.of(drawn.map(((a, b, c)) => "{a.text} {b.text} {c.text}") + ["* * *"]).keys()
   parsed = Rules(model.rules_text(rules))
   search = Search { max_decimals: 2 }

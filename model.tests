@@ -1,24 +1,53 @@
 // A slow and obvious version of plural rules, on numbers that are small enough to try them all. It
 // calls nothing of the package's.
 
-pub type Letter = n | i | v | w | f | t
+import random { Rng }
+
+pub type Letter = n | i | v | w | f | t | e | c
 pub type Form = zero | one | two | few | many | other
 
-pub table Divisor | value: Int {
-  two             | 2
-  three           | 3
-  ten             | 10
+// A span in a list, or a single number if its length is 0.
+pub data Item { low: Int, length: Int }
+pub data Check { letter: Letter, divisor: Int?, is_negated: Bool, items: List<Item> }
+
+// Checks are joined by "and", and alternatives by "or".
+pub data ModelRule { form: Form, alternatives: List<List<Check>> }
+
+// Draws up to five rules, in any order. Their spans end by 20, and their divisors divide 30.
+//
+// They come from a seed because a test's generated lists, when nested this deep, never have more
+// than two items.
+pub fn drawn_rules(seed: u64) -> List<ModelRule> {
+  var rng = random.new(seed), forms = Form.all.filter(form => form != :other)
+  rng.shuffle(edit forms)
+  forms.truncate(rng.between(0, 5))
+  forms.map(form => ModelRule { form, alternatives: one_to_four(edit rng, drawn_checks) })
 }
 
-pub type Low = Int where 0 <= it <= 12
-pub type Length = Int where 0 <= it <= 8
-pub data Check { letter: Letter, divisor: Divisor?, is_negated: Bool, low: Low, length: Length }
+fn drawn_checks(edit rng: Rng) -> List<Check> { one_to_four(edit rng, drawn_check) }
 
-// "first and second or third"
-pub data ModelRule { first: Check, second: Check?, third: Check? }
+fn drawn_check(edit rng: Rng) -> Check {
+  Check {
+    letter: any_of(edit rng, Letter.all),
+    divisor: if rng.chance(0.5) { any_of(edit rng, [2, 3, 10]) } else { none },
+    is_negated: rng.chance(0.25),
+    items: one_to_four(edit rng, drawn_item),
+  }
+}
 
-// These are the rules for zero, one and two, as far as the list goes.
-pub type ModelRules = List<ModelRule> where it.size <= 3
+// Most items are small, so that they overlap and a remainder or a count of decimals can meet them.
+fn drawn_item(edit rng: Rng) -> Item {
+  Item {
+    low: rng.between(0, any_of(edit rng, [2, 12])),
+    length: if rng.chance(0.3) { rng.between(1, 8) } else { 0 },
+  }
+}
+
+pub fn one_to_four<T: Owned>(edit rng: Rng, draw: fn(edit Rng) -> T) -> List<T> {
+  List.filled_by(rng.between(1, 4), _ => draw(edit rng))
+}
+
+pub fn any_of<T: Copy>(edit rng: Rng, choices: [T]) -> T { choices[rng.below(choices.size)] }
 
 pub data Written { whole: Int, decimals: Int, fraction: Int }
 
@@ -42,12 +71,10 @@ pub fn all_numbers(end: Int, max_decimals: Int) -> List<Written> {
 }
 
 pub fn form_of(rules: [ModelRule], number: Written) -> Form {
-  for at, rule in rules {
-    if passes(number, rule.first) and (rule.second.map(check => passes(number, check)) else true) {
-      return Form.all[at]
+  for rule in rules {
+    if rule.alternatives.any(checks => checks.all(check => passes(number, check))) {
+      return rule.form
     }
-
-    if rule.third is some(check) and passes(number, check) { return Form.all[at] }
   }
 
   :other
@@ -66,27 +93,31 @@ fn passes(number: Written, check: Check) -> Bool {
     :w => w
     :f => number.fraction
     :t => t
+    :e | :c => 0
   }
 
-  if check.divisor is some(divisor) { value %= divisor.value }
+  if check.divisor is some(divisor) { value %= divisor }
   is_whole = check.letter != :n or number.fraction == 0
-  (is_whole and check.low <= value <= check.low + check.length) != check.is_negated
+  is_listed = check.items.any(item => item.low <= value <= item.low + item.length)
+  (is_whole and is_listed) != check.is_negated
 }
 
 pub fn rules_text(rules: [ModelRule]) -> Text {
   var text = ""
-  for at, rule in rules {
-    text.add("{Form.all[at].name}: {check_text(rule.first)}")
-    if rule.second is some(check) { text.add(" and {check_text(check)}") }
-    if rule.third is some(check) { text.add(" or {check_text(check)}") }
-    text.add("\n")
+  for rule in rules {
+    alternatives = rule.alternatives.map(checks => checks.map(check_text).join(" and "))
+    text.add("{rule.form.name}: {alternatives.join(" or ")}\n")
   }
 
   text
 }
 
 fn check_text(check: Check) -> Text {
-  remainder = check.divisor.map(divisor => " % {divisor.value}") else ""
+  remainder = check.divisor.map(divisor => " % {divisor}") else ""
   sign = if check.is_negated { "!=" } else { "=" }
-  "{check.letter.name}{remainder} {sign} {check.low}..{check.low + check.length}"
+  "{check.letter.name}{remainder} {sign} {check.items.map(item_text).join(",")}"
+}
+
+fn item_text(item: Item) -> Text {
+  if item.length == 0 { "{item.low}" } else { "{item.low}..{item.low + item.length}" }
 }

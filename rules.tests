@@ -1,4 +1,5 @@
 import ./languages { arabic, english, english_ordinals, french, icelandic, latvian, russian }
+import ./model { Form }
 
 fn categories(rules: Str, counts: Str) -> Text {
   parsed = Rules(rules)
@@ -26,6 +27,21 @@ test "and binds more tightly than or" {
   expect categories("one: n = 1 or n = 2 and v = 1", "1 2 2.0") == "one other one"
 }
 
+test "every item of a list counts" {
+  expect categories("many: n = 11,8,80,800", "11 8 80 800 88") == "many many many many other"
+  expect categories("many: n != 11,8,80..81,800", "8 81 800 88") == "other other other many"
+}
+
+test "a number's category is the model's" (seed: u64) {
+  rules = model.drawn_rules(seed)
+  parsed = Rules(model.rules_text(rules))
+  for number in model.all_numbers(31, 1) + model.all_numbers(2, 2) {
+    form = model.form_of(rules, number)
+    expect parsed.category(Count(number.show())).name == form.name
+    expect parsed.category(Count("-{number.show()}")).name == form.name
+  }
+}
+
 test "a range takes the category of its end, unless a rule says otherwise" {
   expect categories(russian, "1–2 2–5 5–21 1–1.5") == "few many one other"
   expect categories("{english}; other..one: other", "0–1 1–2 1–1") == "other other one"
@@ -34,6 +50,23 @@ test "a range takes the category of its end, unless a rule says otherwise" {
 test "a range rule tells its start from its end, and may come first" {
   rules = "two..one: few; one: n % 100 = 1; two: n % 100 = 2; few: n % 100 = 3..4"
   expect categories(rules, "2–101 1–2 5–101") == "few two one"
+}
+
+test "a range's category is the one that was written for its ends" (
+  given: List<(Form, Form, Form)>,
+) {
+  // The numbers from 0 to 5 are in the six forms, in order.
+  var text = "zero: n = 0; one: n = 1; two: n = 2; few: n = 3; many: n = 4"
+  forms = Map.of(given, ((first, last, form)) => ((first, last), form))
+  for (first, last), form in forms { text.add("; {first.name}..{last.name}: {form.name}") }
+
+  parsed = Rules(text)
+  for start, first in Form.all {
+    for end, last in Form.all {
+      expected = forms.get((first, last)) else last
+      expect parsed.category(Count("{start}..{end}")).name == expected.name
+    }
+  }
 }
 
 test "rules can be pasted from CLDR, or written without spaces" {
@@ -58,16 +91,25 @@ test refusal {
   "one: n = 1\ntwo: x = 2"        => "2:6 expected n, i, v, w, f, t, e or c"
   "one: n < 2"                    => "1:8 expected = or !="
   "one: n = -1"                   => "1:10 expected a whole number"
+  "one: n = 1,2,"                 => "1:14 expected a whole number"
+  "one: n = 1,2,5..4"             => "1:14 5..4 runs backward"
+  "one: n is 1"                   => "1:8 expected = or !="
+  "one: n mod 10 = 1"             => "1:8 expected = or !="
+  "one: n = 1 orn = 2"            => "1:12 expected the end of the rule"
+  "one: n = 1 andn = 2"           => "1:12 expected the end of the rule"
+  "one n = 1"                     => "1:5 expected `:`"
   "one: n = 1.5"                  => "1:11 expected the end of the rule"
   "one: n = 1 two: n = 2"         => "1:12 expected the end of the rule"
   "one: n=1 @integer 1 two: n=2"  => "1:24 expected the end of the rule"
   "one..other: few"               => "1:1 there's no rule for few"
+  "one..one:other;two..one:few"   => "1:16 there's no rule for few"
   "one..: other"                  => "1:6 expected zero, one, two, few, many or other"
   "one..one:other;one..one:other" => "1:16 one..one has two rules"
   "other: n = 2"                  => "1:8 expected the end of the rule"
   "one: n % 0 = 1"                => "1:10 can't divide by 0"
   "one: n = 4..2"                 => "1:10 4..2 runs backward"
   "one: n = 1; one: n = 2"        => "1:13 one has two rules"
+  "one: n=1; two: n=2; one: n=3"  => "1:21 one has two rules"
   "one: n = 9223372036854775807"  => "accepted"
   "one: n = 9223372036854775808"  => "1:10 this number is above 2^63 - 1"
 }

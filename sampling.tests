@@ -1,6 +1,6 @@
 import ./budget { TooComplex }
 import ./languages { arabic, english, french, latvian, russian }
-import ./model { Form, ModelRules }
+import ./model { Form }
 
 fn shown(rules: Str, count: SampleCount, search: Search = Search {}) -> Text {
   lines = samples(Rules(rules), count, search).map(found => {
@@ -50,7 +50,8 @@ test "a search that's too long fails, and doesn't return a part of the list" {
 
 // The model's spans end at 20 and its remainders repeat every 30, so a category's first two samples
 // of each kind are below 81.
-test "the samples are those that trying every number finds" (rules: ModelRules) {
+test "the samples are those that trying every number finds" (seed: u64) {
+  rules = model.drawn_rules(seed)
   var found = Map<(Form, Bool), List<Text>>()
   for number in model.all_numbers(81, 2) {
     edit first = found.get_or_insert((model.form_of(rules, number), number.decimals > 0), [])
