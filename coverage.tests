@@ -1,6 +1,7 @@
 import ./budget { TooComplex }
 import ./languages { arabic, english, french, russian }
 import ./model { Form, ModelRule, Written }
+import ./plurals
 
 fn message_of(keys: [Text]) -> Message {
   Message(keys.map(each_keys => (each_keys[..], each_keys[..])))
@@ -9,7 +10,7 @@ fn message_of(keys: [Text]) -> Message {
 // The variants' keys are separated by commas.
 fn gaps(rules: Str, keys: Str, search: Search = Search {}) -> Text {
   translation = message_of(keys.split_text(", ").map(each_keys => "{each_keys}"))
-  found = missing_variants(translation, Rules(rules), search)
+  found = plurals.missing_variants(translation, Rules(rules), search)
   found.map(gap => "{gap.keys} ({gap.example.map(count => "{count}").join(" ")})").join(", ")
 }
 
@@ -99,7 +100,7 @@ test "choices and gaps are those that trying every number finds" (seed: u64, dra
     }
   }
 
-  found = missing_variants(translation, parsed, Search { max_decimals: 1 })
+  found = plurals.missing_variants(translation, parsed, Search { max_decimals: 1 })
   expect found.map(gap => gap.keys).sorted() == expected.keys().sorted()
 }
 
@@ -113,9 +114,9 @@ test "once the missing variants are added, their examples get them and none is m
   keys = Set.of(drawn.map(((a, b, c)) => "{a.text} {b.text} {c.text}") + ["* * *"]).keys()
   parsed = Rules(model.rules_text(rules))
   search = Search { max_decimals: 2 }
-  found = missing_variants(message_of(keys), parsed, search)
+  found = plurals.missing_variants(message_of(keys), parsed, search)
 
   mended = message_of(keys + found.map(gap => gap.keys))
   for gap in found { expect mended.choose(parsed, gap.example) == gap.keys }
-  expect missing_variants(mended, parsed, search).is_empty()
+  expect plurals.missing_variants(mended, parsed, search).is_empty()
 }

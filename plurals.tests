@@ -1,3 +1,5 @@
+import ./languages { english }
+
 fn outcome(rules: Str, keys: [Str], count: Str, max_steps: Size = 1_000_000) -> Text {
   {
     language = Rules(rules)
@@ -20,4 +22,35 @@ test "each failure says what's wrong" {
     == "the message needs a catch-all variant, with * for every key"
   expect outcome("", ["* *"], "1") == "the message takes 2 numbers, but was given 1"
   expect outcome("", ["*"], "1", 10) == "the search needs more than max_steps, which is 10"
+}
+
+fn shown(counts: [Count]) -> Text { counts.map(count => "{count}").join(" ") }
+
+test "samples gives five of each kind unless it's told otherwise" {
+  other = samples(Rules(english))[1]
+  expect shown(other.integers) == "0 2 3 4 5"
+  expect shown(other.decimals) == "0.0 0.1 0.2 0.3 0.4"
+}
+
+test "both searches go to 20 decimals unless they're told otherwise" {
+  rules = Rules("one: v = 20; two: v = 21")
+  catch_all = Message([("*", "wording")])
+  expect samples(rules).map(found => found.category) == [:one, :other]
+  expect missing_variants(catch_all, rules).map(missing => missing.keys) == ["one"]
+
+  shorter = Search { max_decimals: 19 }
+  expect samples(rules, search: shorter).map(found => found.category) == [:other]
+  expect missing_variants(catch_all, rules, shorter).is_empty()
+
+  longer = Search { max_decimals: 21 }
+  expect samples(rules, search: longer).map(found => found.category) == [:one, :two, :other]
+  expect missing_variants(catch_all, rules, longer).map(missing => missing.keys) == ["one", "two"]
+}
+
+test "both searches have a limit on their steps unless they're given another" {
+  // Every number that's tried is charged for the whole list, so the steps soon run out.
+  rules = Rules("one: n = " + List.filled(100_000, "1").join(","))
+  catch_all = Message([("* * * * * * * * * * * *", "wording")])
+  expect samples(rules, 1000) fails TooComplex { max_steps: 100_000_000 }
+  expect missing_variants(catch_all, rules) fails TooComplex { max_steps: 100_000_000 }
 }

@@ -1,9 +1,10 @@
 import ./budget { TooComplex }
 import ./languages { arabic, english, french, latvian, russian }
 import ./model { Form }
+import ./plurals
 
 fn shown(rules: Str, count: SampleCount, search: Search = Search {}) -> Text {
-  lines = samples(Rules(rules), count, search).map(found => {
+  lines = plurals.samples(Rules(rules), count, search).map(found => {
     "{found.category.name}: {(found.integers + found.decimals).map(sample => "{sample}").join(" ")}"
   })
 
@@ -48,14 +49,21 @@ test "a search that's too long fails, and doesn't return a part of the list" {
   expect shown(english, 1, Search { ..search, max_decimals: 1 << 50 }) fails TooComplex { .. }
 }
 
-// The model's spans end at 20 and its remainders repeat every 30, so a category's first two samples
-// of each kind are below 81.
-test "the samples are those that trying every number finds" (seed: u64) {
+type FewSamples = Int where 1 <= it <= 6
+type FewDecimals = Size where it <= 2
+
+// The model's spans end at 20 and its remainders repeat every 30, so each 30 numbers after those
+// hold another sample of each kind, if there are any more.
+test "the samples are those that trying every number finds" (
+  seed: u64,
+  count: FewSamples,
+  max_decimals: FewDecimals,
+) {
   rules = model.drawn_rules(seed)
   var found = Map<(Form, Bool), List<Text>>()
-  for number in model.all_numbers(81, 2) {
+  for number in model.all_numbers(21 + 30 * count, max_decimals) {
     edit first = found.get_or_insert((model.form_of(rules, number), number.decimals > 0), [])
-    if first.size < 2 { first.push(number.show()) }
+    if first.size < count { first.push(number.show()) }
   }
 
   var lines = List<Text>()
@@ -64,5 +72,5 @@ test "the samples are those that trying every number finds" (seed: u64) {
     if not both.is_empty() { lines.push("{form.name}: {both.join(" ")}") }
   }
 
-  expect shown(model.rules_text(rules), 2, Search { max_decimals: 2 }) == lines.join("; ")
+  expect shown(model.rules_text(rules), count, Search { max_decimals }) == lines.join("; ")
 }
