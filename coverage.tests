@@ -1,3 +1,4 @@
+import random
 import ./budget { TooComplex }
 import ./languages { arabic, english, french, russian }
 import ./model { Form, ModelRule, Written }
@@ -29,6 +30,20 @@ test "exact numbers cover a category only if they're all that it has" {
   expect gaps(french, "=0, =1, many, *", Search { max_decimals: 0 }) == ""
 }
 
+test "a category is still missing after its first numbers have been named" {
+  expect gaps(russian, "=1, =21, =31, =41, few, many, *") == "one (51)"
+
+  named = List.filled_by(1001, at => "={at}").join(", ")
+  expect gaps(russian, "{named}, *") == "one (1001), few (1002), many (1005)"
+}
+
+test "a named number is tried even if it's negative, or has more decimals than the search" {
+  expect gaps(english, "=-1 *, one one, one *, * one, * *") == "=-1 one (-1 1)"
+  expect gaps(english, "* =-2, * one, one one, * *") == "one other (1 0), one =-2 (1 -2)"
+  expect gaps(english, "=0.50 *, one one, one *, * one, * *", Search { max_decimals: 0 })
+    == "=0.50 one (0.50 1)"
+}
+
 test "each combination of categories needs a variant" {
   expect gaps(english, "one one, one *, * one, * *") == ""
   expect gaps(english, "one *, * one, * *") == "one one (1 1)"
@@ -49,25 +64,62 @@ test "every number of an example counts against max_steps, so that memory is bou
   expect gaps(english, "* ".repeat(10), Search { max_steps: 800_000 }).count("(") == 1023
 }
 
-table Key     | text: Str | rank: Int {
-  anything    | "*"       | 0
-  zero        | "zero"    | 1
-  one         | "one"     | 1
-  other       | "other"   | 1
-  exactly_0   | "=0"      | 2
-  exactly_1   | "=1"      | 2
-  exactly_1_0 | "=1.0"    | 2
+table Key      | text: Str | rank: Int {
+  anything     | "*"       | 0
+  zero         | "zero"    | 1
+  one          | "one"     | 1
+  two          | "two"     | 1
+  few          | "few"     | 1
+  many         | "many"    | 1
+  other        | "other"   | 1
+  exactly_0    | "=0"      | 2
+  exactly_1    | "=1"      | 2
+  exactly_1_0  | "=1.0"    | 2
+  exactly_0_50 | "=0.50"   | 2
+  minus_1      | "=-1"     | 2
 }
 
-type Pairs = List<(Key, Key)> where it.size <= 8
+// Up to eight variants and the catch-all. They come from a seed so that "*" can be the commonest
+// key.
+fn drawn_variants(seed: u64, argument_count: Size) -> List<List<Key>> {
+  var rng = random.stream(seed, 1), variants = Set<List<Key>>()
+  for _ in 0..rng.between(0, 8) {
+    variants.add(List.filled_by(argument_count, _ => {
+      if rng.chance(0.3) { Key.anything } else { model.any_of(edit rng, Key.all) }
+    }))
+  }
+
+  variants.add(List.filled(argument_count, Key.anything))
+  variants.keys()
+}
+
+fn keys_text(keys: [Key]) -> Text { keys.map(key => key.text).join(" ") }
 
 // What a key can see of a number: its exact key if there's one, and its category.
 data Seen { exact: Text, form: Form }
 
-fn seen_as(rules: [ModelRule], number: Written) -> Seen {
-  exact = "={number.show()}"
-  is_named = Key.all.any(key => key.text == exact)
-  Seen { exact: if is_named { exact } else { "" }, form: model.form_of(rules, number) }
+// Returns a number for each way that the search's numbers can look to one argument's keys.
+fn kinds_of_number(rules: [ModelRule], keys: [Key]) -> Map<Seen, Count> {
+  var kinds = Map<Seen, Count>()
+  for number in model.all_numbers(81, 1) {
+    exact = "={number.show()}"
+    is_named = keys.any(key => key.text == exact)
+    seen = Seen { exact: if is_named { exact } else { "" }, form: model.form_of(rules, number) }
+    kinds[seen] = Count(number.show())
+  }
+
+  // These two are only searched if they're named.
+  if keys.has(:minus_1) {
+    form = model.form_of(rules, Written { whole: 1, decimals: 0, fraction: 0 })
+    kinds[Seen { exact: "=-1", form }] = Count("-1")
+  }
+
+  if keys.has(:exactly_0_50) {
+    form = model.form_of(rules, Written { whole: 0, decimals: 2, fraction: 50 })
+    kinds[Seen { exact: "=0.50", form }] = Count("0.50")
+  }
+
+  kinds
 }
 
 fn takes(key: Key, seen: Seen) -> Bool {
@@ -78,21 +130,19 @@ fn key_to_add(key: Key, seen: Seen) -> Str {
   if key == :anything { seen.form.name } else { key.text }
 }
 
-test "choices and gaps are those that trying every number finds" (seed: u64, drawn: Pairs) {
+test "choices and gaps are those that trying every number finds" (seed: u64) {
   rules = model.drawn_rules(seed)
-  pairs = Set.of(drawn + [(Key.anything, Key.anything)]).keys()
-  keys = pairs.map(((a, b)) => "{a.text} {b.text}")
-  translation = message_of(keys)
+  pairs = drawn_variants(seed, 2)
+  translation = message_of(pairs.map(keys => keys_text(keys)))
   parsed = Rules(model.rules_text(rules))
 
-  var kinds = Map<Seen, Count>()
-  for number in model.all_numbers(81, 1) { kinds[seen_as(rules, number)] = Count(number.show()) }
-
   var expected = Set<Text>()
-  for first, first_count in kinds {
-    for second, second_count in kinds {
-      fitting = pairs.filter(((a, b)) => takes(a, first) and takes(b, second))
-      (a, b) = fitting.max_by(((x, y)) => (x.rank, y.rank)) else panic("there's a catch-all")
+  second_kinds = kinds_of_number(rules, pairs.map(keys => keys[1]))
+  for first, first_count in kinds_of_number(rules, pairs.map(keys => keys[0])) {
+    for second, second_count in second_kinds {
+      fitting = pairs.filter(keys => takes(keys[0], first) and takes(keys[1], second))
+      best = fitting.max_by(keys => (keys[0].rank, keys[1].rank)) else panic("there's a catch-all")
+      (a, b) = (best[0], best[1])
       expect translation.choose(parsed, [first_count, second_count]) == "{a.text} {b.text}"
       if (a == :anything and first.form != :other) or (b == :anything and second.form != :other) {
         expected.add("{key_to_add(a, first)} {key_to_add(b, second)}")
@@ -104,15 +154,37 @@ test "choices and gaps are those that trying every number finds" (seed: u64, dra
   expect found.map(gap => gap.keys).sorted() == expected.keys().sorted()
 }
 
-type Triples = List<(Key, Key, Key)> where it.size <= 8
+type NamedCount = Size where it <= 120
+
+// Each 30 numbers from 21 on hold another of every category that has any more, so the model looks
+// far enough.
+test "a missing category's example is its first number that no key names" (
+  seed: u64,
+  named_count: NamedCount,
+) {
+  rules = model.drawn_rules(seed)
+  numbers = model.all_numbers(named_count + 51, 0)
+
+  var expected = List<Text>()
+  for form in Form.all {
+    if form == :other { continue }
+    first = numbers[named_count..].first_where(number => model.form_of(rules, number) == form)
+    if first is some(number) { expected.push("{form.name} ({number.show()})") }
+  }
+
+  keys = numbers[..named_count].map(number => "={number.show()}") + ["*"]
+  expect gaps(model.rules_text(rules), keys.join(", "), Search { max_decimals: 0 })
+    == expected.join(", ")
+}
+
+type ArgumentCount = Size where 1 <= it <= 4
 
 test "once the missing variants are added, their examples get them and none is missing" (
   seed: u64,
-  drawn: Triples,
+  argument_count: ArgumentCount,
 ) {
-  rules = model.drawn_rules(seed)
-  keys = Set.of(drawn.map(((a, b, c)) => "{a.text} {b.text} {c.text}") + ["* * *"]).keys()
-  parsed = Rules(model.rules_text(rules))
+  keys = drawn_variants(seed, argument_count).map(each_keys => keys_text(each_keys))
+  parsed = Rules(model.rules_text(model.drawn_rules(seed)))
   search = Search { max_decimals: 2 }
   found = plurals.missing_variants(message_of(keys), parsed, search)
 
