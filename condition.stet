@@ -1,6 +1,6 @@
 // The conditions that plural rules are made of, and whether a number meets one.
 
-import ./number { Digit, Number }
+import ./number { Digit, Number, value_of }
 
 // What a rule can ask about a number. None of them depends on its sign.
 pub table Operand  | letter: Str {
@@ -133,13 +133,6 @@ spec fn operand_value(number: Number, operand: Operand) -> Int {
 
 spec fn reduced(value: Int, modulus: Modulus?) -> Int {
   if modulus is some(divisor) { value % divisor } else { value }
-}
-
-spec fn value_of(digits: [Digit]) -> Int {
-  claim result >= 0
-
-  last = digits.last() else return 0
-  value_of(digits[..digits.size - 1]) * 10 + last
 }
 
 // How many digits are left once the zeros at the end are dropped.

@@ -62,3 +62,8 @@ test "every written digit is kept" (first: Int, more: List<Digit>, fraction: Lis
   expect reprinted(text) == text
   expect reprinted("{text}-{text}") == "{text}–{text}"
 }
+
+test "a range keeps both of its ends, with any mark" (start: Number, end: Number) {
+  mark = each("..", "–", "-")
+  expect Count("{start}{mark}{end}") == :range(start, end)
+}
