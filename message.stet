@@ -1,6 +1,8 @@
 // A message's variants, and the choice among them.
 
-import ./number { Count, Number }
+part proofs/message
+
+import ./number { Count, Number, is_number, spells, text_spells_one_number }
 import ./rules { Category, Rules }
 
 // What a variant asks of one argument.
@@ -41,13 +43,24 @@ InvalidMessage is Shown {
 // Makes a message from pairs of keys and a wording, such as ("=0 few", "..."). There's a key for
 // each argument, which is an exact number, a category or "*". One variant has to have only "*".
 pub fn Message.new(variants: [(Str, Str)]) -> Message fails InvalidMessage {
+  claim succeeds == is_well_formed(variants)
   claim if succeeds {
-    result.variants.size == variants.size
-      and every at, given in variants { result.variants[at].wording == given.1 }
+    result.variants.size == variants.size and every at, given in variants {
+      spells_keys(given.0, result.variants[at].selectors) and result.variants[at].wording == given.1
+    }
   }
 
   var parsed = List<Variant>(), seen = Set<List<Selector>>()
-  for (keys, wording) in variants {
+  for at, (keys, wording) in variants {
+    invariant parsed.size == at and every done in 0..at {
+      spells_keys(variants[done].0, parsed[done].selectors)
+        and parsed[done].wording == variants[done].1
+    }
+
+    invariant every selectors: List<Selector> {
+      seen.has(selectors) == any variant in parsed { variant.selectors == selectors }
+    }
+
     selectors = parse_keys(keys)
     if parsed.first() is some(first) and first.selectors.size != selectors.size {
       fail :wrong_key_count(keys)
@@ -59,6 +72,7 @@ pub fn Message.new(variants: [(Str, Str)]) -> Message fails InvalidMessage {
   }
 
   catch_all = parsed.first_where(is_catch_all) else fail :no_catch_all
+  proof read_variants_are_well_formed(variants, parsed, catch_all)
   Message { argument_count: catch_all.selectors.size, variants: parsed }
 }
 
@@ -67,12 +81,18 @@ fn is_catch_all(variant: Variant) -> Bool {
 }
 
 fn parse_keys(keys: Str) -> List<Selector> fails InvalidMessage {
+  claim succeeds == every key in keys.bytes.word_list() { is_key(key) }
+  claim if succeeds { spells_keys(keys, result) }
+
   var selectors = List<Selector>()
   for key in keys.words() { selectors.push(parse_key(key) else fail :unknown_key(key)) }
   selectors
 }
 
 fn parse_key(key: Str) -> Selector? {
+  claim (result is not none) == is_key(key)
+  claim if result is some(selector) { spells_key(key, selector) }
+
   if key == "*" { return :anything }
   if Category.from_name(key) is some(category) { return :category(category) }
   :exact(try number.parse(key.trim_prefix("=")))
@@ -183,6 +203,50 @@ table specificity(selector: Selector) -> Int {
   :anything    => 0
 }
 
+// What the text of a message's keys means. Only claims use these.
+
+// The variants have valid keys and as many as each other, one is a catch-all, and no two mean the
+// same.
+spec fn is_well_formed(variants: [(Str, Str)]) -> Bool {
+  (every given in variants {
+    keys = given.0.bytes.word_list()
+    keys.size == variants[0].0.bytes.word_list().size and every key in keys { is_key(key) }
+  })
+    and (any given in variants {
+      every key in given.0.bytes.word_list() { key == "*" }
+    })
+    and every i in 0..variants.size {
+      every j in 0..i { not mean_the_same(variants[i].0, variants[j].0) }
+    }
+}
+
+spec fn mean_the_same(keys: [u8], other_keys: [u8]) -> Bool {
+  any selectors: List<Selector> {
+    spells_keys(keys, selectors) and spells_keys(other_keys, selectors)
+  }
+}
+
+spec fn is_key(key: [u8]) -> Bool {
+  key == "*" or (any category: Category { key == category.name }) or is_number(without_equals(key))
+}
+
+internal spec fn spells_keys(keys: [u8], selectors: [Selector]) -> Bool {
+  words = keys.word_list()
+  words.size == selectors.size and every at, word in words { spells_key(word, selectors[at]) }
+}
+
+internal spec fn spells_key(key: [u8], selector: Selector) -> Bool {
+  match selector {
+    :exact(number) => spells(without_equals(key), number)
+    :category(category) => key == category.name
+    :anything => key == "*"
+  }
+}
+
+spec fn without_equals(key: [u8]) -> [u8] {
+  if key.first() is some('=') { key[1..] } else { key }
+}
+
 // What the right choice is, in the spec's words. Only claims use these.
 
 // The variant fits, and beats every other that does. Their order in the message plays no part.
@@ -227,8 +291,4 @@ spec fn names_exactly(variant: Variant, counts: [Count]) -> Bool {
   variant.selectors.size == counts.size and every at, count in counts {
     count is :number(number) and variant.selectors[at] == :exact(number)
   }
-}
-
-proof fn beats_in_turn(first: Variant, second: Variant, third: Variant) {
-  claim if beats(first, second) and ties_or_beats(second, third) { beats(first, third) }
 }
