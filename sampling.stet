@@ -153,6 +153,8 @@ fn fraction_classes(relations: [Relation], zeros: Size, edit budget: Budget) -> 
 
 // Asks of a multiple of `scale` what the relation asks of the multiplier.
 fn scaled_question(relation: Relation, scale: Nat) -> Question {
+  proved require scale.value() > 0
+
   Question {
     modulus: relation.modulus.map(modulus => scale.mul(Nat.from_u64(u64(modulus)))),
     intervals: relation.spans.map(span => Interval {
@@ -162,7 +164,11 @@ fn scaled_question(relation: Relation, scale: Nat) -> Question {
   }
 }
 
-fn power_of_ten(exponent: Size) -> Nat { Nat.from_u64(10).pow(exponent) }
+fn power_of_ten(exponent: Size) -> Nat {
+  claim result.value() == big.power(10, exponent) > 0
+
+  Nat.from_u64(10).pow(exponent)
+}
 
 fn written(whole: Nat, fraction: Nat, decimals: Size) -> Number {
   text = if decimals == 0 {
