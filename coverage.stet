@@ -7,7 +7,7 @@ import ./budget { Budget, steps_to_keep }
 import ./message { Message }
 import ./number { Count, Number }
 import ./rules { Category, Rules }
-import ./sampling { Search }
+import ./sampling { Kind, Search }
 
 // A variant to add, with keys as Message.new reads them, and numbers that need it.
 pub data MissingVariant { keys: Text, example: List<Count> }
@@ -81,18 +81,17 @@ fn numbers_to_try(
 
   named = List.filled_by(message.argument_count, at => exact_numbers(message, at))
   most_named = named.map(numbers => numbers.size).max() else return []
-  samples = sampling.first_numbers(rules, most_named + 1, max_decimals, edit budget)
+  kept = sampling.first_numbers(rules, most_named + 1, max_decimals, edit budget)
 
   var choices = List<List<Number>>()
   for exact in named {
     var numbers = List<Number>()
     for category in Category.all {
-      for sample in samples {
-        budget.spend_on_rules(rules)
-        if rules.number_category(sample) != category or exact.has(sample) { continue }
-        numbers.push(sample)
-        break
-      }
+      budget.spend(exact.size + 1)
+      first = kept.first_outside(exact, Kind { category, has_fraction: false })
+        else kept.first_outside(exact, Kind { category, has_fraction: true })
+
+      if first is some(number) { numbers.push(number) }
     }
 
     choices.push(numbers + exact.keys())

@@ -7,7 +7,7 @@
 import big { Nat }
 import ./budget { Budget, steps_to_keep }
 import ./classes { Class, Interval, Question, is_less }
-import ./condition { Natural, Relation }
+import ./condition { Relation }
 import ./number { Count, Number }
 import ./rules { Category, Rules }
 
@@ -36,16 +36,12 @@ internal fn samples(rules: Rules, count: SampleCount, search: Search) -> List<Sa
   }
 
   var budget = Budget(search.max_steps), all = List<Samples>()
-  numbers = first_numbers(rules, count, search.max_decimals, edit budget)
+  kept = first_numbers(rules, count, search.max_decimals, edit budget)
   for category in Category.all {
-    var found = Samples { category, integers: [], decimals: [] }
-    for number in numbers {
-      if rules.number_category(number) != category { continue }
-      if number.fraction.is_empty() {
-        if found.integers.size < count { found.integers.push(:number(number)) }
-      } else {
-        if found.decimals.size < count { found.decimals.push(:number(number)) }
-      }
+    found = Samples {
+      category,
+      integers: kept.counts_of(Kind { category, has_fraction: false }),
+      decimals: kept.counts_of(Kind { category, has_fraction: true }),
     }
 
     if found.integers.size + found.decimals.size > 0 { all.push(found) }
@@ -54,52 +50,100 @@ internal fn samples(rules: Rules, count: SampleCount, search: Search) -> List<Sa
   all
 }
 
-// Returns numbers in order of their count of decimals and then their value. Among them are each
-// category's first `count` integers and first `count` decimals, or as many as it has.
+// A category's integers and its decimals are counted apart.
+internal data Kind { category: Category, has_fraction: Bool }
+
+internal fn kind_of(rules: Rules, number: Number) -> Kind {
+  Kind { category: rules.number_category(number), has_fraction: not number.fraction.is_empty() }
+}
+
+// The numbers that a search has kept so far, up to `count` of each kind.
+internal type Kept { internal readonly count: SampleCount, numbers: Map<Kind, Set<Number>> }
+
+// Returns them in the order that they were kept.
+fn Kept.counts_of(self, kind: Kind) -> List<Count> {
+  claim result.size == @of(kind).size
+    and every at, number in @of(kind) { result[at] == :number(number) }
+
+  (@numbers.get(kind) else return []).map(number => Count.number(number))
+}
+
+internal fn Kept.first_outside(self, excluded: Set<Number>, kind: Kind) -> Number? {
+  for number in try @numbers.get(kind) {
+    if not excluded.has(number) { return number }
+  }
+
+  none
+}
+
+fn Kept.room_for(self, kind: Kind) -> Int { @count - (@numbers.get(kind)?.size else 0) }
+
+// Keeps these numbers in order, as far as there's room.
+fn Kept.add_all(edit self, rules: Rules, take numbers: List<Number>) {
+  claim if (old self).follows(rules) { @follows(rules) }
+
+  for number in take numbers {
+    invariant if (old self).follows(rules) { @follows(rules) }
+
+    kind = kind_of(rules, number)
+    if @room_for(kind) > 0 { @numbers.get_or_insert(kind, Set()).add(number) }
+  }
+}
+
+// Returns the first `count` numbers of each kind, or as many as it has, in order of their count of
+// decimals and then their value.
 internal fn first_numbers(
   rules: Rules,
   count: SampleCount,
   max_decimals: Size,
   edit budget: Budget,
-) -> List<Number> {
+) -> Kept {
+  claim if succeeds { result.follows(rules) }
+
   relations = rules.list.flat_map(rule => rule.condition.alternatives.flat_map(all => all))
   wholes = classes.split_by(relations.filter_map(whole_question), edit budget)
 
-  var fractions: List<Class> = [classes.only_zero()], numbers = List<Number>()
-  var taken = Map<(Category, Bool), Natural>()
+  var fractions: List<Class> = [classes.only_zero()], kept = Kept { count, numbers: Map() }
   for decimals in 0..=max_decimals {
+    invariant kept.follows(rules)
+
     if decimals > 0 {
       fractions.append(fraction_classes(relations, decimals - 1, edit budget))
     }
 
-    end = power_of_ten(decimals)
+    var level = candidates(rules, wholes, fractions, decimals, kept, edit budget)
+    level.sort_by(number => (number.whole.size, number.whole[..], number.fraction[..]))
+    kept.add_all(rules, level)
+  }
 
-    var level = List<(Number, Category)>()
-    for fraction in fractions {
-      if not is_less(fraction.first, end) { continue }
-      for whole in wholes {
-        budget.spend(decimals)
-        budget.spend_on_rules(rules)
-        category = rules.number_category(written(whole.first, fraction.first, decimals))
-        wanted = count - (taken.get((category, decimals > 0)) else 0)
-        if wanted <= 0 { continue }
-        for number in first_pairs(whole, fraction, decimals, wanted, edit budget) {
-          budget.spend_on_rules(rules)
-          level.push((number, category))
-        }
-      }
-    }
+  kept
+}
 
-    level.sort_by(((number, _)) => (number.whole.size, number.whole[..], number.fraction[..]))
-    for (number, category) in take level {
-      edit so_far = taken.get_or_insert((category, decimals > 0), 0)
-      if so_far >= count { continue }
-      so_far += 1
-      numbers.push(number)
+// Returns numbers with this many decimals. Each pair of classes gives as many as there's room for.
+fn candidates(
+  rules: Rules,
+  wholes: [Class],
+  fractions: [Class],
+  decimals: Size,
+  kept: Kept,
+  edit budget: Budget,
+) -> List<Number> {
+  end = power_of_ten(decimals)
+  var level = List<Number>()
+  for fraction in fractions {
+    if not is_less(fraction.first, end) { continue }
+    for whole in wholes {
+      budget.spend(decimals)
+      budget.spend_on_rules(rules)
+      wanted = kept.room_for(kind_of(rules, written(whole.first, fraction.first, decimals)))
+      if wanted <= 0 { continue }
+      numbers = first_pairs(whole, fraction, decimals, wanted, edit budget)
+      for _ in numbers { budget.spend_on_rules(rules) }
+      level.append(numbers)
     }
   }
 
-  numbers
+  level
 }
 
 // Returns the smallest numbers, up to `count` of them, whose two parts are from these classes.
@@ -178,4 +222,17 @@ fn written(whole: Nat, fraction: Nat, decimals: Size) -> Number {
   }
 
   number.parse(text) else panic("digits make a number")
+}
+
+// What the search has to find. Only claims use these.
+
+internal spec fn Kept.of(self, kind: Kind) -> [Number] {
+  if @numbers.get(kind) is some(numbers) { numbers.keys() } else { [] }
+}
+
+// Each number is kept under its own kind.
+internal spec fn Kept.follows(self, rules: Rules) -> Bool {
+  every kind: Kind {
+    every number in @of(kind) { kind_of(rules, number) == kind }
+  }
 }
