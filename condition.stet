@@ -1,5 +1,7 @@
 // The conditions that plural rules are made of, and whether a number meets one.
 
+part proofs/condition
+
 import ./number { Digit, Number, value_of }
 
 // What a rule can ask about a number. None of them depends on its sign.

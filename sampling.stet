@@ -4,10 +4,12 @@
 // the fraction is zero. So each part is sorted into classes by itself, and all the numbers made
 // from one class of each are in the same category. Trying each pair of classes then misses nothing.
 
+part proofs/sampling
+
 import big { Nat }
 import ./budget { Budget, steps_to_keep }
-import ./classes { Class, Interval, Question, is_less }
-import ./condition { Relation }
+import ./classes { Class, Interval, Question, Whole, is_less, leave_none_out }
+import ./condition { Relation, trailing_zeros, trimmed }
 import ./number { Count, Number }
 import ./rules { Category, Rules }
 
@@ -101,7 +103,7 @@ internal fn first_numbers(
   claim if succeeds { result.follows(rules) }
 
   relations = rules.list.flat_map(rule => rule.condition.alternatives.flat_map(all => all))
-  wholes = classes.split_by(relations.filter_map(whole_question), edit budget)
+  wholes = whole_classes(relations, edit budget)
 
   var fractions: List<Class> = [classes.only_zero()], kept = Kept { count, numbers: Map() }
   for decimals in 0..=max_decimals {
@@ -168,6 +170,21 @@ fn first_pairs(
   numbers
 }
 
+fn whole_classes(relations: [Relation], edit budget: Budget) -> List<Class> {
+  claim if succeeds {
+    leave_none_out(result) and every class in result { is_whole_class(class, relations) }
+  }
+
+  questions = relations.filter_map(whole_question)
+  spec asked = questions
+  all = classes.split_by(questions, edit budget)
+  prove every class in all { is_whole_class(class, relations) } by {
+    answers_make_whole_class(class, relations, asked)
+  }
+
+  all
+}
+
 fn whole_question(relation: Relation) -> Question? {
   match relation.operand {
     :absolute_value | :whole => scaled_question(relation, power_of_ten(0))
@@ -178,12 +195,21 @@ fn whole_question(relation: Relation) -> Question? {
 // Returns the classes of the values of f that end in exactly this many zeros. For those, f is t
 // times a fixed power of ten, so a question about t can be asked of f, and w follows from v.
 fn fraction_classes(relations: [Relation], zeros: Size, edit budget: Budget) -> List<Class> {
+  claim if succeeds {
+    every class in result { is_fraction_class(class, relations) }
+  }
+
+  claim if succeeds {
+    every n: Whole {
+      if ends_in_zeros(n.value, zeros) {
+        any class in result { class.has(n.value) }
+      }
+    }
+  }
+
   scale = power_of_ten(zeros)
-  var questions = relations.filter_map(relation => match relation.operand {
-    :fraction => some(scaled_question(relation, power_of_ten(0)))
-    :trimmed_fraction => some(scaled_question(relation, scale))
-    :absolute_value | :whole | :decimals | :trimmed_decimals | :exponent => none
-  })
+  var questions = relations.filter_map(relation => fraction_question(relation, scale))
+  prove every relation in relations { is_asked(relation, questions, scale.value()) }
 
   last_digits = List.filled_by(9, at => scale.mul(Nat.from_u64(u64(at + 1))))
   has_those_zeros = Question {
@@ -191,13 +217,48 @@ fn fraction_classes(relations: [Relation], zeros: Size, edit budget: Budget) -> 
     intervals: last_digits.map(value => Interval { low: value, high: value }),
   }
 
+  prove asks_for_zeros(has_those_zeros, zeros)
+  prove every n: Whole {
+    has_those_zeros.holds_for(n.value) == ends_in_zeros(n.value, zeros)
+  } by {
+    question_finds_zeros(has_those_zeros, zeros, n.value)
+  }
+
   questions.push(has_those_zeros)
-  classes.split_by(questions, edit budget).filter(class => has_those_zeros.answer_for(class.first))
+  spec asked = questions
+  all = classes.split_by(questions, edit budget)
+  prove every class in all { class.agrees_on(has_those_zeros) }
+  prove every relation in relations { is_asked(relation, asked, scale.value()) }
+  prove every class in all {
+    if has_those_zeros.holds_for(class.first.value()) { is_fraction_class(class, relations) }
+  } by {
+    answers_make_fraction_class(class, relations, asked, zeros)
+  }
+
+  all.filter(class => has_those_zeros.answer_for(class.first))
+}
+
+fn fraction_question(relation: Relation, scale: Nat) -> Question? {
+  proved require scale.value() > 0
+  claim if relation.operand == :fraction {
+    result is some(question) and asks(question, relation, 1)
+  }
+
+  claim if relation.operand == :trimmed_fraction {
+    result is some(question) and asks(question, relation, scale.value())
+  }
+
+  match relation.operand {
+    :fraction => scaled_question(relation, power_of_ten(0))
+    :trimmed_fraction => scaled_question(relation, scale)
+    :absolute_value | :whole | :decimals | :trimmed_decimals | :exponent => none
+  }
 }
 
 // Asks of a multiple of `scale` what the relation asks of the multiplier.
 fn scaled_question(relation: Relation, scale: Nat) -> Question {
   proved require scale.value() > 0
+  claim asks(result, relation, scale.value())
 
   Question {
     modulus: relation.modulus.map(modulus => scale.mul(Nat.from_u64(u64(modulus)))),
