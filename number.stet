@@ -165,7 +165,7 @@ spec fn without_sign(text: [u8]) -> [u8] {
   if text.first() is some('-' | '+') { text[1..] } else { text }
 }
 
-spec fn is_digits(text: [u8]) -> Bool {
+internal spec fn is_digits(text: [u8]) -> Bool {
   text.size > 0 and every byte in text { '0' <= byte <= '9' }
 }
 

@@ -9,8 +9,13 @@ part proofs/sampling
 import big { Nat }
 import ./budget { Budget, steps_to_keep }
 import ./classes { Class, Interval, Question, Whole, is_less, leave_none_out }
-import ./condition { Relation, trailing_zeros, trimmed }
-import ./number { Count, Number }
+import ./condition {
+  Relation, alike_numbers_meet_the_same, meets, trailing_zeros, trimmed, trimming_follows_value,
+}
+import ./number {
+  Count, Digit, Number, equal_values_have_equal_digits, is_digits, parts_are_read_apart, spells,
+  value_of,
+}
 import ./rules { Category, Rules }
 
 // Which numbers a search covers, and how long it may take. The whole part can be of any size.
@@ -156,15 +161,51 @@ fn first_pairs(
   count: Int,
   edit budget: Budget,
 ) -> List<Number> {
+  proved require count > 0
+  claim if succeeds {
+    result.all_distinct(number => number)
+      and every number in result { is_in_pair(number, whole, fraction, decimals) }
+  }
+
+  claim if succeeds and result.size != count {
+    every number: Number {
+      if is_in_pair(number, whole, fraction, decimals) { result.has(number) }
+    }
+  }
+
   fractions = fraction.members(count, power_of_ten(decimals), edit budget)
+  wholes = whole.members(count, none, edit budget)
   var numbers = List<Number>()
-  for whole_part in whole.members(count, none, edit budget) {
-    for fraction_part in fractions {
+  for row, whole_part in wholes {
+    invariant numbers.size <= count and fills_grid(numbers, wholes, fractions, decimals, row, 0)
+
+    for column, fraction_part in fractions {
+      invariant numbers.size <= count
+        and fills_grid(numbers, wholes, fractions, decimals, row, column)
+
       if numbers.size == count { return numbers }
       budget.spend(decimals)
       budget.spend(steps_to_keep)
       numbers.push(written(whole_part, fraction_part, decimals))
     }
+  }
+
+  prove every number: Number {
+    if numbers.size != count and is_in_pair(number, whole, fraction, decimals) {
+      numbers.has(number)
+    }
+  } by {
+    digits_are_below_power(number.fraction)
+    parts = (Whole { value: value_of(number.whole) }, Whole { value: value_of(number.fraction) })
+    prove whole.has(parts.0.value) and fraction.has(parts.1.value)
+    prove fractions.size > 0 and wholes.size > 0
+    prove any part in wholes { part.value() == value_of(number.whole) }
+    prove any part in fractions { part.value() == value_of(number.fraction) }
+    prove any other in numbers {
+      has_parts(other, value_of(number.whole), value_of(number.fraction))
+    }
+
+    parts_make_one_number(numbers, number, decimals)
   }
 
   numbers
@@ -276,13 +317,19 @@ fn power_of_ten(exponent: Size) -> Nat {
 }
 
 fn written(whole: Nat, fraction: Nat, decimals: Size) -> Number {
+  proved require fraction.value() < big.power(10, decimals)
+  claim is_at_level(result, decimals)
+  claim value_of(result.whole) == whole.value() and value_of(result.fraction) == fraction.value()
+
   text = if decimals == 0 {
     whole.decimal()
   } else {
     "{whole.decimal()}.{fraction.decimal().pad_start(decimals, '0')}"
   }
 
-  number.parse(text) else panic("digits make a number")
+  parsed = number.parse(text) else panic("digits make a number")
+  proof written_parts_read_back(text, whole.value(), fraction.value(), decimals, parsed)
+  parsed
 }
 
 // What the search has to find. Only claims use these.

@@ -43,3 +43,18 @@ internal proof fn text_spells_one_number(text: [u8], a: Number, b: Number) {
 
   equal_values_have_equal_digits(a.whole, b.whole)
 }
+
+// What a number holds if its text has no sign.
+internal proof fn parts_are_read_apart(text: [u8], whole: [u8], fraction: [u8], number: Number) {
+  require is_digits(whole), spells(text, number)
+  require text == if fraction.is_empty() { whole } else { whole + "." + fraction }
+  claim not number.is_negative and value_of(number.whole) == value_of_digits(whole, 10)
+  claim number.fraction.size == fraction.size
+    and value_of(number.fraction) == value_of_digits(fraction, 10)
+
+  prove without_sign(text) == text
+  prove text.find('.') == if fraction.is_empty() { none } else { some(whole.size) }
+  prove shows(fraction, number.fraction)
+
+  digits_have_value(fraction, number.fraction)
+}

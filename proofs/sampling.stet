@@ -179,3 +179,114 @@ proof fn answers_make_fraction_class(
     }
   }
 }
+
+// Numbers and their two parts
+
+spec fn is_at_level(number: Number, decimals: Int) -> Bool {
+  not number.is_negative and number.fraction.size == decimals
+}
+
+spec fn has_parts(number: Number, whole: Int, fraction: Int) -> Bool {
+  value_of(number.whole) == whole and value_of(number.fraction) == fraction
+}
+
+spec fn is_in_pair(number: Number, whole: Class, fraction: Class, decimals: Int) -> Bool {
+  is_at_level(number, decimals)
+    and whole.has(value_of(number.whole))
+    and fraction.has(value_of(number.fraction))
+}
+
+proof fn digits_are_below_power(digits: [Digit]) {
+  claim value_of(digits) < big.power(10, digits.size)
+
+  if digits.size > 0 { digits_are_below_power(digits[..digits.size - 1]) }
+}
+
+proof fn parts_make_one_number(numbers: [Number], number: Number, decimals: Int) {
+  require is_at_level(number, decimals), every other in numbers { is_at_level(other, decimals) }
+  claim every other in numbers {
+    if has_parts(other, value_of(number.whole), value_of(number.fraction)) { other == number }
+  } by {
+    equal_values_have_equal_digits(other.whole, number.whole)
+    equal_values_have_equal_digits(other.fraction, number.fraction)
+  }
+}
+
+proof fn prints_as_digits(n: Int, width: Int) {
+  require n >= 0
+  claim is_digits(decimal(n)) and value_of_digits(decimal(n), 10) == n
+  claim if width > 0 and n < big.power(10, width) { decimal(n).size <= width }
+
+  decimal_back(n)
+  if n >= 10 { prints_as_digits(n / 10, width - 1) }
+}
+
+proof fn each_digit_is_a_char(text: [u8]) {
+  require every byte in text { '0' <= byte <= '9' }
+  claim text.char_count() == text.size
+
+  if text.size > 0 { each_digit_is_a_char(text[..text.size - 1]) }
+}
+
+proof fn padding_adds_nothing(text: [u8], zeros: Int) {
+  require zeros >= 0
+  claim value_of_digits(repeated_byte('0', zeros) + text, 10) == value_of_digits(text, 10)
+}
+
+proof fn written_parts_read_back(
+  text: [u8],
+  whole: Int,
+  fraction: Int,
+  decimals: Int,
+  number: Number,
+) {
+  require whole >= 0, decimals >= 0, 0 <= fraction < big.power(10, decimals), spells(text, number)
+  require text
+    == if decimals == 0 {
+      decimal(whole)
+    } else {
+      decimal(whole) + "." + decimal(fraction).pad_start(decimals, '0')
+    }
+
+  claim is_at_level(number, decimals) and has_parts(number, whole, fraction)
+
+  prints_as_digits(whole, 0)
+  prints_as_digits(fraction, decimals)
+  if decimals == 0 {
+    parts_are_read_apart(text, decimal(whole), [], number)
+  } else {
+    each_digit_is_a_char(decimal(fraction))
+    padding_adds_nothing(decimal(fraction), decimals - decimal(fraction).size)
+    parts_are_read_apart(text, decimal(whole), decimal(fraction).pad_start(decimals, '0'), number)
+  }
+}
+
+// The numbers are the cells of a grid, with a row for each whole part and a column for each
+// fraction, as far as this row and column.
+spec fn fills_grid(
+  numbers: [Number],
+  wholes: [Nat],
+  fractions: [Nat],
+  decimals: Int,
+  row: Int,
+  column: Int,
+) -> Bool {
+  numbers.all_distinct(number => number)
+    and numbers.size >= column
+    and (if row > 0 and fractions.size > 0 { numbers.size >= max(row, fractions.size) + column })
+    and (every number in numbers {
+      is_at_level(number, decimals) and any i, whole in wholes {
+        any j, fraction in fractions {
+          (i < row or (i == row and j < column))
+            and has_parts(number, whole.value(), fraction.value())
+        }
+      }
+    })
+    and every i, whole in wholes {
+      every j, fraction in fractions {
+        if i < row or (i == row and j < column) {
+          any number in numbers { has_parts(number, whole.value(), fraction.value()) }
+        }
+      }
+    }
+}
