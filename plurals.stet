@@ -8,7 +8,7 @@ import ./coverage
 import ./message as variants
 import ./number
 import ./rules as plural_rules
-import ./sampling
+import ./sampling { is_searched }
 
 // Rules, messages and numbers may all come from outside, and none of them should cause a crash.
 must only panic explicitly
@@ -35,6 +35,18 @@ pub type MissingVariant = coverage.MissingVariant
 // category is left out only if none of the numbers that `search` covers is in it.
 pub fn samples(rules: Rules, count: SampleCount = 5, search: Search = Search {}) -> List<Samples>
     fails TooComplex {
+  claim if succeeds {
+    every found in result { found.are_right(rules, count, search) }
+  }
+
+  claim if succeeds {
+    every number: Number {
+      if is_searched(number, search.max_decimals) {
+        any found in result { found.account_for(number, rules, count) }
+      }
+    }
+  }
+
   sampling.samples(rules, count, search)
 }
 

@@ -36,21 +36,34 @@ pub type SampleCount = Int where it >= 1
 // Returns samples for each category that has any, in the order of Category.all.
 internal fn samples(rules: Rules, count: SampleCount, search: Search) -> List<Samples> {
   claim if succeeds {
-    every found in result {
-      (every sample in found.integers { rules.category(sample) == found.category })
-        and every sample in found.decimals { rules.category(sample) == found.category }
+    every found in result { found.are_right(rules, count, search) }
+  }
+
+  claim if succeeds {
+    every number: Number {
+      if is_searched(number, search.max_decimals) {
+        any found in result { found.account_for(number, rules, count) }
+      }
     }
   }
 
   var budget = Budget(search.max_steps), all = List<Samples>()
   kept = first_numbers(rules, count, search.max_decimals, edit budget)
-  for category in Category.all {
+  for at, category in Category.all {
+    invariant every found in all { found.are_right(rules, count, search) }
+    invariant every number: Number {
+      if is_searched(number, search.max_decimals) and Int(rules.number_category(number)) < at {
+        any found in all { found.account_for(number, rules, count) }
+      }
+    }
+
     found = Samples {
       category,
       integers: kept.counts_of(Kind { category, has_fraction: false }),
       decimals: kept.counts_of(Kind { category, has_fraction: true }),
     }
 
+    proof kept_numbers_are_samples(kept, found, rules, search)
     if found.integers.size + found.decimals.size > 0 { all.push(found) }
   }
 
@@ -66,6 +79,7 @@ internal fn kind_of(rules: Rules, number: Number) -> Kind {
 
 // The numbers that a search has kept so far, up to `count` of each kind.
 internal type Kept { internal readonly count: SampleCount, numbers: Map<Kind, Set<Number>> }
+  claim every _, kept in @numbers { kept.size <= @count }
 
 // Returns them in the order that they were kept.
 fn Kept.counts_of(self, kind: Kind) -> List<Count> {
@@ -83,18 +97,36 @@ internal fn Kept.first_outside(self, excluded: Set<Number>, kind: Kind) -> Numbe
   none
 }
 
-fn Kept.room_for(self, kind: Kind) -> Int { @count - (@numbers.get(kind)?.size else 0) }
+fn Kept.room_for(self, kind: Kind) -> Int {
+  claim result == @count - @of(kind).size
+
+  @count - (@numbers.get(kind)?.size else 0)
+}
 
 // Keeps these numbers in order, as far as there's room.
 fn Kept.add_all(edit self, rules: Rules, take numbers: List<Number>) {
-  claim if (old self).follows(rules) { @follows(rules) }
+  claim @adds_to(old self, old numbers, rules)
 
-  for number in take numbers {
-    invariant if (old self).follows(rules) { @follows(rules) }
+  for at, number in take numbers {
+    invariant @adds_to(old self, (old numbers)[..at], rules)
 
-    kind = kind_of(rules, number)
-    if @room_for(kind) > 0 { @numbers.get_or_insert(kind, Set()).add(number) }
+    @add(kind_of(rules, number), number)
   }
+}
+
+fn Kept.add(edit self, kind: Kind, take number: Number) {
+  spec before = (old self).of(kind)
+  claim @count == old @count
+  claim @of(kind)
+    == if before.size < @count and not before.has(old number) {
+      before + [old number]
+    } else {
+      before
+    }
+
+  claim every other: Kind { other == kind or @of(other) == (old self).of(other) }
+
+  if @room_for(kind) > 0 { @numbers.get_or_insert(kind, Set()).add(number) }
 }
 
 // Returns the first `count` numbers of each kind, or as many as it has, in order of their count of
@@ -105,25 +137,48 @@ internal fn first_numbers(
   max_decimals: Size,
   edit budget: Budget,
 ) -> Kept {
-  claim if succeeds { result.follows(rules) }
+  claim if succeeds {
+    result.count == count and result.is_complete(rules, max_decimals)
+  }
 
-  relations = rules.list.flat_map(rule => rule.condition.alternatives.flat_map(all => all))
+  relations = relations_of(rules)
   wholes = whole_classes(relations, edit budget)
 
   var fractions: List<Class> = [classes.only_zero()], kept = Kept { count, numbers: Map() }
   for decimals in 0..=max_decimals {
-    invariant kept.follows(rules)
+    invariant kept.count == count and kept.is_complete(rules, decimals - 1)
+    invariant every class in fractions { is_fraction_class(class, relations) }
+    invariant has_fractions(fractions, max(decimals - 1, 0))
 
     if decimals > 0 {
       fractions.append(fraction_classes(relations, decimals - 1, edit budget))
     }
 
+    prove has_fractions(fractions, decimals)
+    prove every whole in wholes {
+      every fraction in fractions { is_of_one_kind(whole, fraction, rules) }
+    } by {
+      a_pair_is_of_one_kind(whole, fraction, relations, rules)
+    }
+
     var level = candidates(rules, wholes, fractions, decimals, kept, edit budget)
+    spec before = kept
+    spec unsorted = level
     level.sort_by(number => (number.whole.size, number.whole[..], number.fraction[..]))
+    spec sorted = level
+    prove every number in unsorted { sorted.has(number) }
+    prove every number in sorted { unsorted.has(number) }
     kept.add_all(rules, level)
+    proof a_level_is_completed(before, kept, unsorted, rules, decimals)
   }
 
   kept
+}
+
+fn relations_of(rules: Rules) -> List<Relation> {
+  claim are_all_of(result, rules)
+
+  rules.list.flat_map(rule => rule.condition.alternatives.flat_map(all => all))
 }
 
 // Returns numbers with this many decimals. Each pair of classes gives as many as there's room for.
@@ -135,19 +190,54 @@ fn candidates(
   kept: Kept,
   edit budget: Budget,
 ) -> List<Number> {
+  proved require leave_none_out(wholes), has_fractions(fractions, decimals)
+  proved require every whole in wholes {
+    every fraction in fractions { is_of_one_kind(whole, fraction, rules) }
+  }
+
+  claim if succeeds {
+    every number in result { is_at_level(number, decimals) }
+  }
+
+  claim if succeeds {
+    every number: Number {
+      if is_at_level(number, decimals) { is_offered(number, result, kept, rules) }
+    }
+  }
+
   end = power_of_ten(decimals)
   var level = List<Number>()
-  for fraction in fractions {
-    if not is_less(fraction.first, end) { continue }
-    for whole in wholes {
+  for row, fraction in fractions {
+    invariant offers_pairs(level, kept, rules, wholes, fractions, decimals, row, 0)
+
+    if not is_less(fraction.first, end) {
+      proof long_fractions_have_no_numbers(fraction, decimals)
+      continue
+    }
+
+    for column, whole in wholes {
+      invariant offers_pairs(level, kept, rules, wholes, fractions, decimals, row, column)
+
       budget.spend(decimals)
       budget.spend_on_rules(rules)
-      wanted = kept.room_for(kind_of(rules, written(whole.first, fraction.first, decimals)))
+      kind = kind_of(rules, written(whole.first, fraction.first, decimals))
+      prove every number: Number {
+        if is_in_pair(number, whole, fraction, decimals) { kind_of(rules, number) == kind }
+      }
+
+      wanted = kept.room_for(kind)
       if wanted <= 0 { continue }
       numbers = first_pairs(whole, fraction, decimals, wanted, edit budget)
       for _ in numbers { budget.spend_on_rules(rules) }
+      proof offers_grow(level, numbers, kept, rules, kind)
       level.append(numbers)
     }
+  }
+
+  prove every number: Number {
+    if is_at_level(number, decimals) { is_offered(number, level, kept, rules) }
+  } by {
+    every_number_has_a_pair(number, wholes, fractions, decimals)
   }
 
   level
@@ -334,13 +424,66 @@ fn written(whole: Nat, fraction: Nat, decimals: Size) -> Number {
 
 // What the search has to find. Only claims use these.
 
+internal spec fn is_searched(number: Number, max_decimals: Int) -> Bool {
+  not number.is_negative and number.fraction.size <= max_decimals
+}
+
+// There's a sample, and each list has at most `count` different numbers that belong in it.
+internal spec fn Samples.are_right(self, rules: Rules, count: Int, search: Search) -> Bool {
+  @integers.size + @decimals.size > 0 and every has_fraction: Bool {
+    listed = @listed(has_fraction)
+    listed.size <= count and listed.all_distinct(sample => sample) and every sample in listed {
+      rules.category(sample) == @category
+        and sample is :number(number)
+        and is_searched(number, search.max_decimals)
+        and has_fraction == (number.fraction.size > 0)
+    }
+  }
+}
+
+// These are for the number's category, and it's among them unless its list is already full.
+internal spec fn Samples.account_for(self, number: Number, rules: Rules, count: Int) -> Bool {
+  listed = @listed(number.fraction.size > 0)
+  @category == rules.category(:number(number))
+    and (listed.has(:number(number)) or listed.size == count)
+}
+
+spec fn Samples.listed(self, has_fraction: Bool) -> [Count] {
+  if has_fraction { @decimals } else { @integers }
+}
+
 internal spec fn Kept.of(self, kind: Kind) -> [Number] {
+  claim result.size <= @count and result.all_distinct(number => number)
+
   if @numbers.get(kind) is some(numbers) { numbers.keys() } else { [] }
 }
 
-// Each number is kept under its own kind.
-internal spec fn Kept.follows(self, rules: Rules) -> Bool {
-  every kind: Kind {
-    every number in @of(kind) { kind_of(rules, number) == kind }
-  }
+// It has only numbers that are searched, each under its own kind, and it accounts for them all.
+internal spec fn Kept.is_complete(self, rules: Rules, max_decimals: Int) -> Bool {
+  (every kind: Kind {
+    every number in @of(kind) {
+      kind_of(rules, number) == kind and is_searched(number, max_decimals)
+    }
+  })
+    and every number: Number {
+      if is_searched(number, max_decimals) { @accounts_for(number, rules) }
+    }
+}
+
+internal spec fn Kept.accounts_for(self, number: Number, rules: Rules) -> Bool {
+  kept = @of(kind_of(rules, number))
+  kept.has(number) or kept.size == @count
+}
+
+// It has what it had before and some of these numbers, and it accounts for the rest of them.
+spec fn Kept.adds_to(self, before: Kept, numbers: [Number], rules: Rules) -> Bool {
+  @count == before.count
+    and (every number in numbers { @accounts_for(number, rules) })
+    and every kind: Kind {
+      before.of(kind).size <= @of(kind).size
+        and (every number in before.of(kind) { @of(kind).has(number) })
+        and every number in @of(kind) {
+          before.of(kind).has(number) or (numbers.has(number) and kind_of(rules, number) == kind)
+        }
+    }
 }

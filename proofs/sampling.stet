@@ -290,3 +290,213 @@ spec fn fills_grid(
       }
     }
 }
+
+// Pairs of classes
+
+spec fn are_all_of(all: [Relation], rules: Rules) -> Bool {
+  every rule in rules.list {
+    every relations in rule.condition.alternatives {
+      every relation in relations { all.has(relation) }
+    }
+  }
+}
+
+// Every fraction with this many decimals is in one of the classes.
+spec fn has_fractions(fractions: [Class], decimals: Int) -> Bool {
+  every n: Whole {
+    if n.value == 0 or trailing_zeros(n.value) < decimals {
+      any class in fractions { class.has(n.value) }
+    }
+  }
+}
+
+spec fn is_of_one_kind(whole: Class, fraction: Class, rules: Rules) -> Bool {
+  every a: Number {
+    every b: Number {
+      if is_in_pair(a, whole, fraction, a.fraction.size)
+          and is_in_pair(b, whole, fraction, a.fraction.size) {
+        kind_of(rules, a) == kind_of(rules, b)
+      }
+    }
+  }
+}
+
+proof fn a_pair_is_of_one_kind(whole: Class, fraction: Class, relations: [Relation], rules: Rules) {
+  require are_all_of(relations, rules),
+    is_whole_class(whole, relations),
+    is_fraction_class(fraction, relations)
+  claim every a: Number {
+    every b: Number {
+      if is_in_pair(a, whole, fraction, a.fraction.size)
+          and is_in_pair(b, whole, fraction, a.fraction.size) {
+        kind_of(rules, a) == kind_of(rules, b)
+      }
+    }
+  } by {
+    prove whole.has(Whole { value: value_of(a.whole) }.value)
+      and whole.has(Whole { value: value_of(b.whole) }.value)
+    prove fraction.has(Whole { value: value_of(a.fraction) }.value)
+      and fraction.has(Whole { value: value_of(b.fraction) }.value)
+    prove every relation in relations { relation.agrees_on(a, b) }
+    prove every rule in rules.list { meets(a, rule.condition) == meets(b, rule.condition) } by {
+      alike_numbers_meet_the_same(rule.condition, a, b)
+    }
+  }
+}
+
+proof fn every_number_has_a_pair(
+  number: Number,
+  wholes: [Class],
+  fractions: [Class],
+  decimals: Int,
+) {
+  require leave_none_out(wholes), has_fractions(fractions, decimals), is_at_level(number, decimals)
+  claim any whole in wholes {
+    any fraction in fractions { is_in_pair(number, whole, fraction, decimals) }
+  }
+
+  trimming_follows_value(number.fraction)
+  parts_have_classes(
+    Whole { value: value_of(number.whole) },
+    Whole { value: value_of(number.fraction) },
+    wholes,
+    fractions,
+    decimals,
+  )
+}
+
+proof fn parts_have_classes(
+  whole: Whole,
+  fraction: Whole,
+  wholes: [Class],
+  fractions: [Class],
+  decimals: Int,
+) {
+  require leave_none_out(wholes), has_fractions(fractions, decimals)
+  require fraction.value == 0 or trailing_zeros(fraction.value) < decimals
+  claim any class in wholes { class.has(whole.value) }
+  claim any class in fractions { class.has(fraction.value) }
+}
+
+proof fn long_fractions_have_no_numbers(fraction: Class, decimals: Int) {
+  require fraction.first.value() >= big.power(10, decimals)
+  claim every number: Number {
+    if is_at_level(number, decimals) { not fraction.has(value_of(number.fraction)) }
+  } by {
+    digits_are_below_power(number.fraction)
+  }
+}
+
+// Levels, each of which has the numbers with one count of decimals
+
+// The level has this number, or enough others of its kind to fill the room that's left.
+spec fn is_offered(number: Number, level: [Number], kept: Kept, rules: Rules) -> Bool {
+  kind = kind_of(rules, number)
+  level.has(number)
+    or kept.of(kind).size == kept.count
+    or any batch: List<Number> { fills(batch, kind, level, kept, rules) }
+}
+
+spec fn fills(batch: [Number], kind: Kind, level: [Number], kept: Kept, rules: Rules) -> Bool {
+  batch.all_distinct(number => number)
+    and kept.of(kind).size + batch.size == kept.count
+    and every number in batch { level.has(number) and kind_of(rules, number) == kind }
+}
+
+// The level offers the numbers of every pair of classes, as far as this row and column.
+spec fn offers_pairs(
+  level: [Number],
+  kept: Kept,
+  rules: Rules,
+  wholes: [Class],
+  fractions: [Class],
+  decimals: Int,
+  row: Int,
+  column: Int,
+) -> Bool {
+  (every number in level { is_at_level(number, decimals) }) and every i, fraction in fractions {
+    every j, whole in wholes {
+      every number: Number {
+        if (i < row or (i == row and j < column))
+            and is_in_pair(number, whole, fraction, decimals) {
+          is_offered(number, level, kept, rules)
+        }
+      }
+    }
+  }
+}
+
+proof fn offers_grow(level: [Number], batch: List<Number>, kept: Kept, rules: Rules, kind: Kind) {
+  require batch.all_distinct(number => number),
+    every number in batch { kind_of(rules, number) == kind }
+  claim every number: Number {
+    if is_offered(number, level, kept, rules) { is_offered(number, level + batch, kept, rules) }
+  } by {
+    prove every earlier: List<Number> {
+      if fills(earlier, kind_of(rules, number), level, kept, rules) {
+        fills(earlier, kind_of(rules, number), level + batch, kept, rules)
+      }
+    }
+  }
+
+  claim every number: Number {
+    if batch.has(number)
+        or (kind_of(rules, number) == kind and kept.of(kind).size + batch.size == kept.count) {
+      is_offered(number, level + batch, kept, rules)
+    }
+  } by {
+    prove if kept.of(kind).size + batch.size == kept.count {
+      fills(batch, kind, level + batch, kept, rules)
+    }
+  }
+}
+
+proof fn a_level_is_completed(
+  before: Kept,
+  after: Kept,
+  level: [Number],
+  rules: Rules,
+  decimals: Int,
+) {
+  require before.is_complete(rules, decimals - 1), after.adds_to(before, level, rules)
+  require every number in level { is_at_level(number, decimals) }
+  require every number: Number {
+    if is_at_level(number, decimals) { is_offered(number, level, before, rules) }
+  }
+
+  claim after.is_complete(rules, decimals)
+
+  prove every kind: Kind {
+    every batch: List<Number> {
+      if fills(batch, kind, level, before, rules) { after.of(kind).size == after.count }
+    }
+  } by {
+    if after.of(kind).size != after.count {
+      prove every number in batch {
+        after.of(kind).has(number) and not before.of(kind).has(number)
+      }
+
+      pigeonhole(before.of(kind) + batch, number => number, after.of(kind))
+    }
+  }
+}
+
+proof fn kept_numbers_are_samples(kept: Kept, found: Samples, rules: Rules, search: Search) {
+  require kept.is_complete(rules, search.max_decimals)
+  require every has_fraction: Bool {
+    numbers = kept.of(Kind { category: found.category, has_fraction })
+    found.listed(has_fraction).size == numbers.size
+      and every at, number in numbers { found.listed(has_fraction)[at] == :number(number) }
+  }
+
+  claim if found.integers.size + found.decimals.size > 0 {
+    found.are_right(rules, kept.count, search)
+  }
+
+  claim every number: Number {
+    if is_searched(number, search.max_decimals)
+        and rules.number_category(number) == found.category {
+      found.account_for(number, rules, kept.count) and found.integers.size + found.decimals.size > 0
+    }
+  }
+}
