@@ -4,7 +4,7 @@
 // each argument it's enough to try those exact numbers, and one other number from each category.
 
 import ./budget { Budget, steps_to_keep }
-import ./message { Message }
+import ./message { Message, Selector, Variant, write_keys, spells_keys }
 import ./number { Count, Number }
 import ./rules { Category, Rules }
 import ./sampling { Kind, Search }
@@ -18,7 +18,7 @@ internal fn missing_variants(
   search: Search,
 ) -> List<MissingVariant> {
   claim if succeeds {
-    every missing in result { is_uncovered(message, rules, missing.example) }
+    every missing in result { need_keys(message, rules, missing.example, missing.keys) }
   }
 
   var budget = Budget(search.max_steps)
@@ -51,7 +51,8 @@ internal fn missing_variants(
 // Returns the keys of the variant that these counts need, or none if the one that they get will do.
 fn keys_to_add(message: Message, rules: Rules, counts: [Count]) -> Text? {
   require counts.size == message.argument_count
-  claim if result is not none { is_uncovered(message, rules, counts) }
+  claim (result is not none) == is_uncovered(message, rules, counts)
+  claim if result is some(keys) { need_keys(message, rules, counts, keys) }
 
   categories = counts.map(count => rules.category(count))
   selectors = message.variants[message.find_best(counts, categories)].selectors
@@ -61,12 +62,12 @@ fn keys_to_add(message: Message, rules: Rules, counts: [Count]) -> Text? {
 
   // These keys beat the chosen variant's. They spell out `other` too, since a new variant with a
   // "*" could take over numbers that another one covers.
-  List
-    .filled_by(counts.size, at => match selectors[at] {
-      :exact(number) => "={number}"
-      :category(_) | :anything => "{categories[at].name}"
-    })
-    .join(" ")
+  needed = List.filled_by(counts.size, at => {
+    if selectors[at] == :anything { Selector.category(categories[at]) } else { selectors[at] }
+  })
+
+  prove need_selectors(message, rules, counts, needed)
+  write_keys(needed)
 }
 
 // Returns the numbers to try for each argument: the first of each category that no key for that
@@ -127,12 +128,36 @@ fn advance(edit positions: [Size], choices: [List<Number>]) -> Bool {
   false
 }
 
+// What has to be listed. Only claims use these.
+
 // The variant that's chosen for these counts has "*" for one whose category isn't `other`.
 internal spec fn is_uncovered(message: Message, rules: Rules, counts: [Count]) -> Bool {
   categories = counts.map(count => rules.category(count))
   any variant in message.variants {
     message.is_best(variant, counts, categories) and any at, selector in variant.selectors {
       selector == :anything and categories[at] != :other
+    }
+  }
+}
+
+// The counts are uncovered, and these are the keys of the variant that they get, with a count's
+// category in place of each "*".
+internal spec fn need_keys(message: Message, rules: Rules, counts: [Count], keys: [u8]) -> Bool {
+  is_uncovered(message, rules, counts) and any selectors: List<Selector> {
+    spells_keys(keys, selectors) and need_selectors(message, rules, counts, selectors)
+  }
+}
+
+spec fn need_selectors(
+  message: Message,
+  rules: Rules,
+  counts: [Count],
+  selectors: [Selector],
+) -> Bool {
+  categories = counts.map(count => rules.category(count))
+  selectors.size == counts.size and any variant in message.variants {
+    message.is_best(variant, counts, categories) and every at, chosen in variant.selectors {
+      selectors[at] == if chosen == :anything { Selector.category(categories[at]) } else { chosen }
     }
   }
 }

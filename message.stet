@@ -2,7 +2,7 @@
 
 part proofs/message
 
-import ./number { Count, Number, is_number, spells, text_spells_one_number }
+import ./number { Count, Number, is_number, number_has_no_spaces, spells, text_spells_one_number }
 import ./rules { Category, Rules }
 
 // What a variant asks of one argument.
@@ -96,6 +96,26 @@ fn parse_key(key: Str) -> Selector? {
   if key == "*" { return :anything }
   if Category.from_name(key) is some(category) { return :category(category) }
   :exact(try number.parse(key.trim_prefix("=")))
+}
+
+// Writes keys as Message.new reads them.
+internal fn write_keys(selectors: [Selector]) -> Text {
+  claim spells_keys(result, selectors)
+
+  keys = selectors.map(write_key)
+  prove every at, key in keys { is_word(key) } by { a_key_is_a_word(key, selectors[at]) }
+  proof joined_words_split_again(keys)
+  keys.join(" ")
+}
+
+fn write_key(selector: Selector) -> Text {
+  claim spells_key(result, selector)
+
+  match selector {
+    :exact(number) => "={number}"
+    :category(category) => category.name
+    :anything => "*"
+  }
 }
 
 pub data WrongArgumentCount { expected: Size, given: Size }
@@ -261,7 +281,7 @@ internal spec fn Message.is_best(
   }
 }
 
-spec fn fits(variant: Variant, counts: [Count], categories: [Category]) -> Bool {
+internal spec fn fits(variant: Variant, counts: [Count], categories: [Category]) -> Bool {
   variant.selectors.size == counts.size == categories.size
     and every at, selector in variant.selectors {
       selector == :anything

@@ -53,3 +53,41 @@ proof fn read_variants_are_well_formed(given: [(Str, Str)], parsed: [Variant], c
     keys_spell_one_list(given[j].0, selectors, parsed[j].selectors)
   }
 }
+
+spec fn is_word(text: [u8]) -> Bool {
+  text.size > 0 and every byte in text { byte > ' ' }
+}
+
+proof fn a_key_is_a_word(key: [u8], selector: Selector) {
+  require spells_key(key, selector)
+  claim is_word(key)
+
+  if selector is :exact(_) { number_has_no_spaces(without_equals(key)) }
+}
+
+proof fn joined_words_split_again(words: [[u8]]) {
+  require every word in words { is_word(word) }
+  claim words.join(" ").word_list() == words
+
+  if words.size == 1 { a_word_comes_first(words[0], []) }
+  if words.size > 1 {
+    joined_words_split_again(words[1..])
+    join_starts_with_first(words)
+    a_word_comes_first(words[0], " " + words[1..].join(" "))
+    a_space_is_skipped(words[1..].join(" "))
+  }
+}
+
+proof fn join_starts_with_first(words: [[u8]]) {
+  require words.size > 1
+  claim words.join(" ") == words[0] + " " + words[1..].join(" ")
+
+  if words.size > 2 { join_starts_with_first(words[..words.size - 1]) }
+}
+
+proof fn a_word_comes_first(word: [u8], rest: [u8]) {
+  require is_word(word), rest.is_empty() or rest[0] == ' '
+  claim (word + rest).word_list() == [word] + rest.word_list()
+}
+
+proof fn a_space_is_skipped(text: [u8]) { claim (" " + text).word_list() == text.word_list() }

@@ -58,3 +58,8 @@ internal proof fn parts_are_read_apart(text: [u8], whole: [u8], fraction: [u8], 
 
   digits_have_value(fraction, number.fraction)
 }
+
+internal proof fn number_has_no_spaces(text: [u8]) {
+  require is_number(text)
+  claim text.size > 0 and every byte in text { byte > ' ' }
+}
