@@ -3,11 +3,13 @@
 // A variant sees only which of the message's exact numbers an argument is, and its category. So for
 // each argument it's enough to try those exact numbers, and one other number from each category.
 
+part proofs/coverage
+
 import ./budget { Budget, steps_to_keep }
-import ./message { Message, Selector, Variant, write_keys, spells_keys }
+import ./message { Message, Selector, Variant, fits, write_keys, spells_keys }
 import ./number { Count, Number }
 import ./rules { Category, Rules }
-import ./sampling { Kind, Search }
+import ./sampling { Kept, Kind, Search, is_searched }
 
 // A variant to add, with keys as Message.new reads them, and numbers that need it.
 pub data MissingVariant { keys: Text, example: List<Count> }
@@ -17,8 +19,9 @@ internal fn missing_variants(
   rules: Rules,
   search: Search,
 ) -> List<MissingVariant> {
+  claim if succeeds { are_all_needed(result, message, rules, search.max_decimals) }
   claim if succeeds {
-    every missing in result { need_keys(message, rules, missing.example, missing.keys) }
+    leave_nothing_out(result, message, rules, search.max_decimals)
   }
 
   var budget = Budget(search.max_steps)
@@ -27,6 +30,18 @@ internal fn missing_variants(
   var found = List<MissingVariant>(), seen = Set<Text>()
   var positions = List.filled(choices.size, Size(0))
   loop {
+    invariant positions.size == choices.size
+    invariant are_all_needed(found, message, rules, search.max_decimals)
+    invariant every keys in seen {
+      any missing in found { missing.keys == keys }
+    }
+
+    invariant every picks: Picks {
+      if picks.are_in(choices) and is_before(picks.list, positions.map(at => Int(at))) {
+        picks.are_done(choices, found, message, rules)
+      }
+    }
+
     example = List.filled_by(message.argument_count, at => {
       Count.number(
         choices[at].get(positions[at]) else panic("0 is named, or its category has a sample")
@@ -38,13 +53,23 @@ internal fn missing_variants(
       budget.spend(message.variants.size)
     }
 
+    spec current = Picks { list: positions.map(at => Int(at)) }
+    spec before = found
+    spec tried = example
+    prove current.are_in(choices) and current.give(tried, choices)
+    prove are_tried(tried, message, search.max_decimals)
     if keys_to_add(message, rules, example) is some(keys) and not seen.has(keys) {
       for _ in example { budget.spend(steps_to_keep) }
       seen.add(keys)
       found.push(MissingVariant { keys, example })
     }
 
-    if not advance(edit positions, choices) { return found }
+    prove is_dealt_with(tried, found, message, rules)
+    proof one_more_is_done(current, tried, choices, before, found, message, rules)
+    if not advance(edit positions, choices) {
+      proof picks_stand_for_all(choices, found, message, rules, search.max_decimals)
+      return found
+    }
   }
 }
 
@@ -78,31 +103,50 @@ fn numbers_to_try(
   max_decimals: Size,
   edit budget: Budget,
 ) -> List<List<Number>> {
-  claim if succeeds { result.size == message.argument_count }
+  claim if succeeds {
+    result.size == message.argument_count
+      and every at, numbers in result { stand_for_all(numbers, message, at, rules, max_decimals) }
+  }
 
   named = List.filled_by(message.argument_count, at => exact_numbers(message, at))
   most_named = named.map(numbers => numbers.size).max() else return []
   kept = sampling.first_numbers(rules, most_named + 1, max_decimals, edit budget)
 
   var choices = List<List<Number>>()
-  for exact in named {
-    var numbers = List<Number>()
-    for category in Category.all {
-      budget.spend(exact.size + 1)
-      first = kept.first_outside(exact, Kind { category, has_fraction: false })
-        else kept.first_outside(exact, Kind { category, has_fraction: true })
-
-      if first is some(number) { numbers.push(number) }
+  for at, exact in named {
+    invariant choices.size == at and every done, numbers in choices {
+      stand_for_all(numbers, message, done, rules, max_decimals)
     }
 
-    choices.push(numbers + exact.keys())
+    budget.spend(exact.size)
+    unnamed = first_unnamed(kept, exact)
+    proof named_and_unnamed_stand_for_all(unnamed, exact, kept, message, at, rules, max_decimals)
+    choices.push(unnamed + exact.keys())
   }
 
   choices
 }
 
+// Returns each category's first number that isn't named.
+fn first_unnamed(kept: Kept, named: Set<Number>) -> List<Number> {
+  claim are_unnamed(result, kept, named, Category.all.size)
+
+  var numbers = List<Number>()
+  for at, category in Category.all {
+    invariant are_unnamed(numbers, kept, named, at)
+
+    first = kept.first_outside(named, Kind { category, has_fraction: false })
+      else kept.first_outside(named, Kind { category, has_fraction: true })
+
+    if first is some(number) { numbers.push(number) }
+  }
+
+  numbers
+}
+
 fn exact_numbers(message: Message, argument: Size) -> Set<Number> {
   require argument < message.argument_count
+  claim every number: Number { result.has(number) == is_named(number, message, argument) }
 
   var numbers = Set<Number>()
   for variant in message.variants {
@@ -115,20 +159,83 @@ fn exact_numbers(message: Message, argument: Size) -> Set<Number> {
 // Moves to the next combination as an odometer does, and returns false after the last.
 fn advance(edit positions: [Size], choices: [List<Number>]) -> Bool {
   require positions.size == choices.size
+  spec from = (old positions).map(at => Int(at))
+  claim every picks: Picks {
+    if picks.are_in(choices)
+        and (not result or is_before(picks.list, positions.map(at => Int(at)))) {
+      picks.list == from or is_before(picks.list, from)
+    }
+  }
 
   for at in reverse 0..positions.size {
+    invariant every i in 0..at { positions[i] == from[i] }
+    invariant every i in at..positions.size { positions[i] == 0 and from[i] + 1 >= choices[i].size }
+
     if positions[at] + 1 < choices[at].size {
       positions[at] += 1
+      proof nothing_is_skipped(from, positions.map(i => Int(i)), at, choices)
       return true
     }
 
     positions[at] = 0
   }
 
+  proof nothing_is_left(from, choices)
   false
 }
 
 // What has to be listed. Only claims use these.
+
+// Each example is among the counts that are tried, and needs the keys that it's listed with.
+internal spec fn are_all_needed(
+  list: [MissingVariant],
+  message: Message,
+  rules: Rules,
+  max_decimals: Int,
+) -> Bool {
+  every missing in list {
+    are_tried(missing.example, message, max_decimals)
+      and need_keys(message, rules, missing.example, missing.keys)
+  }
+}
+
+internal spec fn leave_nothing_out(
+  list: [MissingVariant],
+  message: Message,
+  rules: Rules,
+  max_decimals: Int,
+) -> Bool {
+  every counts: List<Count> {
+    if are_tried(counts, message, max_decimals) { is_dealt_with(counts, list, message, rules) }
+  }
+}
+
+// If the counts are uncovered, the list has the keys that they need.
+spec fn is_dealt_with(
+  counts: [Count],
+  list: [MissingVariant],
+  message: Message,
+  rules: Rules,
+) -> Bool {
+  if is_uncovered(message, rules, counts) {
+    any missing in list { need_keys(message, rules, counts, missing.keys) }
+  }
+}
+
+// There's a single number for each argument, which the search covers or a key for that argument
+// names.
+spec fn are_tried(counts: [Count], message: Message, max_decimals: Int) -> Bool {
+  counts.size == message.argument_count and every at, count in counts {
+    count is :number(number)
+      and (is_searched(number, max_decimals) or is_named(number, message, at))
+  }
+}
+
+spec fn is_named(number: Number, message: Message, argument: Int) -> Bool {
+  any variant in message.variants {
+    variant.selectors.get(argument) == some(Selector.exact(number))
+  }
+}
 
 // The variant that's chosen for these counts has "*" for one whose category isn't `other`.
 internal spec fn is_uncovered(message: Message, rules: Rules, counts: [Count]) -> Bool {

@@ -4,7 +4,7 @@ pub module
 
 import scan
 import ./budget
-import ./coverage
+import ./coverage { are_all_needed, leave_nothing_out }
 import ./message as variants
 import ./number
 import ./rules as plural_rules
@@ -58,5 +58,10 @@ pub fn missing_variants(
   rules: Rules,
   search: Search = Search {},
 ) -> List<MissingVariant> fails TooComplex {
+  claim if succeeds { are_all_needed(result, message, rules, search.max_decimals) }
+  claim if succeeds {
+    leave_nothing_out(result, message, rules, search.max_decimals)
+  }
+
   coverage.missing_variants(message, rules, search)
 }

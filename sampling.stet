@@ -90,6 +90,11 @@ fn Kept.counts_of(self, kind: Kind) -> List<Count> {
 }
 
 internal fn Kept.first_outside(self, excluded: Set<Number>, kind: Kind) -> Number? {
+  claim if result is some(number) { @of(kind).has(number) and not excluded.has(number) }
+  claim if result is none {
+    every number in @of(kind) { excluded.has(number) }
+  }
+
   for number in try @numbers.get(kind) {
     if not excluded.has(number) { return number }
   }

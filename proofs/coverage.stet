@@ -1,0 +1,245 @@
+// Why trying a few numbers for each argument finds every missing variant.
+
+part of coverage
+
+// The numbers to try
+
+// No key for this argument can tell the two apart.
+spec fn look_alike(a: Number, b: Number, message: Message, argument: Int, rules: Rules) -> Bool {
+  rules.number_category(a) == rules.number_category(b)
+    and (a == b or not (is_named(a, message, argument) or is_named(b, message, argument)))
+}
+
+spec fn stand_for_all(
+  numbers: [Number],
+  message: Message,
+  argument: Int,
+  rules: Rules,
+  max_decimals: Int,
+) -> Bool {
+  (every tried in numbers {
+    is_searched(tried, max_decimals) or is_named(tried, message, argument)
+  })
+    and every number: Number {
+      if is_searched(number, max_decimals) or is_named(number, message, argument) {
+        any tried in numbers { look_alike(tried, number, message, argument, rules) }
+      }
+    }
+}
+
+// These were kept and aren't named. There's one from each of the first categories that has any.
+spec fn are_unnamed(
+  numbers: [Number],
+  kept: Kept,
+  named: Set<Number>,
+  category_count: Int,
+) -> Bool {
+  (every number in numbers {
+    not named.has(number) and any kind: Kind { kept.of(kind).has(number) }
+  })
+    and every kind: Kind {
+      Int(kind.category) >= category_count
+        or (every number in kept.of(kind) { named.has(number) })
+        or any number in numbers {
+          kept.of(Kind { category: kind.category, has_fraction: false }).has(number)
+            or kept.of(Kind { category: kind.category, has_fraction: true }).has(number)
+        }
+    }
+}
+
+proof fn named_and_unnamed_stand_for_all(
+  unnamed: [Number],
+  named: Set<Number>,
+  kept: Kept,
+  message: Message,
+  argument: Int,
+  rules: Rules,
+  max_decimals: Int,
+) {
+  require kept.is_complete(rules, max_decimals), named.size < kept.count
+  require every number: Number { named.has(number) == is_named(number, message, argument) }
+  require are_unnamed(unnamed, kept, named, Category.all.size)
+  claim stand_for_all(unnamed + named.keys(), message, argument, rules, max_decimals)
+
+  prove every number: Number {
+    if is_searched(number, max_decimals) and not named.has(number) {
+      any tried in unnamed { look_alike(tried, number, message, argument, rules) }
+    }
+  } by {
+    // More numbers were kept than are named, unless that kind has no more.
+    others = kept.of(sampling.kind_of(rules, number))
+    if every other in others { named.has(other) } {
+      pigeonhole(others, other => other, named.keys())
+    }
+
+    prove any other in others { not named.has(other) }
+  }
+}
+
+// The odometer
+
+// A position in each argument's list of numbers to try.
+spec data Picks { list: List<Int> }
+
+spec fn Picks.are_in(self, choices: [List<Number>]) -> Bool {
+  @list.size == choices.size and every at, pick in @list { 0 <= pick < choices[at].size }
+}
+
+spec fn is_before(a: [Int], b: [Int]) -> Bool {
+  any at in 0..min(a.size, b.size) {
+    a[at] < b[at] and every earlier in 0..at { a[earlier] == b[earlier] }
+  }
+}
+
+proof fn smaller_picks_come_first(a: [Int], b: [Int], at: Int) {
+  require a.size == b.size, 0 <= at <= a.size
+  require every i in 0..at { a[i] == b[i] }, every i in at..a.size { a[i] <= b[i] }
+  decreases a.size - at
+  claim a == b or is_before(a, b)
+
+  if at < a.size and a[at] == b[at] { smaller_picks_come_first(a, b, at + 1) }
+}
+
+proof fn nothing_is_left(last: [Int], choices: [List<Number>]) {
+  require last.size == choices.size, every i, pick in last { pick + 1 >= choices[i].size }
+  claim every picks: Picks {
+    if picks.are_in(choices) { picks.list == last or is_before(picks.list, last) }
+  } by {
+    smaller_picks_come_first(picks.list, last, 0)
+  }
+}
+
+proof fn nothing_is_skipped(from: [Int], to: [Int], at: Int, choices: [List<Number>]) {
+  require from.size == to.size == choices.size, 0 <= at < from.size, to[at] == from[at] + 1
+  require every i in 0..at { to[i] == from[i] }
+  require every i in at + 1..from.size { to[i] == 0 and from[i] + 1 >= choices[i].size }
+  claim every picks: Picks {
+    if picks.are_in(choices) and is_before(picks.list, to) {
+      picks.list == from or is_before(picks.list, from)
+    }
+  } by {
+    if every i in 0..at + 1 { picks.list[i] == from[i] } {
+      smaller_picks_come_first(picks.list, from, at + 1)
+    }
+  }
+}
+
+// The combinations
+
+spec fn Picks.give(self, counts: [Count], choices: [List<Number>]) -> Bool {
+  @are_in(choices)
+    and counts.size == choices.size
+    and every at, count in counts { count == :number(choices[at][@list[at]]) }
+}
+
+spec fn Picks.stand_for(
+  self,
+  counts: [Count],
+  choices: [List<Number>],
+  message: Message,
+  rules: Rules,
+) -> Bool {
+  @are_in(choices) and counts.size == choices.size and every at, count in counts {
+    count is :number(number) and look_alike(choices[at][@list[at]], number, message, at, rules)
+  }
+}
+
+spec fn Picks.are_done(
+  self,
+  choices: [List<Number>],
+  found: [MissingVariant],
+  message: Message,
+  rules: Rules,
+) -> Bool {
+  every counts: List<Count> {
+    if @stand_for(counts, choices, message, rules) { is_dealt_with(counts, found, message, rules) }
+  }
+}
+
+proof fn alike_counts_need_the_same(
+  a: [Count],
+  b: [Count],
+  found: [MissingVariant],
+  message: Message,
+  rules: Rules,
+) {
+  require a.size == b.size, is_dealt_with(a, found, message, rules)
+  require every at in 0..a.size {
+    a[at] is :number(x) and b[at] is :number(y) and look_alike(x, y, message, at, rules)
+  }
+
+  claim is_dealt_with(b, found, message, rules)
+
+  categories = a.map(count => rules.category(count))
+  prove categories == b.map(count => rules.category(count))
+  prove every variant in message.variants {
+    fits(variant, a, categories) == fits(variant, b, categories)
+  }
+
+  prove every variant in message.variants {
+    message.is_best(variant, a, categories) == message.is_best(variant, b, categories)
+  }
+
+  prove is_uncovered(message, rules, a) == is_uncovered(message, rules, b)
+  prove every selectors: List<Selector> {
+    if need_selectors(message, rules, a, selectors) { need_selectors(message, rules, b, selectors) }
+  }
+}
+
+proof fn one_more_is_done(
+  current: Picks,
+  tried: [Count],
+  choices: [List<Number>],
+  before: [MissingVariant],
+  found: [MissingVariant],
+  message: Message,
+  rules: Rules,
+) {
+  require current.give(tried, choices), is_dealt_with(tried, found, message, rules)
+  require before.is_prefix_of(found)
+  claim current.are_done(choices, found, message, rules)
+  claim every picks: Picks {
+    if picks.are_done(choices, before, message, rules) {
+      picks.are_done(choices, found, message, rules)
+    }
+  }
+
+  prove every counts: List<Count> {
+    if current.stand_for(counts, choices, message, rules) {
+      is_dealt_with(counts, found, message, rules)
+    }
+  } by {
+    alike_counts_need_the_same(tried, counts, found, message, rules)
+  }
+}
+
+proof fn picks_stand_for_all(
+  choices: [List<Number>],
+  found: [MissingVariant],
+  message: Message,
+  rules: Rules,
+  max_decimals: Int,
+) {
+  require choices.size == message.argument_count
+  require every at, numbers in choices { stand_for_all(numbers, message, at, rules, max_decimals) }
+  require every picks: Picks {
+    if picks.are_in(choices) { picks.are_done(choices, found, message, rules) }
+  }
+
+  claim leave_nothing_out(found, message, rules, max_decimals)
+
+  prove every counts: List<Count> {
+    if are_tried(counts, message, max_decimals) { is_dealt_with(counts, found, message, rules) }
+  } by {
+    picks = Picks {
+      list: range_list(0, counts.size).map(at => {
+        choices[at].find_where(
+          tried => counts[at] is :number(number) and look_alike(tried, number, message, at, rules)
+        ) else 0
+      }),
+    }
+
+    prove picks.stand_for(counts, choices, message, rules)
+    prove picks.are_done(choices, found, message, rules)
+  }
+}
