@@ -6,7 +6,9 @@
 part proofs/coverage
 
 import ./budget { Budget, steps_to_keep }
-import ./message { Message, Selector, Variant, fits, write_keys, spells_keys }
+import ./message {
+  Message, Selector, Variant, fits, keys_spell_one_list, spells_keys, ties_or_beats, write_keys,
+}
 import ./number { Count, Number }
 import ./rules { Category, Rules }
 import ./sampling { Kept, Kind, Search, is_searched }

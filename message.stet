@@ -290,7 +290,7 @@ internal spec fn fits(variant: Variant, counts: [Count], categories: [Category])
     }
 }
 
-spec fn ties_or_beats(winner: Variant, loser: Variant) -> Bool {
+internal spec fn ties_or_beats(winner: Variant, loser: Variant) -> Bool {
   winner.selectors == loser.selectors or beats(winner, loser)
 }
 

@@ -243,3 +243,130 @@ proof fn picks_stand_for_all(
     prove picks.are_done(choices, found, message, rules)
   }
 }
+
+// Adding the missing variants
+
+// It has the draft's keys, and then those that were missing.
+spec fn mends(mended: Message, draft: Message, missing: [MissingVariant]) -> Bool {
+  mended.variants.size == draft.variants.size + missing.size
+    and (every at, variant in draft.variants { mended.variants[at].selectors == variant.selectors })
+    and every at, gap in missing {
+      spells_keys(gap.keys, mended.variants[draft.variants.size + at].selectors)
+    }
+}
+
+internal proof fn mending_leaves_none_missing(
+  given: [(Str, Str)],
+  draft: Message,
+  missing: [MissingVariant],
+  mended: Message,
+  still_missing: [MissingVariant],
+  rules: Rules,
+  max_decimals: Int,
+) {
+  require given.size == mended.variants.size == draft.variants.size + missing.size
+  require every at, variant in draft.variants { spells_keys(given[at].0, variant.selectors) }
+  require every at, variant in mended.variants { spells_keys(given[at].0, variant.selectors) }
+  require every at, gap in missing { given[draft.variants.size + at].0 == gap.keys }
+  require are_all_needed(missing, draft, rules, max_decimals),
+    leave_nothing_out(missing, draft, rules, max_decimals)
+  require are_all_needed(still_missing, mended, rules, max_decimals)
+  claim still_missing.is_empty()
+
+  prove every at, variant in draft.variants {
+    mended.variants[at].selectors == variant.selectors
+  } by {
+    keys_spell_one_list(given[at].0, mended.variants[at].selectors, variant.selectors)
+  }
+
+  prove mends(mended, draft, missing)
+  prove every at, gap in missing {
+    need_selectors(draft, rules, gap.example, mended.variants[draft.variants.size + at].selectors)
+  } by {
+    keys_give_needed_selectors(
+      draft,
+      rules,
+      gap.example,
+      gap.keys,
+      mended.variants[draft.variants.size + at].selectors,
+    )
+  }
+
+  prove every variant in mended.variants { is_old_or_spelled_out(variant, draft) }
+
+  if still_missing.first() is some(gap) {
+    counts = gap.example
+    categories = counts.map(count => rules.category(count))
+    prove mended.argument_count == draft.argument_count
+    prove are_tried(counts, draft, max_decimals)
+    prove every chosen in mended.variants {
+      if mended.is_best(chosen, counts, categories) { not has_wrong_star(chosen, categories) }
+    } by {
+      if has_wrong_star(chosen, categories) {
+        prove every variant in draft.variants {
+          if variant.selectors == chosen.selectors { draft.is_best(variant, counts, categories) }
+        }
+
+        prove is_uncovered(draft, rules, counts)
+        prove is_dealt_with(counts.map(count => count), missing, draft, rules)
+        if missing.find_where(listed => need_keys(draft, rules, counts, listed.keys)) is some(at) {
+          added = mended.variants[draft.variants.size + at]
+          keys_give_needed_selectors(draft, rules, counts, missing[at].keys, added.selectors)
+          needed_keys_win(added, chosen, draft, rules, counts)
+        }
+      }
+    }
+  }
+}
+
+// An added variant has no "*", and names no number that the draft didn't.
+spec fn is_old_or_spelled_out(variant: Variant, draft: Message) -> Bool {
+  (any earlier in draft.variants { earlier.selectors == variant.selectors })
+    or every at, selector in variant.selectors {
+      selector != :anything and if selector is :exact(number) { is_named(number, draft, at) }
+    }
+}
+
+spec fn has_wrong_star(variant: Variant, categories: [Category]) -> Bool {
+  any at, selector in variant.selectors {
+    selector == :anything and categories.get(at) != some(Category.other)
+  }
+}
+
+proof fn keys_give_needed_selectors(
+  message: Message,
+  rules: Rules,
+  counts: [Count],
+  keys: [u8],
+  selectors: [Selector],
+) {
+  require need_keys(message, rules, counts, keys), spells_keys(keys, selectors)
+  claim need_selectors(message, rules, counts, selectors)
+
+  prove every needed: List<Selector> {
+    if spells_keys(keys, needed) { needed == selectors }
+  } by {
+    keys_spell_one_list(keys, needed, selectors)
+  }
+}
+
+proof fn needed_keys_win(
+  added: Variant,
+  chosen: Variant,
+  draft: Message,
+  rules: Rules,
+  counts: [Count],
+) {
+  spec categories = counts.map(count => rules.category(count))
+
+  require need_selectors(draft, rules, counts, added.selectors), has_wrong_star(chosen, categories)
+  require any variant in draft.variants {
+    variant.selectors == chosen.selectors and draft.is_best(variant, counts, categories)
+  }
+
+  claim fits(added, counts, categories) and not ties_or_beats(chosen, added)
+
+  prove every variant in draft.variants {
+    if draft.is_best(variant, counts, categories) { variant.selectors == chosen.selectors }
+  }
+}

@@ -1,0 +1,36 @@
+// Rules about several calls of the package.
+
+import ./coverage { mending_leaves_none_missing }
+import ./plurals { Message, MissingVariant, Rules, Search, missing_variants }
+
+// The variants from `added` on have the keys that the earlier ones were missing. With them,
+// nothing is missing.
+pub proof fn adding_the_missing_leaves_none(
+  variants: [(Str, Str)],
+  added: Size,
+  rules: Rules,
+  search: Search,
+) {
+  require added <= variants.size
+  claim if Message(variants[..added]) returns draft
+      and missing_variants(draft, rules, search) returns missing
+      and Message(variants) returns mended
+      and missing_variants(mended, rules, search) returns still_missing
+      and are_keys_of(variants[added..], missing) {
+    still_missing.is_empty()
+  }
+
+  if Message(variants[..added]) returns draft
+      and missing_variants(draft, rules, search) returns missing
+      and Message(variants) returns mended
+      and missing_variants(mended, rules, search) returns still_missing
+      and are_keys_of(variants[added..], missing) {
+    mending_leaves_none_missing(
+      variants, draft, missing, mended, still_missing, rules, search.max_decimals,
+    )
+  }
+}
+
+spec fn are_keys_of(variants: [(Str, Str)], missing: [MissingVariant]) -> Bool {
+  variants.size == missing.size and every at, gap in missing { variants[at].0 == gap.keys }
+}
