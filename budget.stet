@@ -15,7 +15,7 @@ TooComplex is Shown {
   }
 }
 
-internal type Budget { max_steps: Size, left: Size }
+internal type Budget { max_steps: Size, internal readonly left: Size }
 
 internal fn Budget.new(max_steps: Size) -> Budget { Budget { max_steps, left: max_steps } }
 
@@ -26,6 +26,8 @@ internal fn Budget.spend(edit self, steps: Size) fails TooComplex {
 
 // Pays for finding one number's category.
 internal fn Budget.spend_on_rules(edit self, rules: Rules) fails TooComplex {
+  claim if succeeds { @left < old @left }
+
   @spend(1)
   for rule in rules.list {
     for relations in rule.condition.alternatives {

@@ -8,6 +8,8 @@ const digits = ascii_set("0123456789")
 
 // Reads as much as belongs to the condition, and leaves the rest.
 pub fn read_condition(edit scanner: Scanner) -> Condition {
+  claim scanner.remaining() <= old scanner.remaining()
+
   var alternatives = List<List<Relation>>()
   loop {
     var relations: List<Relation> = [read_relation(edit scanner)]
@@ -19,12 +21,16 @@ pub fn read_condition(edit scanner: Scanner) -> Condition {
 
 // Reads a word and returns what it names. If it names nothing, the error says what was expected.
 pub fn read_name<T>(edit scanner: Scanner, expected: Str, look_up: fn(Str) -> T?) -> T {
+  claim scanner.remaining() <= old scanner.remaining()
+
   _ = scanner.skip_to_token()
   start = scanner.offset()
   look_up(scanner.eat_while(letters)) else fail scanner.error_at(start, "expected {expected}")
 }
 
 fn read_relation(edit scanner: Scanner) -> Relation {
+  claim scanner.remaining() <= old scanner.remaining()
+
   operand = read_name(edit scanner, "n, i, v, w, f, t, e or c", operand_named)
   modulus = if scanner.eat_token("%") { some(read_modulus(edit scanner)) } else { none }
   is_negated = scanner.eat_token("!=")
@@ -41,12 +47,16 @@ fn operand_named(word: Str) -> Operand? {
 }
 
 fn read_modulus(edit scanner: Scanner) -> Modulus {
+  claim scanner.remaining() <= old scanner.remaining()
+
   _ = scanner.skip_to_token()
   start = scanner.offset()
   Modulus.of(read_natural(edit scanner)) else fail scanner.error_at(start, "can't divide by 0")
 }
 
 fn read_span(edit scanner: Scanner) -> Span {
+  claim scanner.remaining() <= old scanner.remaining()
+
   _ = scanner.skip_to_token()
   start = scanner.offset()
   low = read_natural(edit scanner)
@@ -58,6 +68,8 @@ fn read_span(edit scanner: Scanner) -> Span {
 }
 
 fn read_natural(edit scanner: Scanner) -> Natural {
+  claim scanner.remaining() <= old scanner.remaining()
+
   _ = scanner.skip_to_token()
   start = scanner.offset()
   word = scanner.eat_while(digits)

@@ -32,6 +32,7 @@ internal fn missing_variants(
   var found = List<MissingVariant>(), seen = Set<Text>()
   var positions = List.filled(choices.size, Size(0))
   loop {
+    decreases budget.left
     invariant positions.size == choices.size
     invariant are_all_needed(found, message, rules, search.max_decimals)
     invariant every keys in seen {
@@ -50,7 +51,10 @@ internal fn missing_variants(
       )
     })
 
-    for _ in example {
+    spec left = budget.left
+    for paid, _ in example {
+      invariant budget.left <= left - paid
+
       budget.spend_on_rules(rules)
       budget.spend(message.variants.size)
     }
@@ -162,6 +166,7 @@ fn exact_numbers(message: Message, argument: Size) -> Set<Number> {
 fn advance(edit positions: [Size], choices: [List<Number>]) -> Bool {
   require positions.size == choices.size
   spec from = (old positions).map(at => Int(at))
+  claim if result { positions.size > 0 }
   claim every picks: Picks {
     if picks.are_in(choices)
         and (not result or is_before(picks.list, positions.map(at => Int(at)))) {

@@ -35,6 +35,7 @@ pub type MissingVariant = coverage.MissingVariant
 // category is left out only if none of the numbers that `search` covers is in it.
 pub fn samples(rules: Rules, count: SampleCount = 5, search: Search = Search {}) -> List<Samples>
     fails TooComplex {
+  claim terminates
   claim if succeeds {
     every found in result { found.are_right(rules, count, search) }
   }
@@ -58,6 +59,7 @@ pub fn missing_variants(
   rules: Rules,
   search: Search = Search {},
 ) -> List<MissingVariant> fails TooComplex {
+  claim terminates
   claim if succeeds { are_all_needed(result, message, rules, search.max_decimals) }
   claim if succeeds {
     leave_nothing_out(result, message, rules, search.max_decimals)

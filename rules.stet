@@ -22,9 +22,13 @@ pub type Rules {
 //
 // A rule such as "other..one: few" gives the category of a range, from those of its two ends.
 pub fn Rules.new(text: Str) -> Rules fails ParseError {
+  claim terminates
+
   var scanner = scan.new(text), rules = Rules { list: [], ranges: Map() }
   var range_results = List<(Size, Category)>()
   while scanner.skip_to_token() is not none {
+    decreases scanner.remaining()
+
     if scanner.eat(";") { continue }
     start = scanner.offset()
     category = read_category(edit scanner)
@@ -51,6 +55,8 @@ fn Rules.has_rule(self, category: Category) -> Bool { @list.any(rule => rule.cat
 
 // Reads what follows the category in "one: n = 1". Errors about the whole rule point to `start`.
 fn Rules.read_number_rule(edit self, edit scanner: Scanner, start: Size, category: Category) {
+  claim scanner.remaining() <= old scanner.remaining()
+
   scanner.expect_token(":")
   if @has_rule(category) {
     fail scanner.error_at(start, "{category.name} has two rules")
@@ -70,6 +76,8 @@ fn Rules.read_range_rule(
   start: Size,
   first: Category,
 ) -> Category {
+  claim scanner.remaining() <= old scanner.remaining()
+
   last = read_category(edit scanner)
   scanner.expect_token(":")
   if @ranges.has((first, last)) {
@@ -87,11 +95,15 @@ const sample_ends = ascii_set(";\n:")
 const whitespace = ascii_set(" \t\r\n")
 
 fn read_category(edit scanner: Scanner) -> Category {
+  claim if succeeds { scanner.remaining() < old scanner.remaining() }
+
   read_name(edit scanner, "zero, one, two, few, many or other", word => Category.from_name(word))
 }
 
 // Looking for more of a rule may already have skipped the line break after it, so this looks back.
 fn expect_separator(edit scanner: Scanner) {
+  claim scanner.remaining() <= old scanner.remaining()
+
   next = scanner.skip_to_token() else return
   done = scanner.text_since(0).bytes
   last_token = done.find_last_where(byte => not whitespace.has(byte)) else 0
