@@ -34,6 +34,15 @@ test "a search that runs out of steps fails" {
   expect listed(questions, 100_000).size == 4
 }
 
+test "a class that's kept, and each interval that's looked at, costs steps" {
+  var budget = Budget(steps_to_keep)
+  expect split_by([question(none, 1, 1)], edit budget) fails TooComplex { .. }
+
+  intervals = List.filled(1000, Interval { low: Nat.zero(), high: Nat.zero() })
+  expect listed([Question { modulus: none, intervals }], 1000) fails TooComplex { .. }
+  expect listed([Question { modulus: none, intervals }], 20_000) == [[0], [1, 2, 3]]
+}
+
 type Small = u64 where it <= 12
 type SmallModulus = u64 where 1 <= it <= 6
 data Drawn { modulus: SmallModulus?, low: Small, length: Small }

@@ -64,6 +64,12 @@ test "every number of an example counts against max_steps, so that memory is bou
   expect gaps(english, "* ".repeat(10), Search { max_steps: 800_000 }).count("(") == 1023
 }
 
+test "every variant that's looked at counts against max_steps" {
+  keys = List.filled_by(1000, at => "={at}, ").join("") + "*"
+  expect gaps("", keys, Search { max_decimals: 0, max_steps: 500_000 }) fails TooComplex { .. }
+  expect gaps("", keys, Search { max_decimals: 0, max_steps: 1_500_000 }) == ""
+}
+
 table Key      | text: Str | rank: Int {
   anything     | "*"       | 0
   zero         | "zero"    | 1

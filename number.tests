@@ -47,7 +47,7 @@ test "text that isn't a number or a range is refused" {
     "é-1",
   )
 
-  expect Count(text) fails InvalidNumber { .. }
+  expect Count(text) fails InvalidNumber { text }
 }
 
 test "the ends of Int are written out in full" {

@@ -72,6 +72,8 @@ test "a range's category is the one that was written for its ends" (
 test "rules can be pasted from CLDR, or written without spaces" {
   text = each(
     "one: i = 1 and v = 0 @integer 1\r\nother:  @integer 0, 2~16, 1c6, … @decimal 0.0~1.5, …\r\n",
+    "other: @integer 0, 2~16; one: i = 1 and v = 0 @integer 1",
+    "two: n = 7\n\tone: i = 1 and v = 0",
     "other: ; one:i=1and v=0and c=0;;",
     "\n other:\n one: i = 1 and\n v = 0 \n",
   )

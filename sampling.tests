@@ -49,6 +49,28 @@ test "a search that's too long fails, and doesn't return a part of the list" {
   expect shown(english, 1, Search { ..search, max_decimals: 1 << 50 }) fails TooComplex { .. }
 }
 
+// Whether `max_steps` is too few, though three times as many are enough.
+fn runs_out(rules: Str, count: SampleCount, max_decimals: Size, max_steps: Size) -> Bool {
+  _ = shown(rules, count, Search { max_decimals, max_steps: 3 * max_steps })
+  _ = shown(rules, count, Search { max_decimals, max_steps }) catch TooComplex { .. } {
+    return true
+  }
+
+  false
+}
+
+test "whatever makes a search slow or large counts against max_steps" {
+  // These keep many numbers, try long ones, and keep long ones.
+  expect runs_out("", 1000, 0, 80_000)
+  expect runs_out("", 1, 200, 2_000_000)
+  expect runs_out("one: v = 100 and f = 0", 3000, 100, 1_800_000)
+
+  // A long rule is paid for by each number that's kept, and by each class that's tried.
+  long_rule = "one: v = " + List.filled(1000, "1").join(",")
+  expect runs_out(long_rule, 1000, 0, 500_000)
+  expect runs_out(long_rule, 1, 50, 1_000_000)
+}
+
 type FewSamples = Int where 1 <= it <= 6
 type FewDecimals = Size where it <= 2
 
