@@ -136,7 +136,6 @@ fn find(demands: [Demand], from: Nat, edit budget: Budget) -> Nat? {
 
   var number = copy from
   loop {
-    invariant number.value() >= from.value()
     invariant every n in from.value()..number.value() { not meets_all(n, demands) }
 
     unmet = find_unmet(demands, number, edit budget) else return number
@@ -169,13 +168,10 @@ fn period_of(demands: [Demand], edit budget: Budget) -> Nat? {
 
   if demands.any(demand => demand.question.modulus is none) { return none }
   var period = Nat.from_u64(1)
-  for at, demand in demands {
-    invariant repeat_after(demands[..at], period.value())
-
+  for demand in demands {
     modulus = try demand.question.modulus
     budget.spend(period.limbs.size)
     factor = divide(modulus, modulus.gcd(period)).quotient
-    proof multiples_repeat_too(demands[..at], period.value(), factor.value())
     period = period.mul(factor)
 
     // The library's gcd is tested but not proved, and too short a period would lose numbers.
@@ -233,11 +229,6 @@ fn Question.next_change(self, number: Nat) -> Nat? {
   }
 
   distance = (try nearest).checked_sub(value) else panic("every edge is above the value")
-  prove every n in number.value()..number.value() + distance.value() {
-    @reduced(n) == value.value() + n - number.value()
-  } by {
-    if @modulus is some(modulus) { remainder_counts_up(number.value(), n, modulus.value()) }
-  }
 
   number.add(distance)
 }

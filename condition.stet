@@ -92,11 +92,7 @@ fn to_int(digits: [Digit]) -> Int? {
   claim if result is some(value) { value == value_of(digits) }
 
   var value = 0
-  for at, digit in digits {
-    invariant value == value_of(digits[..at])
-
-    value = try (try value.checked_mul(10)).checked_add(digit)
-  }
+  for digit in digits { value = try (try value.checked_mul(10)).checked_add(digit) }
 
   value
 }

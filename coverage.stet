@@ -6,9 +6,7 @@
 part proofs/coverage
 
 import ./budget { Budget, steps_to_keep }
-import ./message {
-  Message, Selector, Variant, fits, keys_spell_one_list, spells_keys, ties_or_beats, write_keys,
-}
+import ./message { Message, Selector, Variant, fits, spells_keys, ties_or_beats, write_keys }
 import ./number { Count, Number }
 import ./rules { Category, Rules }
 import ./sampling { Kept, Kind, Search, is_searched }
@@ -175,9 +173,6 @@ fn advance(edit positions: [Size], choices: [List<Number>]) -> Bool {
   }
 
   for at in reverse 0..positions.size {
-    invariant every i in 0..at { positions[i] == from[i] }
-    invariant every i in at..positions.size { positions[i] == 0 and from[i] + 1 >= choices[i].size }
-
     if positions[at] + 1 < choices[at].size {
       positions[at] += 1
       proof nothing_is_skipped(from, positions.map(i => Int(i)), at, choices)

@@ -2,7 +2,7 @@
 
 part proofs/message
 
-import ./number { Count, Number, is_number, number_has_no_spaces, spells, text_spells_one_number }
+import ./number { Count, Number, is_number, spells, text_spells_one_number }
 import ./rules { Category, Rules }
 
 // What a variant asks of one argument.
@@ -104,7 +104,6 @@ internal fn write_keys(selectors: [Selector]) -> Text {
 
   keys = selectors.map(write_key)
   prove every at, key in keys { is_word(key) } by { a_key_is_a_word(key, selectors[at]) }
-  proof joined_words_split_again(keys)
   keys.join(" ")
 }
 

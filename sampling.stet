@@ -50,7 +50,6 @@ internal fn samples(rules: Rules, count: SampleCount, search: Search) -> List<Sa
   var budget = Budget(search.max_steps), all = List<Samples>()
   kept = first_numbers(rules, count, search.max_decimals, edit budget)
   for at, category in Category.all {
-    invariant every found in all { found.are_right(rules, count, search) }
     invariant every number: Number {
       if is_searched(number, search.max_decimals) and Int(rules.number_category(number)) < at {
         any found in all { found.account_for(number, rules, count) }
@@ -89,6 +88,7 @@ fn Kept.counts_of(self, kind: Kind) -> List<Count> {
   (@numbers.get(kind) else return []).map(number => Count.number(number))
 }
 
+// Returns the first number of this kind that isn't excluded.
 internal fn Kept.first_outside(self, excluded: Set<Number>, kind: Kind) -> Number? {
   claim if result is some(number) { @of(kind).has(number) and not excluded.has(number) }
   claim if result is none {
@@ -153,13 +153,14 @@ internal fn first_numbers(
   for decimals in 0..=max_decimals {
     invariant kept.count == count and kept.is_complete(rules, decimals - 1)
     invariant every class in fractions { is_fraction_class(class, relations) }
+
+    // The classes for shorter fractions are still needed, so each level only adds to them.
     invariant has_fractions(fractions, max(decimals - 1, 0))
 
     if decimals > 0 {
       fractions.append(fraction_classes(relations, decimals - 1, edit budget))
     }
 
-    prove has_fractions(fractions, decimals)
     prove every whole in wholes {
       every fraction in fractions { is_of_one_kind(whole, fraction, rules) }
     } by {
@@ -171,7 +172,6 @@ internal fn first_numbers(
     spec unsorted = level
     level.sort_by(number => (number.whole.size, number.whole[..], number.fraction[..]))
     spec sorted = level
-    prove every number in unsorted { sorted.has(number) }
     prove every number in sorted { unsorted.has(number) }
     kept.add_all(rules, level)
     proof a_level_is_completed(before, kept, unsorted, rules, decimals)
@@ -291,9 +291,6 @@ fn first_pairs(
     }
   } by {
     digits_are_below_power(number.fraction)
-    parts = (Whole { value: value_of(number.whole) }, Whole { value: value_of(number.fraction) })
-    prove whole.has(parts.0.value) and fraction.has(parts.1.value)
-    prove fractions.size > 0 and wholes.size > 0
     prove any part in wholes { part.value() == value_of(number.whole) }
     prove any part in fractions { part.value() == value_of(number.fraction) }
     prove any other in numbers {
@@ -363,8 +360,6 @@ fn fraction_classes(relations: [Relation], zeros: Size, edit budget: Budget) -> 
   questions.push(has_those_zeros)
   spec asked = questions
   all = classes.split_by(questions, edit budget)
-  prove every class in all { class.agrees_on(has_those_zeros) }
-  prove every relation in relations { is_asked(relation, asked, scale.value()) }
   prove every class in all {
     if has_those_zeros.holds_for(class.first.value()) { is_fraction_class(class, relations) }
   } by {

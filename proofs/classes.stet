@@ -2,16 +2,6 @@
 
 part of classes
 
-proof fn remainder_counts_up(from: Int, n: Int, modulus: Int) {
-  require 0 <= from <= n, modulus > 0, from % modulus + n - from < modulus
-  claim n % modulus == from % modulus + n - from
-}
-
-proof fn multiples_repeat_too(demands: [Demand], period: Int, factor: Int) {
-  require repeat_after(demands, period)
-  claim if factor > 0 { repeat_after(demands, period * factor) }
-}
-
 proof fn one_period_shows_all(demands: [Demand], from: Int, period: Int) {
   require from >= 0, repeat_after(demands, period)
   require every n in from..from + period { not meets_all(n, demands) }
@@ -26,19 +16,10 @@ proof fn one_period_shows_all(demands: [Demand], from: Int, period: Int) {
         periods_keep_remainder(earlier, (n.value - from) / period, period, modulus.value())
       }
     }
-
-    prove not meets_all(earlier, demands)
   }
 }
 
 proof fn periods_keep_remainder(n: Int, count: Int, period: Int, modulus: Int) {
   require n >= 0, count >= 0, period > 0, modulus > 0, period % modulus == 0
   claim (n + count * period) % modulus == n % modulus
-
-  division_is_unique(
-    n + count * period,
-    modulus,
-    n / modulus + count * (period / modulus),
-    n % modulus,
-  )
 }

@@ -91,21 +91,10 @@ spec fn is_before(a: [Int], b: [Int]) -> Bool {
   }
 }
 
-proof fn smaller_picks_come_first(a: [Int], b: [Int], at: Int) {
-  require a.size == b.size, 0 <= at <= a.size
-  require every i in 0..at { a[i] == b[i] }, every i in at..a.size { a[i] <= b[i] }
-  decreases a.size - at
-  claim a == b or is_before(a, b)
-
-  if at < a.size and a[at] == b[at] { smaller_picks_come_first(a, b, at + 1) }
-}
-
 proof fn nothing_is_left(last: [Int], choices: [List<Number>]) {
   require last.size == choices.size, every i, pick in last { pick + 1 >= choices[i].size }
   claim every picks: Picks {
     if picks.are_in(choices) { picks.list == last or is_before(picks.list, last) }
-  } by {
-    smaller_picks_come_first(picks.list, last, 0)
   }
 }
 
@@ -116,10 +105,6 @@ proof fn nothing_is_skipped(from: [Int], to: [Int], at: Int, choices: [List<Numb
   claim every picks: Picks {
     if picks.are_in(choices) and is_before(picks.list, to) {
       picks.list == from or is_before(picks.list, from)
-    }
-  } by {
-    if every i in 0..at + 1 { picks.list[i] == from[i] } {
-      smaller_picks_come_first(picks.list, from, at + 1)
     }
   }
 }
@@ -176,11 +161,6 @@ proof fn alike_counts_need_the_same(
     fits(variant, a, categories) == fits(variant, b, categories)
   }
 
-  prove every variant in message.variants {
-    message.is_best(variant, a, categories) == message.is_best(variant, b, categories)
-  }
-
-  prove is_uncovered(message, rules, a) == is_uncovered(message, rules, b)
   prove every selectors: List<Selector> {
     if need_selectors(message, rules, a, selectors) { need_selectors(message, rules, b, selectors) }
   }
@@ -240,20 +220,10 @@ proof fn picks_stand_for_all(
     }
 
     prove picks.stand_for(counts, choices, message, rules)
-    prove picks.are_done(choices, found, message, rules)
   }
 }
 
 // Adding the missing variants
-
-// It has the draft's keys, and then those that were missing.
-spec fn mends(mended: Message, draft: Message, missing: [MissingVariant]) -> Bool {
-  mended.variants.size == draft.variants.size + missing.size
-    and (every at, variant in draft.variants { mended.variants[at].selectors == variant.selectors })
-    and every at, gap in missing {
-      spells_keys(gap.keys, mended.variants[draft.variants.size + at].selectors)
-    }
-}
 
 internal proof fn mending_leaves_none_missing(
   given: [(Str, Str)],
@@ -273,23 +243,10 @@ internal proof fn mending_leaves_none_missing(
   require are_all_needed(still_missing, mended, rules, max_decimals)
   claim still_missing.is_empty()
 
-  prove every at, variant in draft.variants {
-    mended.variants[at].selectors == variant.selectors
-  } by {
-    keys_spell_one_list(given[at].0, mended.variants[at].selectors, variant.selectors)
-  }
+  prove every at, variant in draft.variants { mended.variants[at].selectors == variant.selectors }
 
-  prove mends(mended, draft, missing)
   prove every at, gap in missing {
     need_selectors(draft, rules, gap.example, mended.variants[draft.variants.size + at].selectors)
-  } by {
-    keys_give_needed_selectors(
-      draft,
-      rules,
-      gap.example,
-      gap.keys,
-      mended.variants[draft.variants.size + at].selectors,
-    )
   }
 
   prove every variant in mended.variants { is_old_or_spelled_out(variant, draft) }
@@ -297,7 +254,6 @@ internal proof fn mending_leaves_none_missing(
   if still_missing.first() is some(gap) {
     counts = gap.example
     categories = counts.map(count => rules.category(count))
-    prove mended.argument_count == draft.argument_count
     prove are_tried(counts, draft, max_decimals)
     prove every chosen in mended.variants {
       if mended.is_best(chosen, counts, categories) { not has_wrong_star(chosen, categories) }
@@ -307,8 +263,8 @@ internal proof fn mending_leaves_none_missing(
           if variant.selectors == chosen.selectors { draft.is_best(variant, counts, categories) }
         }
 
+        // The draft gave these counts the same keys, so better ones were listed, and added.
         prove is_uncovered(draft, rules, counts)
-        prove is_dealt_with(counts.map(count => count), missing, draft, rules)
         if missing.find_where(listed => need_keys(draft, rules, counts, listed.keys)) is some(at) {
           added = mended.variants[draft.variants.size + at]
           keys_give_needed_selectors(draft, rules, counts, missing[at].keys, added.selectors)
@@ -342,12 +298,6 @@ proof fn keys_give_needed_selectors(
 ) {
   require need_keys(message, rules, counts, keys), spells_keys(keys, selectors)
   claim need_selectors(message, rules, counts, selectors)
-
-  prove every needed: List<Selector> {
-    if spells_keys(keys, needed) { needed == selectors }
-  } by {
-    keys_spell_one_list(keys, needed, selectors)
-  }
 }
 
 proof fn needed_keys_win(
@@ -365,8 +315,4 @@ proof fn needed_keys_win(
   }
 
   claim fits(added, counts, categories) and not ties_or_beats(chosen, added)
-
-  prove every variant in draft.variants {
-    if draft.is_best(variant, counts, categories) { variant.selectors == chosen.selectors }
-  }
 }

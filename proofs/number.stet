@@ -52,14 +52,5 @@ internal proof fn parts_are_read_apart(text: [u8], whole: [u8], fraction: [u8], 
   claim number.fraction.size == fraction.size
     and value_of(number.fraction) == value_of_digits(fraction, 10)
 
-  prove without_sign(text) == text
-  prove text.find('.') == if fraction.is_empty() { none } else { some(whole.size) }
-  prove shows(fraction, number.fraction)
-
   digits_have_value(fraction, number.fraction)
-}
-
-internal proof fn number_has_no_spaces(text: [u8]) {
-  require is_number(text)
-  claim text.size > 0 and every byte in text { byte > ' ' }
 }

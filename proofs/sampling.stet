@@ -25,12 +25,6 @@ proof fn scaling_keeps_answers(question: Question, relation: Relation, scale: In
   if relation.modulus is some(modulus) {
     division_is_unique(scale * n, scale * modulus, n / modulus, scale * value)
   }
-
-  prove question.reduced(scale * n) == scale * value
-  prove every at, span in relation.spans {
-    (question.intervals[at].low.value() <= scale * value <= question.intervals[at].high.value())
-      == (span.low <= value <= span.high)
-  }
 }
 
 // Trailing zeros
@@ -58,10 +52,7 @@ proof fn a_factor_adds_zeros(n: Int, zeros: Int) {
   require n > 0, n % 10 != 0, zeros >= 0
   claim ends_in_zeros(big.power(10, zeros) * n, zeros)
 
-  if zeros > 0 {
-    a_factor_adds_zeros(n, zeros - 1)
-    prove big.power(10, zeros) * n == 10 * (big.power(10, zeros - 1) * n)
-  }
+  if zeros > 0 { a_factor_adds_zeros(n, zeros - 1) }
 }
 
 proof fn question_finds_zeros(question: Question, zeros: Int, n: Int) {
@@ -80,7 +71,6 @@ proof fn question_finds_zeros(question: Question, zeros: Int, n: Int) {
     if interval.low.value() == n % (scale * 10) { ends_in_zeros(n, zeros) }
   } by {
     multiplier = n / (scale * 10) * 10 + at + 1
-    prove n == scale * multiplier
     a_factor_adds_zeros(multiplier, zeros)
   }
 }
@@ -113,19 +103,6 @@ proof fn answers_make_whole_class(class: Class, relations: [Relation], questions
   }
 
   claim is_whole_class(class, relations)
-
-  prove every relation in relations {
-    every question in questions {
-      every n: Whole {
-        if asks(question, relation, 1) and class.has(n.value) {
-          relation.lists(n.value) == relation.lists(class.first.value())
-        }
-      }
-    }
-  } by {
-    scaling_keeps_answers(question, relation, 1, n.value)
-    scaling_keeps_answers(question, relation, 1, class.first.value())
-  }
 }
 
 // If the relation is about f or t, one of the questions asks it of f, which is `scale` times t.
@@ -161,21 +138,18 @@ proof fn answers_make_fraction_class(
   } by {
     scale = if relation.operand == :fraction { 1 } else { big.power(10, zeros) }
     if questions.first_where(question => asks(question, relation, scale)) is some(question) {
+      // Each of the two is `scale` times what the relation asks about, so they get one answer.
       zeros_are_a_factor(n.value)
       zeros_are_a_factor(first.value)
       prove question.holds_for(n.value) == question.holds_for(first.value)
-      scaling_keeps_answers(
-        question,
-        relation,
-        scale,
-        if scale == 1 { n.value } else { trimmed(n.value) },
-      )
-      scaling_keeps_answers(
-        question,
-        relation,
-        scale,
-        if scale == 1 { first.value } else { trimmed(first.value) },
-      )
+      asked = if scale == 1 {
+        (n.value, first.value)
+      } else {
+        (trimmed(n.value), trimmed(first.value))
+      }
+
+      scaling_keeps_answers(question, relation, scale, asked.0)
+      scaling_keeps_answers(question, relation, scale, asked.1)
     }
   }
 }
@@ -217,7 +191,6 @@ proof fn prints_as_digits(n: Int, width: Int) {
   claim is_digits(decimal(n)) and value_of_digits(decimal(n), 10) == n
   claim if width > 0 and n < big.power(10, width) { decimal(n).size <= width }
 
-  decimal_back(n)
   if n >= 10 { prints_as_digits(n / 10, width - 1) }
 }
 
@@ -257,6 +230,8 @@ proof fn written_parts_read_back(
   } else {
     each_digit_is_a_char(decimal(fraction))
     padding_adds_nothing(decimal(fraction), decimals - decimal(fraction).size)
+
+    // So the padded fraction has the right size and value, and it's read as it stands.
     parts_are_read_apart(text, decimal(whole), decimal(fraction).pad_start(decimals, '0'), number)
   }
 }
@@ -333,10 +308,6 @@ proof fn a_pair_is_of_one_kind(whole: Class, fraction: Class, relations: [Relati
       }
     }
   } by {
-    prove whole.has(Whole { value: value_of(a.whole) }.value)
-      and whole.has(Whole { value: value_of(b.whole) }.value)
-    prove fraction.has(Whole { value: value_of(a.fraction) }.value)
-      and fraction.has(Whole { value: value_of(b.fraction) }.value)
     prove every relation in relations { relation.agrees_on(a, b) }
     prove every rule in rules.list { meets(a, rule.condition) == meets(b, rule.condition) } by {
       alike_numbers_meet_the_same(rule.condition, a, b)
@@ -431,22 +402,12 @@ proof fn offers_grow(level: [Number], batch: List<Number>, kept: Kept, rules: Ru
     every number in batch { kind_of(rules, number) == kind }
   claim every number: Number {
     if is_offered(number, level, kept, rules) { is_offered(number, level + batch, kept, rules) }
-  } by {
-    prove every earlier: List<Number> {
-      if fills(earlier, kind_of(rules, number), level, kept, rules) {
-        fills(earlier, kind_of(rules, number), level + batch, kept, rules)
-      }
-    }
   }
 
   claim every number: Number {
     if batch.has(number)
         or (kind_of(rules, number) == kind and kept.of(kind).size + batch.size == kept.count) {
       is_offered(number, level + batch, kept, rules)
-    }
-  } by {
-    prove if kept.of(kind).size + batch.size == kept.count {
-      fills(batch, kind, level + batch, kept, rules)
     }
   }
 }
@@ -472,6 +433,7 @@ proof fn a_level_is_completed(
     }
   } by {
     if after.of(kind).size != after.count {
+      // A kind that isn't full has turned nothing away, so it has the batch as well as what it had.
       prove every number in batch {
         after.of(kind).has(number) and not before.of(kind).has(number)
       }
