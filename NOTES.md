@@ -7,6 +7,8 @@
   MessageFormat 2. `other` is an ordinary category, so a message with only `one` and `other` is refused.
 - **When is a variant "missing", if the catch-all takes every number?** Here `*` is taken to be worded
   for `other`. Numbers are uncovered when the variant that they get has `*` for one in another category.
+- **Should negative numbers and ranges count as uncovered?** Here they don't, unless a key names the
+  number. So in English, `=1` and `*` have nothing missing, though -1 is `one` and gets the `*`.
 - **How are rules written?** The spec gives no syntax, so this uses that of Unicode's CLDR.
 
 ## Rules that must always hold

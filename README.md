@@ -74,15 +74,37 @@ decimals. They don't try ranges, or negative numbers that no key names. If your 
 unless you change it) fails, and never returns part of a list.
 
 ## What's proved
-- Once the rules and a number have been read, its category is that of the first rule that it meets,
-  in exact arithmetic on any number of digits. A range's follows from those of its ends.
-- Every `Message` has a catch-all, and no two variants with the same keys.
-- `choose` fails only for the wrong number of counts. Otherwise its variant fits them, and beats every
-  other that fits, so a variant for exactly those numbers is never passed over.
-- Every sample is in its category, and every missing variant's example really is uncovered.
+- **Numbers.** Every text with the form of a number is accepted, and keeps its sign, the value of its
+  whole part and each of its fraction digits. Any other text that's accepted is a range, with the two
+  ends that were written. `Count.of_int` keeps its value, and a single number prints as itself.
+- **Categories.** Once the rules have been read, a number's category is that of the first rule that it
+  meets, in exact arithmetic on any number of digits. A range's follows from those of its ends.
+- **Messages.** A message is accepted exactly when its keys are valid, each variant has as many as the
+  others, one is a catch-all and no two mean the same. Each variant has the keys and wording you gave.
+- **Choosing.** `choose` fails only for the wrong number of counts. Otherwise its variant fits them, and
+  beats every other that fits, so a variant for exactly those numbers is never passed over.
+- **Samples.** Every sample is in its category and within `max_decimals`, and a list has no repeats and
+  no more than `count`. Every number that the search covers is among its category's samples, unless
+  that list is full. So no category that has such a number is left out.
+- **Missing variants.** Each example really is uncovered, and its keys are those of the variant that it
+  gets, with a category in place of each `*`. Any uncovered numbers that the search covers, or that the
+  argument's keys name, have their keys in the list. Once you add the list, a second search finds nothing.
+- Reading rules and both searches never loop forever.
+
+What's proved of the searches is about those that return a list, and not those that fail with
+`TooComplex`. The proofs rely on the claims of Stet's own libraries, and say nothing of a call that
+panics at one of the package's eight checks of its own assumptions.
+
+## What's checked on every call
+- The searches use a greatest common divisor from a library that doesn't prove it. One that was wrong
+  in a way that could lose numbers would cause a panic, and not a short list.
 
 ## What's only tested
-- Reading numbers, rules and keys from text, and that valid ones are accepted.
-- That the searches find everything, that samples are the smallest, and that adding the missing
-  variants leaves none missing. These run on generated rules and messages, and the first two are
-  compared with a slow model that tries every small number.
+- Reading rules from text, including those for ranges, and that valid ones are accepted. Generated
+  conditions of any shape are written out and read back.
+- That every valid range is accepted, how a range prints, and which error each refusal gives.
+- That samples are the smallest and in order, with one entry for each category, and that no missing
+  variant is listed twice. These run on generated rules and messages, and both searches are compared
+  with a slow model that tries every small number.
+- That real languages' searches fit in `max_steps`, and that long or large ones run out of it.
+- The defaults for `count`, `max_decimals` and `max_steps`.
