@@ -115,3 +115,9 @@ test refusal {
   "one: n = 9223372036854775807"  => "accepted"
   "one: n = 9223372036854775808"  => "1:10 this number is above 2^63 - 1"
 }
+
+test "only samples are skipped after an @, and never a part of a rule" {
+  expect refusal("one: n = 1 @integer 1 or n = 0") == "1:23 expected the end of the rule"
+  expect refusal("one: n = 1 @integer 1 two n = 2") == "1:23 expected the end of the rule"
+  expect refusal("few: n % 10 = 2..4 and n % 100 != 1@..14") == "1:37 expected integer or decimal"
+}
