@@ -121,3 +121,24 @@ test "only samples are skipped after an @, and never a part of a rule" {
   expect refusal("one: n = 1 @integer 1 two n = 2") == "1:23 expected the end of the rule"
   expect refusal("few: n % 10 = 2..4 and n % 100 != 1@..14") == "1:37 expected integer or decimal"
 }
+
+fn inserted(text: Str, at: Size, extra: Str) -> Text { "{text[..at]}{extra}{text[at..]}" }
+
+test "a stray mark is refused wherever it is, so it can't hide what follows" (seed: u64) {
+  text = model.rules_text(model.drawn_rules(seed).first_items(2))
+  mark = each("@", "#", "//", "~", "…")
+  for at in 0..=text.size {
+    expect Rules(inserted(text, at, mark)) fails ParseError { .. }
+  }
+}
+
+test "samples change nothing at the end of a rule, and are refused anywhere else" (seed: u64) {
+  text = model.rules_text(model.drawn_rules(seed).first_items(2))
+  samples = each(" @integer 1", " @decimal 0.0~1.5, …", " @integer -1, 1c6, ... @decimal 1.1e6")
+  for at, byte in text.bytes {
+    if byte == '\n' { expect Rules(inserted(text, at, samples)) == Rules(text) }
+    if byte == ' ' {
+      expect Rules(inserted(text, at, samples)) fails ParseError { .. }
+    }
+  }
+}
