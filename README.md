@@ -45,7 +45,7 @@ test "choosing a wording" {
 ## Rules
 Rules are written as in Unicode's CLDR, and separated by semicolons or line breaks. The first that a
 number meets gives its category, and one that meets none is `other`. CLDR's `@integer` and `@decimal`
-lists are skipped.
+lists may end a rule, and are skipped. Any other text after an `@` is refused.
 
     one: v = 0 and i % 10 = 1 and i % 100 != 11
     few: v = 0 and i % 10 = 2..4 and i % 100 != 12..14 or n = 1000,2000

@@ -18,7 +18,8 @@ pub type Rules {
 }
 
 // Reads rules such as "one: i = 1 and v = 0; few: n % 10 = 2..4", in the syntax of Unicode's CLDR.
-// They're separated by semicolons or line breaks. CLDR's samples, from "@" on, are skipped.
+// They're separated by semicolons or line breaks. CLDR's samples may follow a rule, and are
+// skipped.
 //
 // A rule such as "other..one: few" gives the category of a range, from those of its two ends.
 pub fn Rules.new(text: Str) -> Rules fails ParseError {
@@ -66,7 +67,25 @@ fn Rules.read_number_rule(edit self, edit scanner: Scanner, start: Size, categor
     @list.push(Rule { category, condition: read_condition(edit scanner) })
   }
 
-  if scanner.eat_token("@") { _ = scanner.eat_until_one_of(sample_ends) }
+  skip_samples(edit scanner)
+}
+
+// Skips lists such as "@integer 0, 2~16, 1c6, …". It stops at anything that a list can't hold, so
+// that a misplaced part of a rule is refused, and not lost.
+fn skip_samples(edit scanner: Scanner) {
+  claim scanner.remaining() <= old scanner.remaining()
+
+  while scanner.eat_token("@") {
+    if not (scanner.eat("integer") or scanner.eat("decimal")) {
+      fail scanner.error("expected integer or decimal")
+    }
+
+    _ = scanner.eat_chars_while(is_in_samples)
+  }
+}
+
+fn is_in_samples(c: Char) -> Bool {
+  c.is_space() or c is '0'..='9' | '.' | ',' | '~' | '…' | '+' | '-' | 'c' | 'e'
 }
 
 // Reads what follows the dots in "other..one: few", and returns the category that it gives.
@@ -89,9 +108,6 @@ fn Rules.read_range_rule(
   category
 }
 
-// A colon is here so that a rule which follows samples with no separator is refused, and not
-// skipped.
-const sample_ends = ascii_set(";\n:")
 const whitespace = ascii_set(" \t\r\n")
 
 fn read_category(edit scanner: Scanner) -> Category {

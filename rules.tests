@@ -73,6 +73,7 @@ test "rules can be pasted from CLDR, or written without spaces" {
   text = each(
     "one: i = 1 and v = 0 @integer 1\r\nother:  @integer 0, 2~16, 1c6, … @decimal 0.0~1.5, …\r\n",
     "other: @integer 0, 2~16; one: i = 1 and v = 0 @integer 1",
+    "other:\n  @integer 0,\n    2~16\n  @decimal 0.0~1.5\none: i = 1 and v = 0",
     "two: n = 7\n\tone: i = 1 and v = 0",
     "other: ; one:i=1and v=0and c=0;;",
     "\n other:\n one: i = 1 and\n v = 0 \n",
@@ -102,7 +103,7 @@ test refusal {
   "one n = 1"                     => "1:5 expected `:`"
   "one: n = 1.5"                  => "1:11 expected the end of the rule"
   "one: n = 1 two: n = 2"         => "1:12 expected the end of the rule"
-  "one: n=1 @integer 1 two: n=2"  => "1:24 expected the end of the rule"
+  "one: n=1 @integer 1 two: n=2"  => "1:21 expected the end of the rule"
   "one..other: few"               => "1:1 there's no rule for few"
   "one..one:other;two..one:few"   => "1:16 there's no rule for few"
   "one..: other"                  => "1:6 expected zero, one, two, few, many or other"
