@@ -143,3 +143,8 @@ test "samples change nothing at the end of a rule, and are refused anywhere else
     }
   }
 }
+
+test "whitespace that can stand between words can indent a rule too" {
+  gap = Char(each(u8(9), 10, 12, 13, 32))
+  expect categories("one: n{gap}= 1\n{gap}two: n = 2", "1 2") == "one two"
+}
