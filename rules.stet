@@ -108,8 +108,6 @@ fn Rules.read_range_rule(
   category
 }
 
-const whitespace = ascii_set(" \t\r\n")
-
 fn read_category(edit scanner: Scanner) -> Category {
   claim if succeeds { scanner.remaining() < old scanner.remaining() }
 
@@ -122,7 +120,7 @@ fn expect_separator(edit scanner: Scanner) {
 
   next = scanner.skip_to_token() else return
   done = scanner.text_since(0).bytes
-  last_token = done.find_last_where(byte => not whitespace.has(byte)) else 0
+  last_token = done.find_last_where(byte => not byte.is_space()) else 0
   if next != ';' and not done[last_token..].has('\n') {
     fail scanner.error("expected the end of the rule")
   }
