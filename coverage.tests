@@ -70,6 +70,19 @@ test "every variant that's looked at counts against max_steps" {
   expect gaps("", keys, Search { max_decimals: 0, max_steps: 1_500_000 }) == ""
 }
 
+test "a long exact key counts against max_steps each time that it's tried or kept" {
+  search = Search { max_decimals: 0, max_steps: 1_000_000 }
+  long = "9".repeat(10_000)
+
+  kept = "{"* ".repeat(7)}, {"* ".repeat(8)}"
+  expect gaps(english, "=9 {kept}", search).count("=9") == 127
+  expect gaps(english, "={long} {kept}", search) fails TooComplex { .. }
+
+  tried = "{"other ".repeat(9)}, {"* ".repeat(10)}"
+  expect gaps(english, "=9 {tried}", search).count("9") == 0
+  expect gaps(english, "={long} {tried}", search) fails TooComplex { .. }
+}
+
 table Key      | text: Str | rank: Int {
   anything     | "*"       | 0
   zero         | "zero"    | 1

@@ -71,6 +71,10 @@ test "whatever makes a search slow or large counts against max_steps" {
   expect runs_out(long_rule, 1, 50, 1_000_000)
 }
 
+test "a long number counts against max_steps for each relation that reads its digits" {
+  expect runs_out("one: " + List.filled(100, "f % 1 = 1").join(" or "), 1, 100, 2_000_000)
+}
+
 type FewSamples = Int where 1 <= it <= 6
 type FewDecimals = Size where it <= 2
 
