@@ -1,4 +1,7 @@
+import random { Rng }
+import tasks
 import ./languages { english }
+import ./model { any_of }
 
 fn outcome(rules: Str, keys: [Str], count: Str, max_steps: Size = 1_000_000) -> Text {
   {
@@ -53,4 +56,34 @@ test "both searches have a limit on their steps unless they're given another" {
   catch_all = Message([("* * * * * * * * * * * *", "wording")])
   expect samples(rules, 1000) fails TooComplex { max_steps: 100_000_000 }
   expect missing_variants(catch_all, rules) fails TooComplex { max_steps: 100_000_000 }
+}
+
+fn rules_of_any_size(edit rng: Rng) -> Rules {
+  relation = any_of(edit rng, ["i % 7 = 1", "f % 1 = 1", "t = 1", "w = 1"])
+  Rules("one: n = 1" + " or {relation}".repeat(any_of(edit rng, [0, 100])))
+}
+
+// A catch-all, and a variant with an exact number for one of its arguments.
+fn message_of_any_size(edit rng: Rng) -> Message {
+  var keys = List<Text>.filled(any_of(edit rng, [1, 5, 10]), any_of(edit rng, ["*", "one"]))
+  digits = any_of(edit rng, ["0", "9"]).repeat(any_of(edit rng, [1, 1000, 100_000]))
+  at = rng.below(keys.size)
+  keys[at] = any_of(edit rng, ["=1", "=1."]) + digits
+  variants = [keys.join(" "), "* ".repeat(keys.size)]
+  Message(variants.map(each_keys => (each_keys[..], "wording")))
+}
+
+// Each size is drawn by itself, since the costs that are easy to miss are those that multiply.
+test "max_steps bounds a search's time and memory, whichever of its inputs are large" (seed: u64) {
+  var rng = random.new(seed)
+  rules = rules_of_any_size(edit rng)
+  message = message_of_any_size(edit rng)
+  count = any_of(edit rng, [1, 1000, 1_000_000])
+  search = Search { max_decimals: any_of(edit rng, [0, 2, 1000]), max_steps: 1_000_000 }
+
+  limits = tasks.Limits { cpu: :total(5s), memory: 16 * search.max_steps }
+  expect tasks.isolated(limits, () => {
+    _ = samples(rules, count, search) catch TooComplex { .. } {}
+    _ = missing_variants(message, rules, search) catch TooComplex { .. } {}
+  }) succeeds
 }
