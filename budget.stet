@@ -2,10 +2,14 @@
 // arguments, can have more cases than could ever be tried, and a list that was cut short would look
 // complete.
 
+import ./number { Number }
 import ./rules { Rules }
 
 // A value that's kept costs many steps, so that the budget bounds memory as well as time.
 internal const steps_to_keep = 50
+
+// Reading or copying this many digits takes about as long as any other step.
+const digits_per_step = 10
 
 pub data TooComplex { max_steps: Size }
 
@@ -24,14 +28,25 @@ internal fn Budget.spend(edit self, steps: Size) fails TooComplex {
   @left -= steps
 }
 
-// Pays for finding one number's category.
-internal fn Budget.spend_on_rules(edit self, rules: Rules) fails TooComplex {
+// Pays for work that takes this many steps on a short number, and grows with its length.
+internal fn Budget.spend_on(edit self, number: Number, steps: Size) fails TooComplex {
+  claim @left <= old @left
+
+  for _ in 0..steps_to_read(number) { @spend(steps) }
+}
+
+// Pays for finding a number's category.
+internal fn Budget.spend_on_rules(edit self, rules: Rules, number: Number) fails TooComplex {
   claim if succeeds { @left < old @left }
 
-  @spend(1)
+  @spend(steps_to_read(number))
   for rule in rules.list {
     for relations in rule.condition.alternatives {
-      for relation in relations { @spend(relation.spans.size) }
+      for relation in relations { @spend(max(relation.spans.size, steps_to_read(number))) }
     }
   }
+}
+
+fn steps_to_read(number: Number) -> Size {
+  1 + (number.whole.size + number.fraction.size) / digits_per_step
 }

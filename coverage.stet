@@ -43,27 +43,26 @@ internal fn missing_variants(
       }
     }
 
-    example = List.filled_by(message.argument_count, at => {
-      Count.number(
-        choices[at].get(positions[at]) else panic("0 is named, or its category has a sample")
-      )
+    numbers = List.filled_by(message.argument_count, at => {
+      choices[at].get(positions[at]) else panic("0 is named, or its category has a sample")
     })
 
     spec left = budget.left
-    for paid, _ in example {
+    for paid, number in numbers {
       invariant budget.left <= left - paid
 
-      budget.spend_on_rules(rules)
-      budget.spend(message.variants.size)
+      budget.spend_on_rules(rules, number)
+      budget.spend_on(number, message.variants.size)
     }
 
+    example = numbers.map(number => Count.number(number))
     spec current = Picks { list: positions.map(at => Int(at)) }
     spec before = found
     spec tried = example
     prove current.are_in(choices) and current.give(tried, choices)
     prove are_tried(tried, message, search.max_decimals)
     if keys_to_add(message, rules, example) is some(keys) and not seen.has(keys) {
-      for _ in example { budget.spend(steps_to_keep) }
+      for number in numbers { budget.spend_on(number, steps_to_keep) }
       seen.add(keys)
       found.push(MissingVariant { keys, example })
     }

@@ -224,8 +224,9 @@ fn candidates(
       invariant offers_pairs(level, kept, rules, wholes, fractions, decimals, row, column)
 
       budget.spend(decimals)
-      budget.spend_on_rules(rules)
-      kind = kind_of(rules, written(whole.first, fraction.first, decimals))
+      first = written(whole.first, fraction.first, decimals)
+      budget.spend_on_rules(rules, first)
+      kind = kind_of(rules, first)
       prove every number: Number {
         if is_in_pair(number, whole, fraction, decimals) { kind_of(rules, number) == kind }
       }
@@ -233,7 +234,7 @@ fn candidates(
       wanted = kept.room_for(kind)
       if wanted <= 0 { continue }
       numbers = first_pairs(whole, fraction, decimals, wanted, edit budget)
-      for _ in numbers { budget.spend_on_rules(rules) }
+      for number in numbers { budget.spend_on_rules(rules, number) }
       proof offers_grow(level, numbers, kept, rules, kind)
       level.append(numbers)
     }
