@@ -76,7 +76,7 @@ unless you change it) fails, and never returns part of a list.
 ## What's proved
 - **Numbers.** Every text with the form of a number is accepted, and keeps its sign, the value of its
   whole part and each of its fraction digits. Any other text that's accepted is a range, with the two
-  ends that were written. `Count.of_int` keeps its value, and a single number prints as itself.
+  ends that were written. `Count.of_int` keeps its value, and a number or a range prints as itself.
 - **Categories.** Once the rules have been read, a number's category is that of the first rule that it
   meets, in exact arithmetic on any number of digits. A range's follows from those of its ends.
 - **Messages.** A message is accepted exactly when its keys are valid, each variant has as many as the
@@ -102,7 +102,7 @@ panics at one of the package's eight checks of its own assumptions.
 ## What's only tested
 - Reading rules from text, including those for ranges, and that valid ones are accepted. Generated
   conditions of any shape are written out and read back.
-- That every valid range is accepted, how a range prints, and which error each refusal gives.
+- That every valid range is accepted, and which error each refusal gives.
 - That samples are the smallest and in order, with one entry for each category, and that no missing
   variant is listed twice. These run on generated rules and messages, and both searches are compared
   with a slow model that tries every small number.

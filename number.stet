@@ -117,6 +117,9 @@ Number is Shown {
 
 Count is Shown {
   fn text(self) -> Text {
+    claim if self is :number(number) { spells(result, number) }
+    claim if self is :range(start, end) { spells_range(result, start, end) }
+
     match self {
       :number(number) => "{number}"
       :range(start, end) => "{start}–{end}"
