@@ -8,7 +8,9 @@
 - **When is a variant "missing", if the catch-all takes every number?** Here `*` is taken to be worded
   for `other`. Numbers are uncovered when the variant that they get has `*` for one in another category.
 - **Should negative numbers and ranges count as uncovered?** Here they don't, unless a key names the
-  number. So in English, `=1` and `*` have nothing missing, though -1 is `one` and gets the `*`.
+  number. So in English, `=1` and `*` have nothing missing, though -1 is `one` and gets the `*`. Nor
+  do `=1` to `=4`, `many` and `*` in Czech, though 2–3 is `few` and gets the `*`. Searching them would
+  catch these, but would also ask for those variants where counts are never negative or ranges.
 - **How are rules written?** The spec gives no syntax, so this uses that of Unicode's CLDR.
 
 ## Rules that must always hold
@@ -18,9 +20,12 @@
 3. A variant for an exact number beats one for its category, which beats `*`, and earlier arguments
    decide first. The order in which I list the variants doesn't matter.
 4. A message without a catch-all is refused, so one that's accepted has a wording for any numbers.
-5. Every sample really is in its category, and no category that has numbers is shown without any.
+5. Every sample really is in its category, and no category is left out that has a number which the
+   search covers (from 0 up, within `max_decimals`).
 6. Every variant that's listed as missing has an example that really isn't covered, and once I add
-   them all, nothing is missing.
+   them all, none is missing for the numbers that the search covers.
+7. No part of my rules is silently skipped, apart from CLDR's lists of samples.
+8. `max_steps` bounds a search's time and memory, however long its numbers are.
 
 ## Other rules
 - A "+", leading zeros and the sign of zero are dropped, so "007" is 7 and "-0" is 0.

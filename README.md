@@ -70,8 +70,8 @@ number beats a category, which beats `*`, and the first argument where two varia
 A `*` is taken to be worded for `other`. So a variant is missing when some numbers get a `*` for one
 in any other category. Both searches cover single numbers from 0 up, of any size, with up to 20
 decimals. They don't try ranges, or negative numbers that no key names. If your counts are whole, pass
-`search: Search { max_decimals: 0 }`. A search that needs more than `max_steps` (a few seconds' worth,
-unless you change it) fails, and never returns part of a list.
+`search: Search { max_decimals: 0 }`. A search that needs more than `max_steps` fails, and never returns
+part of a list. The default allows some seconds of work, and up to about a gigabyte of memory.
 
 ## What's proved
 - **Numbers.** Every text with the form of a number is accepted, and keeps its sign, the value of its
@@ -101,10 +101,10 @@ panics at one of the package's eight checks of its own assumptions.
 
 ## What's only tested
 - Reading rules from text, including those for ranges, and that valid ones are accepted. Generated
-  conditions of any shape are written out and read back.
+  conditions of any shape are written out and read back, and stray marks in them have to be refused.
 - That every valid range is accepted, and which error each refusal gives.
 - That samples are the smallest and in order, with one entry for each category, and that no missing
   variant is listed twice. These run on generated rules and messages, and both searches are compared
   with a slow model that tries every small number.
-- That real languages' searches fit in `max_steps`, and that long or large ones run out of it.
+- That real languages' searches fit in `max_steps`, and that it bounds the time and memory of others.
 - The defaults for `count`, `max_decimals` and `max_steps`.
