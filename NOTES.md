@@ -1,17 +1,7 @@
 # Notes
 
 ## Open questions about the spec
-- **Does a variant for exactly 1 also take 1.0?** Here it doesn't, since "numbers are judged by their
-  written digits": `=1` takes "1", and `=1.0` takes "1.0". ICU compares by value instead.
-- **Which variant is the catch-all?** Here it's the one with `*` for every argument, as in
-  MessageFormat 2. `other` is an ordinary category, so a message with only `one` and `other` is refused.
-- **When is a variant "missing", if the catch-all takes every number?** Here `*` is taken to be worded
-  for `other`. Numbers are uncovered when the variant that they get has `*` for one in another category.
-- **Should negative numbers and ranges count as uncovered?** Here they don't, unless a key names the
-  number. So in English, `=1` and `*` have nothing missing, though -1 is `one` and gets the `*`. Nor
-  do `=1` to `=4`, `many` and `*` in Czech, though 2–3 is `few` and gets the `*`. Searching them would
-  catch these, but would also ask for those variants where counts are never negative or ranges.
-- **How are rules written?** The spec gives no syntax, so this uses that of Unicode's CLDR.
+None.
 
 ## Rules that must always hold
 1. A number's category is the one that my rules give for its written digits, however many there are,
@@ -22,18 +12,30 @@
 4. A message without a catch-all is refused, so one that's accepted has a wording for any numbers.
 5. Every sample really is in its category, and no category is left out that has a number which the
    search covers (from 0 up, within `max_decimals`).
-6. Every variant that's listed as missing has an example that really isn't covered, and once I add
-   them all, none is missing for the numbers that the search covers.
+6. Every variant that's listed as missing has an example that really is uncovered, among the counts
+   that I asked about. If any of those counts are uncovered, their keys are in the list, and once I
+   add the whole list, the same search finds nothing.
 7. No part of my rules is silently skipped, apart from CLDR's lists of samples.
 8. `max_steps` bounds a search's time and memory, however long its numbers are.
+9. Negative numbers and ranges are searched only if I ask for them, apart from a number that a key
+   names. Asking never changes my samples, or the wording that's chosen.
 
 ## Other rules
+- An exact key takes only its written digits: `=1` takes "1", and `=1.0` takes "1.0".
+- The catch-all is the variant with `*` for every argument. `other` is an ordinary category, so a
+  message with only `one` and `other` is refused.
+- A `*` is worded for `other`. Counts are uncovered when their variant has `*` for one in another
+  category.
+- Rules are written in the syntax of Unicode's CLDR.
+- A key that names a number beyond `max_decimals` brings only that number into a search, and not its
+  negative or a range that ends in it.
+- A searched range has no negative end, even if negative numbers are asked for too.
 - A "+", leading zeros and the sign of zero are dropped, so "007" is 7 and "-0" is 0.
 - A number has ASCII digits on both sides of any point, and no spaces, grouping or exponent.
 - A range's ends may be equal, negative or in either order.
 - An exact key may leave out its "=". Two variants whose keys mean the same are refused.
 - A key for a category that the language lacks is accepted, and never fits.
 - Rules are refused for a repeated category or range, a condition on `other`, `% 0`, a backward span,
-  a constant above 2^63 - 1, or a range that's given a category with no rule.
+  a constant above 2^63 - 1, or a range that's given a category with no rule, apart from `other`.
 - CLDR's retired words (`is`, `in`, `within`, `mod`, `not`) aren't read.
 - A missing variant's keys never have `*`, since a new one could take numbers from another variant.
