@@ -24,11 +24,17 @@ pub type Rules {
 // A rule such as "other..one: few" gives the category of a range, from those of its two ends.
 pub fn Rules.new(text: Str) -> Rules fails ParseError {
   claim terminates
+  claim if succeeds {
+    every _, category in result.ranges {
+      category == :other or any rule in result.list { rule.category == category }
+    }
+  }
 
   var scanner = scan.new(text), rules = Rules { list: [], ranges: Map() }
   var range_results = List<(Size, Category)>()
   while scanner.skip_to_token() is not none {
     decreases scanner.remaining()
+    invariant every _, given in rules.ranges { range_results.any(listed => listed.1 == given) }
 
     if scanner.eat(";") { continue }
     start = scanner.offset()

@@ -117,6 +117,15 @@ test refusal {
   "one: n = 9223372036854775808"  => "1:10 this number is above 2^63 - 1"
 }
 
+test "a range may be given other or a category that has a rule, and no other" {
+  form = each(Form.all)
+  expect refusal("one: n = 1; one..other: {form.name}")
+    == if form is :one | :other { "accepted" } else { "1:13 there's no rule for {form.name}" }
+
+  expect refusal("two: n = 2; two..other: {form.name}")
+    == if form is :two | :other { "accepted" } else { "1:13 there's no rule for {form.name}" }
+}
+
 test "only samples are skipped after an @, and never a part of a rule" {
   expect refusal("one: n = 1 @integer 1 or n = 0") == "1:23 expected the end of the rule"
   expect refusal("one: n = 1 @integer 1 two n = 2") == "1:23 expected the end of the rule"
