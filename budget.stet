@@ -2,7 +2,7 @@
 // arguments, can have more cases than could ever be tried, and a list that was cut short would look
 // complete.
 
-import ./number { Number }
+import ./number { Count, Number }
 import ./rules { Rules }
 
 // A value that's kept costs many steps, so that the budget bounds memory as well as time.
@@ -29,7 +29,7 @@ internal fn Budget.spend(edit self, steps: Size) fails TooComplex {
 }
 
 // Pays for work that takes this many steps on a short number, and grows with its length.
-internal fn Budget.spend_on(edit self, number: Number, steps: Size) fails TooComplex {
+fn Budget.spend_on(edit self, number: Number, steps: Size) fails TooComplex {
   claim @left <= old @left
 
   for _ in 0..steps_to_read(number) { @spend(steps) }
@@ -43,6 +43,32 @@ internal fn Budget.spend_on_rules(edit self, rules: Rules, number: Number) fails
   for rule in rules.list {
     for relations in rule.condition.alternatives {
       for relation in relations { @spend(max(relation.spans.size, steps_to_read(number))) }
+    }
+  }
+}
+
+// Does what spend_on does, for a number or for both ends of a range.
+internal fn Budget.spend_on_count(edit self, count: Count, steps: Size) fails TooComplex {
+  claim @left <= old @left
+
+  match count {
+    :number(number) => @spend_on(number, steps)
+    :range(start, end) => {
+      @spend_on(start, steps)
+      @spend_on(end, steps)
+    }
+  }
+}
+
+// Pays for finding the category of a number or a range.
+internal fn Budget.spend_on_category(edit self, rules: Rules, count: Count) fails TooComplex {
+  claim if succeeds { @left < old @left }
+
+  match count {
+    :number(number) => @spend_on_rules(rules, number)
+    :range(start, end) => {
+      @spend_on_rules(rules, start)
+      @spend_on_rules(rules, end)
     }
   }
 }

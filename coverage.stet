@@ -19,20 +19,18 @@ internal fn missing_variants(
   rules: Rules,
   search: Search,
 ) -> List<MissingVariant> {
-  claim if succeeds { are_all_needed(result, message, rules, search.max_decimals) }
-  claim if succeeds {
-    leave_nothing_out(result, message, rules, search.max_decimals)
-  }
+  claim if succeeds { are_all_needed(result, message, rules, search) }
+  claim if succeeds { leave_nothing_out(result, message, rules, search) }
 
   var budget = Budget(search.max_steps)
-  choices = numbers_to_try(message, rules, search.max_decimals, edit budget)
+  choices = counts_to_try(message, rules, search, edit budget)
 
   var found = List<MissingVariant>(), seen = Set<Text>()
   var positions = List.filled(choices.size, Size(0))
   loop {
     decreases budget.left
     invariant positions.size == choices.size
-    invariant are_all_needed(found, message, rules, search.max_decimals)
+    invariant are_all_needed(found, message, rules, search)
     invariant every keys in seen {
       any missing in found { missing.keys == keys }
     }
@@ -43,26 +41,25 @@ internal fn missing_variants(
       }
     }
 
-    numbers = List.filled_by(message.argument_count, at => {
+    example = List.filled_by(message.argument_count, at => {
       choices[at].get(positions[at]) else panic("0 is named, or its category has a sample")
     })
 
     spec left = budget.left
-    for paid, number in numbers {
+    for paid, count in example {
       invariant budget.left <= left - paid
 
-      budget.spend_on_rules(rules, number)
-      budget.spend_on(number, message.variants.size)
+      budget.spend_on_category(rules, count)
+      budget.spend_on_count(count, message.variants.size)
     }
 
-    example = numbers.map(number => Count.number(number))
     spec current = Picks { list: positions.map(at => Int(at)) }
     spec before = found
     spec tried = example
     prove current.are_in(choices) and current.give(tried, choices)
-    prove are_tried(tried, message, search.max_decimals)
+    prove are_tried(tried, message, search)
     if keys_to_add(message, rules, example) is some(keys) and not seen.has(keys) {
-      for number in numbers { budget.spend_on(number, steps_to_keep) }
+      for count in example { budget.spend_on_count(count, steps_to_keep) }
       seen.add(keys)
       found.push(MissingVariant { keys, example })
     }
@@ -70,7 +67,7 @@ internal fn missing_variants(
     prove is_dealt_with(tried, found, message, rules)
     proof one_more_is_done(current, tried, choices, before, found, message, rules)
     if not advance(edit positions, choices) {
-      proof picks_stand_for_all(choices, found, message, rules, search.max_decimals)
+      proof picks_stand_for_all(choices, found, message, rules, search)
       return found
     }
   }
@@ -98,33 +95,32 @@ fn keys_to_add(message: Message, rules: Rules, counts: [Count]) -> Text? {
   write_keys(needed)
 }
 
-// Returns the numbers to try for each argument: the first of each category that no key for that
-// argument names, and then those that are named.
-fn numbers_to_try(
+// Returns the counts to try for each argument: the first number of each category that no key for
+// that argument names, and then those that are named.
+fn counts_to_try(
   message: Message,
   rules: Rules,
-  max_decimals: Size,
+  search: Search,
   edit budget: Budget,
-) -> List<List<Number>> {
+) -> List<List<Count>> {
   claim if succeeds {
     result.size == message.argument_count
-      and every at, numbers in result { stand_for_all(numbers, message, at, rules, max_decimals) }
+      and every at, counts in result { stand_for_all(counts, message, at, rules, search) }
   }
 
   named = List.filled_by(message.argument_count, at => exact_numbers(message, at))
   most_named = named.map(numbers => numbers.size).max() else return []
-  kept = sampling.first_numbers(rules, most_named + 1, max_decimals, edit budget)
+  kept = sampling.first_numbers(rules, most_named + 1, search.max_decimals, edit budget)
 
-  var choices = List<List<Number>>()
+  var choices = List<List<Count>>()
   for at, exact in named {
-    invariant choices.size == at and every done, numbers in choices {
-      stand_for_all(numbers, message, done, rules, max_decimals)
-    }
+    invariant choices.size == at
+      and every done, counts in choices { stand_for_all(counts, message, done, rules, search) }
 
     budget.spend(exact.size)
     unnamed = first_unnamed(kept, exact)
-    proof named_and_unnamed_stand_for_all(unnamed, exact, kept, message, at, rules, max_decimals)
-    choices.push(unnamed + exact.keys())
+    proof named_and_unnamed_stand_for_all(unnamed, exact, kept, message, at, rules, search)
+    choices.push((unnamed + exact.keys()).map(number => Count.number(number)))
   }
 
   choices
@@ -160,7 +156,7 @@ fn exact_numbers(message: Message, argument: Size) -> Set<Number> {
 }
 
 // Moves to the next combination as an odometer does, and returns false after the last.
-fn advance(edit positions: [Size], choices: [List<Number>]) -> Bool {
+fn advance(edit positions: [Size], choices: [List<Count>]) -> Bool {
   require positions.size == choices.size
   spec from = (old positions).map(at => Int(at))
   claim if result { positions.size > 0 }
@@ -192,10 +188,10 @@ internal spec fn are_all_needed(
   list: [MissingVariant],
   message: Message,
   rules: Rules,
-  max_decimals: Int,
+  search: Search,
 ) -> Bool {
   every missing in list {
-    are_tried(missing.example, message, max_decimals)
+    are_tried(missing.example, message, search)
       and need_keys(message, rules, missing.example, missing.keys)
   }
 }
@@ -204,10 +200,10 @@ internal spec fn leave_nothing_out(
   list: [MissingVariant],
   message: Message,
   rules: Rules,
-  max_decimals: Int,
+  search: Search,
 ) -> Bool {
   every counts: List<Count> {
-    if are_tried(counts, message, max_decimals) { is_dealt_with(counts, list, message, rules) }
+    if are_tried(counts, message, search) { is_dealt_with(counts, list, message, rules) }
   }
 }
 
@@ -223,13 +219,15 @@ spec fn is_dealt_with(
   }
 }
 
-// There's a single number for each argument, which the search covers or a key for that argument
-// names.
-spec fn are_tried(counts: [Count], message: Message, max_decimals: Int) -> Bool {
-  counts.size == message.argument_count and every at, count in counts {
-    count is :number(number)
-      and (is_searched(number, max_decimals) or is_named(number, message, at))
-  }
+spec fn are_tried(counts: [Count], message: Message, search: Search) -> Bool {
+  counts.size == message.argument_count
+    and every at, count in counts { is_tried(count, message, at, search) }
+}
+
+// It's a single number, which the search covers or a key for this argument names.
+spec fn is_tried(count: Count, message: Message, argument: Int, search: Search) -> Bool {
+  count is :number(number)
+    and (is_searched(number, search.max_decimals) or is_named(number, message, argument))
 }
 
 spec fn is_named(number: Number, message: Message, argument: Int) -> Bool {

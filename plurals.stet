@@ -60,10 +60,8 @@ pub fn missing_variants(
   search: Search = Search {},
 ) -> List<MissingVariant> fails TooComplex {
   claim terminates
-  claim if succeeds { are_all_needed(result, message, rules, search.max_decimals) }
-  claim if succeeds {
-    leave_nothing_out(result, message, rules, search.max_decimals)
-  }
+  claim if succeeds { are_all_needed(result, message, rules, search) }
+  claim if succeeds { leave_nothing_out(result, message, rules, search) }
 
   coverage.missing_variants(message, rules, search)
 }

@@ -25,9 +25,7 @@ pub proof fn adding_the_missing_leaves_none(
       and Message(variants) returns mended
       and missing_variants(mended, rules, search) returns still_missing
       and are_keys_of(variants[added..], missing) {
-    mending_leaves_none_missing(
-      variants, draft, missing, mended, still_missing, rules, search.max_decimals,
-    )
+    mending_leaves_none_missing(variants, draft, missing, mended, still_missing, rules, search)
   }
 }
 

@@ -2,29 +2,30 @@
 
 part of coverage
 
-// The numbers to try
+// The counts to try
+
+spec fn has_exact_key(count: Count, message: Message, argument: Int) -> Bool {
+  count is :number(number) and is_named(number, message, argument)
+}
 
 // No key for this argument can tell the two apart.
-spec fn look_alike(a: Number, b: Number, message: Message, argument: Int, rules: Rules) -> Bool {
-  rules.number_category(a) == rules.number_category(b)
-    and (a == b or not (is_named(a, message, argument) or is_named(b, message, argument)))
+spec fn look_alike(a: Count, b: Count, message: Message, argument: Int, rules: Rules) -> Bool {
+  rules.category(a) == rules.category(b)
+    and (a == b or not (has_exact_key(a, message, argument) or has_exact_key(b, message, argument)))
 }
 
 spec fn stand_for_all(
-  numbers: [Number],
+  counts: [Count],
   message: Message,
   argument: Int,
   rules: Rules,
-  max_decimals: Int,
+  search: Search,
 ) -> Bool {
-  (every tried in numbers {
-    is_searched(tried, max_decimals) or is_named(tried, message, argument)
-  })
-    and every number: Number {
-      if is_searched(number, max_decimals) or is_named(number, message, argument) {
-        any tried in numbers { look_alike(tried, number, message, argument, rules) }
-      }
+  (every tried in counts { is_tried(tried, message, argument, search) }) and every count: Count {
+    if is_tried(count, message, argument, search) {
+      any tried in counts { look_alike(tried, count, message, argument, rules) }
     }
+  }
 }
 
 // These were kept and aren't named. There's one from each of the first categories that has any.
@@ -54,16 +55,20 @@ proof fn named_and_unnamed_stand_for_all(
   message: Message,
   argument: Int,
   rules: Rules,
-  max_decimals: Int,
+  search: Search,
 ) {
-  require kept.is_complete(rules, max_decimals), named.size < kept.count
+  require kept.is_complete(rules, search.max_decimals), named.size < kept.count
   require every number: Number { named.has(number) == is_named(number, message, argument) }
   require are_unnamed(unnamed, kept, named, Category.all.size)
-  claim stand_for_all(unnamed + named.keys(), message, argument, rules, max_decimals)
+
+  spec counts = (unnamed + named.keys()).map(number => Count.number(number))
+  claim stand_for_all(counts, message, argument, rules, search)
 
   prove every number: Number {
-    if is_searched(number, max_decimals) and not named.has(number) {
-      any tried in unnamed { look_alike(tried, number, message, argument, rules) }
+    if is_searched(number, search.max_decimals) and not named.has(number) {
+      any tried in unnamed {
+        look_alike(:number(tried), :number(number), message, argument, rules)
+      }
     }
   } by {
     // More numbers were kept than are named, unless that kind has no more.
@@ -81,7 +86,7 @@ proof fn named_and_unnamed_stand_for_all(
 // A position in each argument's list of numbers to try.
 spec data Picks { list: List<Int> }
 
-spec fn Picks.are_in(self, choices: [List<Number>]) -> Bool {
+spec fn Picks.are_in(self, choices: [List<Count>]) -> Bool {
   @list.size == choices.size and every at, pick in @list { 0 <= pick < choices[at].size }
 }
 
@@ -91,14 +96,14 @@ spec fn is_before(a: [Int], b: [Int]) -> Bool {
   }
 }
 
-proof fn nothing_is_left(last: [Int], choices: [List<Number>]) {
+proof fn nothing_is_left(last: [Int], choices: [List<Count>]) {
   require last.size == choices.size, every i, pick in last { pick + 1 >= choices[i].size }
   claim every picks: Picks {
     if picks.are_in(choices) { picks.list == last or is_before(picks.list, last) }
   }
 }
 
-proof fn nothing_is_skipped(from: [Int], to: [Int], at: Int, choices: [List<Number>]) {
+proof fn nothing_is_skipped(from: [Int], to: [Int], at: Int, choices: [List<Count>]) {
   require from.size == to.size == choices.size, 0 <= at < from.size, to[at] == from[at] + 1
   require every i in 0..at { to[i] == from[i] }
   require every i in at + 1..from.size { to[i] == 0 and from[i] + 1 >= choices[i].size }
@@ -111,27 +116,27 @@ proof fn nothing_is_skipped(from: [Int], to: [Int], at: Int, choices: [List<Numb
 
 // The combinations
 
-spec fn Picks.give(self, counts: [Count], choices: [List<Number>]) -> Bool {
+spec fn Picks.give(self, counts: [Count], choices: [List<Count>]) -> Bool {
   @are_in(choices)
     and counts.size == choices.size
-    and every at, count in counts { count == :number(choices[at][@list[at]]) }
+    and every at, count in counts { count == choices[at][@list[at]] }
 }
 
 spec fn Picks.stand_for(
   self,
   counts: [Count],
-  choices: [List<Number>],
+  choices: [List<Count>],
   message: Message,
   rules: Rules,
 ) -> Bool {
   @are_in(choices) and counts.size == choices.size and every at, count in counts {
-    count is :number(number) and look_alike(choices[at][@list[at]], number, message, at, rules)
+    look_alike(choices[at][@list[at]], count, message, at, rules)
   }
 }
 
 spec fn Picks.are_done(
   self,
-  choices: [List<Number>],
+  choices: [List<Count>],
   found: [MissingVariant],
   message: Message,
   rules: Rules,
@@ -149,9 +154,7 @@ proof fn alike_counts_need_the_same(
   rules: Rules,
 ) {
   require a.size == b.size, is_dealt_with(a, found, message, rules)
-  require every at in 0..a.size {
-    a[at] is :number(x) and b[at] is :number(y) and look_alike(x, y, message, at, rules)
-  }
+  require every at in 0..a.size { look_alike(a[at], b[at], message, at, rules) }
 
   claim is_dealt_with(b, found, message, rules)
 
@@ -169,7 +172,7 @@ proof fn alike_counts_need_the_same(
 proof fn one_more_is_done(
   current: Picks,
   tried: [Count],
-  choices: [List<Number>],
+  choices: [List<Count>],
   before: [MissingVariant],
   found: [MissingVariant],
   message: Message,
@@ -194,28 +197,26 @@ proof fn one_more_is_done(
 }
 
 proof fn picks_stand_for_all(
-  choices: [List<Number>],
+  choices: [List<Count>],
   found: [MissingVariant],
   message: Message,
   rules: Rules,
-  max_decimals: Int,
+  search: Search,
 ) {
   require choices.size == message.argument_count
-  require every at, numbers in choices { stand_for_all(numbers, message, at, rules, max_decimals) }
+  require every at, counts in choices { stand_for_all(counts, message, at, rules, search) }
   require every picks: Picks {
     if picks.are_in(choices) { picks.are_done(choices, found, message, rules) }
   }
 
-  claim leave_nothing_out(found, message, rules, max_decimals)
+  claim leave_nothing_out(found, message, rules, search)
 
   prove every counts: List<Count> {
-    if are_tried(counts, message, max_decimals) { is_dealt_with(counts, found, message, rules) }
+    if are_tried(counts, message, search) { is_dealt_with(counts, found, message, rules) }
   } by {
     picks = Picks {
       list: range_list(0, counts.size).map(at => {
-        choices[at].find_where(
-          tried => counts[at] is :number(number) and look_alike(tried, number, message, at, rules)
-        ) else 0
+        choices[at].find_where(tried => look_alike(tried, counts[at], message, at, rules)) else 0
       }),
     }
 
@@ -232,15 +233,15 @@ internal proof fn mending_leaves_none_missing(
   mended: Message,
   still_missing: [MissingVariant],
   rules: Rules,
-  max_decimals: Int,
+  search: Search,
 ) {
   require given.size == mended.variants.size == draft.variants.size + missing.size
   require every at, variant in draft.variants { spells_keys(given[at].0, variant.selectors) }
   require every at, variant in mended.variants { spells_keys(given[at].0, variant.selectors) }
   require every at, gap in missing { given[draft.variants.size + at].0 == gap.keys }
-  require are_all_needed(missing, draft, rules, max_decimals),
-    leave_nothing_out(missing, draft, rules, max_decimals)
-  require are_all_needed(still_missing, mended, rules, max_decimals)
+  require are_all_needed(missing, draft, rules, search),
+    leave_nothing_out(missing, draft, rules, search)
+  require are_all_needed(still_missing, mended, rules, search)
   claim still_missing.is_empty()
 
   prove every at, variant in draft.variants { mended.variants[at].selectors == variant.selectors }
@@ -254,7 +255,7 @@ internal proof fn mending_leaves_none_missing(
   if still_missing.first() is some(gap) {
     counts = gap.example
     categories = counts.map(count => rules.category(count))
-    prove are_tried(counts, draft, max_decimals)
+    prove are_tried(counts, draft, search)
     prove every chosen in mended.variants {
       if mended.is_best(chosen, counts, categories) { not has_wrong_star(chosen, categories) }
     } by {
