@@ -1,7 +1,8 @@
 // Finds the variants that a translation lacks.
 //
 // A variant sees only which of the message's exact numbers an argument is, and its category. So for
-// each argument it's enough to try those exact numbers, and one other number from each category.
+// each argument it's enough to try those exact numbers, and one other count from each category.
+// That's a number from 0 up if there is one, so negative numbers are seldom needed.
 
 part proofs/coverage
 
@@ -96,7 +97,7 @@ fn keys_to_add(message: Message, rules: Rules, counts: [Count]) -> Text? {
 }
 
 // Returns the counts to try for each argument: the first number of each category that no key for
-// that argument names, and then those that are named.
+// that argument names, then those that are named, and then a stand-in for each other category.
 fn counts_to_try(
   message: Message,
   rules: Rules,
@@ -120,7 +121,9 @@ fn counts_to_try(
     budget.spend(exact.size)
     unnamed = first_unnamed(kept, exact)
     proof named_and_unnamed_stand_for_all(unnamed, exact, kept, message, at, rules, search)
-    choices.push((unnamed + exact.keys()).map(number => Count.number(number)))
+    stand_ins = Category.all.filter_map(category => stand_in(category, kept, exact, search))
+    for count in stand_ins { budget.spend_on_count(count, steps_to_keep) }
+    choices.push((unnamed + exact.keys()).map(number => Count.number(number)) + stand_ins)
   }
 
   choices
@@ -134,13 +137,29 @@ fn first_unnamed(kept: Kept, named: Set<Number>) -> List<Number> {
   for at, category in Category.all {
     invariant are_unnamed(numbers, kept, named, at)
 
-    first = kept.first_outside(named, Kind { category, has_fraction: false })
-      else kept.first_outside(named, Kind { category, has_fraction: true })
-
-    if first is some(number) { numbers.push(number) }
+    if first_unnamed_in(category, kept, named) is some(number) { numbers.push(number) }
   }
 
   numbers
+}
+
+fn first_unnamed_in(category: Category, kept: Kept, named: Set<Number>) -> Number? {
+  kept.first_outside(named, Kind { category, has_fraction: false })
+    else kept.first_outside(named, Kind { category, has_fraction: true })
+}
+
+// Returns a count that isn't named, for a category that has no such number from 0 up. Every number
+// of such a category was kept, since there's room for more than are named.
+fn stand_in(category: Category, kept: Kept, named: Set<Number>, search: Search) -> Count? {
+  if first_unnamed_in(category, kept, named) is not none { return none }
+  if search.include_negatives {
+    negative = kept.first_negative_outside(named, Kind { category, has_fraction: false })
+      else kept.first_negative_outside(named, Kind { category, has_fraction: true })
+
+    if negative is some(number) { return :number(number) }
+  }
+
+  none
 }
 
 fn exact_numbers(message: Message, argument: Size) -> Set<Number> {
@@ -227,7 +246,9 @@ spec fn are_tried(counts: [Count], message: Message, search: Search) -> Bool {
 // It's a single number, which the search covers or a key for this argument names.
 spec fn is_tried(count: Count, message: Message, argument: Int, search: Search) -> Bool {
   count is :number(number)
-    and (is_searched(number, search.max_decimals) or is_named(number, message, argument))
+    and (is_named(number, message, argument)
+      or (number.fraction.size <= search.max_decimals
+        and (search.include_negatives or not number.is_negative)))
 }
 
 spec fn is_named(number: Number, message: Message, argument: Int) -> Bool {

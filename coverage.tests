@@ -1,6 +1,6 @@
 import random
 import ./budget { TooComplex }
-import ./languages { arabic, english, french, russian }
+import ./languages { arabic, czech, english, french, russian }
 import ./model { Form, ModelRule, Written }
 import ./plurals
 
@@ -53,6 +53,35 @@ test "each combination of categories needs a variant" {
 
 test "a variant that hides a better one is caught" {
   expect gaps(english, "=0 *, one one, one *, * one, * *") == "=0 one (0 1)"
+}
+
+const negatives = Search { include_negatives: true }
+
+test "a negative number is uncovered only if those are asked for" {
+  expect gaps(english, "=1, *") == ""
+  expect gaps(english, "=1, *", negatives) == "one (-1)"
+  expect gaps(english, "=1, =-1, *", negatives) == ""
+  expect gaps(czech, "=1, =-1, =2, =3, =4, =-2, =-3, many, *", negatives) == "few (-4)"
+  expect gaps(english, "=-1, *", negatives) == "one (1)"
+}
+
+test "zero has no negative, though 0.5 has" {
+  expect gaps("zero: n = 0", "=0, *", Search { ..negatives, max_decimals: 0 }) == ""
+  expect gaps("zero: n = 0", "=0, =0.0, *", Search { ..negatives, max_decimals: 1 }) == ""
+  expect gaps("few: i = 0 and v = 1 and f = 5", "=0.5, *", negatives) == "few (-0.5)"
+}
+
+test "a named number beyond max_decimals doesn't bring its negative" {
+  expect gaps("few: v = 1", "=0.5, *", Search { ..negatives, max_decimals: 0 }) == ""
+}
+
+test "each argument may be negative, whatever the others' keys name" {
+  keys = "=1 =1, =1 *, * =1, * *"
+  expect gaps(english, keys) == ""
+  expect gaps(english, keys, negatives)
+    == "other one (0 -1), =1 one (1 -1), one other (-1 0), one =1 (-1 1), one one (-1 -1)"
+
+  expect gaps(english, "=1 one, =-1 one, =1 *, =-1 *, * =1, * *", negatives) == "other one (0 -1)"
 }
 
 test "too many combinations fail, and don't give a part of the list" {
@@ -121,10 +150,7 @@ data Seen { exact: Text, form: Form }
 fn kinds_of_number(rules: [ModelRule], keys: [Key]) -> Map<Seen, Count> {
   var kinds = Map<Seen, Count>()
   for number in model.all_numbers(81, 1) {
-    exact = "={number.show()}"
-    is_named = keys.any(key => key.text == exact)
-    seen = Seen { exact: if is_named { exact } else { "" }, form: model.form_of(rules, number) }
-    kinds[seen] = Count(number.show())
+    kinds[seen_as(number.show(), model.form_of(rules, number), keys)] = Count(number.show())
   }
 
   // These two are only searched if they're named.
@@ -149,27 +175,57 @@ fn key_to_add(key: Key, seen: Seen) -> Str {
   if key == :anything { seen.form.name } else { key.text }
 }
 
-test "choices and gaps are those that trying every number finds" (seed: u64) {
-  rules = model.drawn_rules(seed)
+// Returns a count for each way that those in a search can look to one argument's keys.
+fn kinds_of_count(rules: [ModelRule], keys: [Key], search: Search) -> Map<Seen, Count> {
+  var kinds = kinds_of_number(rules, keys)
+  for number in model.all_numbers(81, 1) {
+    if search.include_negatives and (number.whole != 0 or number.fraction != 0) {
+      text = "-{number.show()}"
+      kinds[seen_as(text, model.form_of(rules, number), keys)] = Count(text)
+    }
+  }
+
+  kinds
+}
+
+fn seen_as(text: Str, form: Form, keys: [Key]) -> Seen {
+  Seen { exact: if keys.any(key => key.text == "={text}") { "={text}" } else { "" }, form }
+}
+
+// Returns the keys to add for two counts that look like this, or none if they're covered.
+fn model_gap(pairs: [List<Key>], first: Seen, second: Seen) -> Text? {
+  (a, b) = model_choice(pairs, first, second)
+  if (a == :anything and first.form != :other) or (b == :anything and second.form != :other) {
+    return "{key_to_add(a, first)} {key_to_add(b, second)}"
+  }
+
+  none
+}
+
+fn model_choice(pairs: [List<Key>], first: Seen, second: Seen) -> (Key, Key) {
+  fitting = pairs.filter(keys => takes(keys[0], first) and takes(keys[1], second))
+  best = fitting.max_by(keys => (keys[0].rank, keys[1].rank)) else panic("there's a catch-all")
+  (best[0], best[1])
+}
+
+test "choices and gaps are those that trying every count finds" (seed: u64) {
+  rules = if each(false, true) { model.drawn_narrow_rules(seed) } else { model.drawn_rules(seed) }
+  search = Search { max_decimals: 1, include_negatives: each(false, true) }
   pairs = drawn_variants(seed, 2)
   translation = message_of(pairs.map(keys => keys_text(keys)))
   parsed = Rules(model.rules_text(rules))
 
   var expected = Set<Text>()
-  second_kinds = kinds_of_number(rules, pairs.map(keys => keys[1]))
-  for first, first_count in kinds_of_number(rules, pairs.map(keys => keys[0])) {
+  second_kinds = kinds_of_count(rules, pairs.map(keys => keys[1]), search)
+  for first, first_count in kinds_of_count(rules, pairs.map(keys => keys[0]), search) {
     for second, second_count in second_kinds {
-      fitting = pairs.filter(keys => takes(keys[0], first) and takes(keys[1], second))
-      best = fitting.max_by(keys => (keys[0].rank, keys[1].rank)) else panic("there's a catch-all")
-      (a, b) = (best[0], best[1])
+      (a, b) = model_choice(pairs, first, second)
       expect translation.choose(parsed, [first_count, second_count]) == "{a.text} {b.text}"
-      if (a == :anything and first.form != :other) or (b == :anything and second.form != :other) {
-        expected.add("{key_to_add(a, first)} {key_to_add(b, second)}")
-      }
+      if model_gap(pairs, first, second) is some(keys) { expected.add(keys) }
     }
   }
 
-  found = plurals.missing_variants(translation, parsed, Search { max_decimals: 1 })
+  found = plurals.missing_variants(translation, parsed, search)
   expect found.map(gap => gap.keys).sorted() == expected.keys().sorted()
 }
 
@@ -203,8 +259,9 @@ test "once the missing variants are added, their examples get them and none is m
   argument_count: ArgumentCount,
 ) {
   keys = drawn_variants(seed, argument_count).map(each_keys => keys_text(each_keys))
-  parsed = Rules(model.rules_text(model.drawn_rules(seed)))
-  search = Search { max_decimals: 2 }
+  rules = if each(false, true) { model.drawn_narrow_rules(seed) } else { model.drawn_rules(seed) }
+  parsed = Rules(model.rules_text(rules))
+  search = Search { max_decimals: 2, include_negatives: each(false, true) }
   found = plurals.missing_variants(message_of(keys), parsed, search)
 
   mended = message_of(keys + found.map(gap => gap.keys))

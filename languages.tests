@@ -7,6 +7,8 @@ pub const english_ordinals = """
   few: n % 10 = 3 and n % 100 != 13
   """
 
+pub const czech = "one: i = 1 and v = 0; few: i = 2..4 and v = 0; many: v != 0"
+
 pub const french = """
   one: i = 0,1
   many: e = 0 and i != 0 and i % 1000000 = 0 and v = 0 or e != 0..5

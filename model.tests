@@ -24,6 +24,20 @@ pub fn drawn_rules(seed: u64) -> List<ModelRule> {
   forms.map(form => ModelRule { form, alternatives: one_to_four(edit rng, drawn_checks) })
 }
 
+// Draws rules whose categories have only a number or two, which a message's keys can all name.
+pub fn drawn_narrow_rules(seed: u64) -> List<ModelRule> {
+  var rng = random.new(seed)
+  Form.all.filter(form => form != :other and rng.chance(0.7)).map(form => {
+    whole = equals(:n, Item { low: rng.between(0, 2), length: any_of(edit rng, [0, 0, 1]) })
+    decimals = equals(:v, Item { low: any_of(edit rng, [0, 0, 1]), length: 0 })
+    ModelRule { form, alternatives: [[whole, decimals]] }
+  })
+}
+
+fn equals(letter: Letter, item: Item) -> Check {
+  Check { letter, divisor: none, is_negated: false, items: [item] }
+}
+
 fn drawn_checks(edit rng: Rng) -> List<Check> { one_to_four(edit rng, drawn_check) }
 
 fn drawn_check(edit rng: Rng) -> Check {

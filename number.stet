@@ -55,6 +55,12 @@ pub fn Count.of_int(value: Int) -> Count {
   :number(parse("{value}") else panic("an Int prints as a number"))
 }
 
+// Returns the same digits with the other sign, or none for zero, which has no sign.
+internal fn Number.negated(self) -> Number? {
+  if @whole.is_empty() and @fraction.all(digit => digit == 0) { return none }
+  Number { ..self, is_negative: not @is_negative }
+}
+
 fn parse_range(text: Str) -> Count? {
   claim if result is some(count) {
     count is :range(start, end) and spells_range(text, start, end)

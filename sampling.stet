@@ -25,6 +25,9 @@ pub data Search {
 
   // A search that needs more fails with TooComplex. The default is some seconds of work.
   max_steps: Size = 100_000_000,
+
+  // missing_variants also covers negative numbers, for every argument. Samples never have any.
+  include_negatives: Bool = false,
 }
 
 // The first numbers of a category. Those that show a fraction are listed apart, with the fewest
@@ -97,6 +100,25 @@ internal fn Kept.first_outside(self, excluded: Set<Number>, kind: Kind) -> Numbe
 
   for number in try @numbers.get(kind) {
     if not excluded.has(number) { return number }
+  }
+
+  none
+}
+
+// Returns the first negative of a number of this kind that isn't excluded.
+internal fn Kept.first_negative_outside(self, excluded: Set<Number>, kind: Kind) -> Number? {
+  claim if result is some(negative) {
+    not excluded.has(negative) and any number in @of(kind) { number.negated() == some(negative) }
+  }
+
+  claim if result is none {
+    every number in @of(kind) {
+      if number.negated() is some(negative) { excluded.has(negative) }
+    }
+  }
+
+  for number in try @numbers.get(kind) {
+    if number.negated() is some(negative) and not excluded.has(negative) { return negative }
   }
 
   none
