@@ -61,7 +61,7 @@ fn compared_value(number: Number, operand: Operand, modulus: Modulus?) -> Int? {
   }
 }
 
-fn without_trailing_zeros(digits: [Digit]) -> [Digit] {
+internal fn without_trailing_zeros(digits: [Digit]) -> [Digit] {
   claim result == digits[..trimmed_size(digits)]
 
   var size = digits.size

@@ -2,13 +2,14 @@
 //
 // A variant sees only which of the message's exact numbers an argument is, and its category. So for
 // each argument it's enough to try those exact numbers, and one other count from each category.
-// That's a number from 0 up if there is one, so negative numbers are seldom needed.
+// That's a number from 0 up if there is one, or else a negative number or a range.
 
 part proofs/coverage
 
 import ./budget { Budget, steps_to_keep }
 import ./message { Message, Selector, Variant, fits, spells_keys, ties_or_beats, write_keys }
 import ./number { Count, Number }
+import ./ranges { ends_to_try, first_ranges }
 import ./rules { Category, Rules }
 import ./sampling { Kept, Kind, Search, is_searched }
 
@@ -111,7 +112,9 @@ fn counts_to_try(
 
   named = List.filled_by(message.argument_count, at => exact_numbers(message, at))
   most_named = named.map(numbers => numbers.size).max() else return []
-  kept = sampling.first_numbers(rules, most_named + 1, search.max_decimals, edit budget)
+  room = if search.include_ranges { max(most_named + 1, ends_to_try) } else { most_named + 1 }
+  kept = sampling.first_numbers(rules, room, search.max_decimals, edit budget)
+  ranges = if search.include_ranges { first_ranges(kept, rules, edit budget) } else { Map() }
 
   var choices = List<List<Count>>()
   for at, exact in named {
@@ -121,7 +124,7 @@ fn counts_to_try(
     budget.spend(exact.size)
     unnamed = first_unnamed(kept, exact)
     proof named_and_unnamed_stand_for_all(unnamed, exact, kept, message, at, rules, search)
-    stand_ins = Category.all.filter_map(category => stand_in(category, kept, exact, search))
+    stand_ins = Category.all.filter_map(category => stand_in(category, kept, exact, ranges, search))
     for count in stand_ins { budget.spend_on_count(count, steps_to_keep) }
     choices.push((unnamed + exact.keys()).map(number => Count.number(number)) + stand_ins)
   }
@@ -150,7 +153,13 @@ fn first_unnamed_in(category: Category, kept: Kept, named: Set<Number>) -> Numbe
 
 // Returns a count that isn't named, for a category that has no such number from 0 up. Every number
 // of such a category was kept, since there's room for more than are named.
-fn stand_in(category: Category, kept: Kept, named: Set<Number>, search: Search) -> Count? {
+fn stand_in(
+  category: Category,
+  kept: Kept,
+  named: Set<Number>,
+  ranges: Map<Category, Count>,
+  search: Search,
+) -> Count? {
   if first_unnamed_in(category, kept, named) is not none { return none }
   if search.include_negatives {
     negative = kept.first_negative_outside(named, Kind { category, has_fraction: false })
@@ -159,7 +168,7 @@ fn stand_in(category: Category, kept: Kept, named: Set<Number>, search: Search) 
     if negative is some(number) { return :number(number) }
   }
 
-  none
+  ranges.get(category)
 }
 
 fn exact_numbers(message: Message, argument: Size) -> Set<Number> {
@@ -243,12 +252,20 @@ spec fn are_tried(counts: [Count], message: Message, search: Search) -> Bool {
     and every at, count in counts { is_tried(count, message, at, search) }
 }
 
-// It's a single number, which the search covers or a key for this argument names.
+// The search covers this count, or a key for this argument names it.
 spec fn is_tried(count: Count, message: Message, argument: Int, search: Search) -> Bool {
-  count is :number(number)
-    and (is_named(number, message, argument)
-      or (number.fraction.size <= search.max_decimals
-        and (search.include_negatives or not number.is_negative)))
+  match count {
+    :number(number) => {
+      is_named(number, message, argument)
+        or (number.fraction.size <= search.max_decimals
+          and (search.include_negatives or not number.is_negative))
+    }
+    :range(start, end) => {
+      search.include_ranges
+        and is_searched(start, search.max_decimals)
+        and is_searched(end, search.max_decimals)
+    }
+  }
 }
 
 spec fn is_named(number: Number, message: Message, argument: Int) -> Bool {

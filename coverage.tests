@@ -1,7 +1,7 @@
 import random
 import ./budget { TooComplex }
 import ./languages { arabic, czech, english, french, russian }
-import ./model { Form, ModelRule, Written }
+import ./model { Form, ModelRule, RangeRules, Written }
 import ./plurals
 
 fn message_of(keys: [Text]) -> Message {
@@ -82,6 +82,80 @@ test "each argument may be negative, whatever the others' keys name" {
     == "other one (0 -1), =1 one (1 -1), one other (-1 0), one =1 (-1 1), one one (-1 -1)"
 
   expect gaps(english, "=1 one, =-1 one, =1 *, =-1 *, * =1, * *", negatives) == "other one (0 -1)"
+}
+
+const with_ranges = Search { include_ranges: true }
+const both = Search { include_negatives: true, include_ranges: true }
+
+test "a range is uncovered only if those are asked for, and no exact key takes it" {
+  expect gaps(english, "=1, *", with_ranges) == "one (0–1)"
+  expect gaps(english, "=1, =-1, *", both) == "one (0–1)"
+
+  keys = "=1, =2, =3, =4, many, *"
+  expect gaps(czech, keys) == ""
+  expect gaps(czech, keys, with_ranges) == "one (0–1), few (0–2)"
+  expect gaps(czech, "{keys}, one, few", both) == ""
+}
+
+test "a range that can't rise is still an example" {
+  expect gaps("zero: n = 0", "=0, *", Search { ..with_ranges, max_decimals: 0 }) == "zero (0–0)"
+
+  expect gaps("zero: n = 0; few: v = 1; other..zero: few", "zero, *", Search {
+    ..with_ranges,
+    max_decimals: 0,
+  }) == "few (1–0)"
+}
+
+test "range rules can leave a category with no ranges" {
+  rules = "{english}; one..one: other; other..one: other"
+  expect gaps(rules, "=1, *", with_ranges) == ""
+  expect gaps(rules, "=1, *", both) == "one (-1)"
+}
+
+test "a category that only a range reaches is missing, if covered numbers can be its ends" {
+  whole = Search { ..with_ranges, max_decimals: 0 }
+  expect gaps("few: v = 1; other..other: few", "*", whole) == "few (0–1)"
+
+  rules = "one: v = 1; few: v = 2; one..other: few"
+  expect gaps(rules, "*", whole) == ""
+  expect gaps(rules, "*", Search { ..whole, max_decimals: 1 }) == "one (0.0), few (0.0–1)"
+
+  // Naming a number doesn't make it an end.
+  expect gaps(rules, "=0.5, *", whole) == ""
+}
+
+test "a range rises by the values of its ends, and not by how they're written" {
+  rules = "few: v = 3; many..one: few"
+  search = Search { ..with_ranges, max_decimals: 2 }
+  keys = "one, many, *"
+  expect gaps("many: n = 9; one: n = 8..10; {rules}", keys, search) == "few (9–10)"
+  expect gaps("many: n = 1 and v = 0; one: i = 1; {rules}", keys, search) == "few (1–1.1)"
+  expect gaps("many: v = 1 and f = 5; one: v = 2 and f = 6,50,51; {rules}", keys, search)
+    == "few (0.5–0.51)"
+}
+
+test "only a category's first ten numbers are tried as a range's end, unless more are named" {
+  search = Search { ..with_ranges, max_decimals: 0 }
+  rules = "few: v = 1; one..other: few"
+  expect gaps("one: n = 9; {rules}", "one, *", search) == "few (9–10)"
+  expect gaps("one: n = 10; {rules}", "one, *", search) == "few (10–0)"
+}
+
+test "one argument may be a range while another is a single number" {
+  keys = "=1 =1, =1 *, * =1, * *"
+  expect gaps(english, keys, with_ranges)
+    == "other one (0 0–1), =1 one (1 0–1), one other (0–1 0), one =1 (0–1 1), one one (0–1 0–1)"
+
+  expect gaps(english, keys, both) == gaps(english, keys, negatives)
+  expect gaps(english, "=1 =1, =-1 one, =1 one, * =1, other one, one other, * *", both)
+    == "one =1 (0–1 1), one one (0–1 -1)"
+}
+
+test "the counts that are asked for count against max_steps" {
+  keys = "{"=1 ".repeat(10)}, {"* ".repeat(10)}"
+  search = each(negatives, with_ranges, both)
+  _ = gaps(english, keys, Search { max_steps: 1_000_000 })
+  expect gaps(english, keys, Search { ..search, max_steps: 1_000_000 }) fails TooComplex { .. }
 }
 
 test "too many combinations fail, and don't give a part of the list" {
@@ -176,12 +250,27 @@ fn key_to_add(key: Key, seen: Seen) -> Str {
 }
 
 // Returns a count for each way that those in a search can look to one argument's keys.
-fn kinds_of_count(rules: [ModelRule], keys: [Key], search: Search) -> Map<Seen, Count> {
-  var kinds = kinds_of_number(rules, keys)
+fn kinds_of_count(
+  rules: [ModelRule],
+  range_rules: RangeRules,
+  keys: [Key],
+  search: Search,
+) -> Map<Seen, Count> {
+  var kinds = kinds_of_number(rules, keys), ends = Map<Form, Text>()
   for number in model.all_numbers(81, 1) {
+    ends[model.form_of(rules, number)] = number.show()
     if search.include_negatives and (number.whole != 0 or number.fraction != 0) {
       text = "-{number.show()}"
       kinds[seen_as(text, model.form_of(rules, number), keys)] = Count(text)
+    }
+  }
+
+  if search.include_ranges {
+    for first, start in ends {
+      for last, end in ends {
+        form = range_rules.get((first, last)) else last
+        kinds[Seen { exact: "", form }] = Count("{start}..{end}")
+      }
     }
   }
 
@@ -210,14 +299,20 @@ fn model_choice(pairs: [List<Key>], first: Seen, second: Seen) -> (Key, Key) {
 
 test "choices and gaps are those that trying every count finds" (seed: u64) {
   rules = if each(false, true) { model.drawn_narrow_rules(seed) } else { model.drawn_rules(seed) }
-  search = Search { max_decimals: 1, include_negatives: each(false, true) }
+  range_rules = model.drawn_range_rules(seed, rules)
+  search = Search {
+    max_decimals: 1,
+    include_negatives: each(false, true),
+    include_ranges: each(false, true),
+  }
+
   pairs = drawn_variants(seed, 2)
   translation = message_of(pairs.map(keys => keys_text(keys)))
-  parsed = Rules(model.rules_text(rules))
+  parsed = Rules(model.rules_text(rules) + model.range_rules_text(range_rules))
 
   var expected = Set<Text>()
-  second_kinds = kinds_of_count(rules, pairs.map(keys => keys[1]), search)
-  for first, first_count in kinds_of_count(rules, pairs.map(keys => keys[0]), search) {
+  second_kinds = kinds_of_count(rules, range_rules, pairs.map(keys => keys[1]), search)
+  for first, first_count in kinds_of_count(rules, range_rules, pairs.map(keys => keys[0]), search) {
     for second, second_count in second_kinds {
       (a, b) = model_choice(pairs, first, second)
       expect translation.choose(parsed, [first_count, second_count]) == "{a.text} {b.text}"
@@ -260,8 +355,14 @@ test "once the missing variants are added, their examples get them and none is m
 ) {
   keys = drawn_variants(seed, argument_count).map(each_keys => keys_text(each_keys))
   rules = if each(false, true) { model.drawn_narrow_rules(seed) } else { model.drawn_rules(seed) }
-  parsed = Rules(model.rules_text(rules))
-  search = Search { max_decimals: 2, include_negatives: each(false, true) }
+  range_rules = model.drawn_range_rules(seed, rules)
+  parsed = Rules(model.rules_text(rules) + model.range_rules_text(range_rules))
+  search = Search {
+    max_decimals: 2,
+    include_negatives: each(false, true),
+    include_ranges: each(false, true),
+  }
+
   found = plurals.missing_variants(message_of(keys), parsed, search)
 
   mended = message_of(keys + found.map(gap => gap.keys))

@@ -57,6 +57,22 @@ fn drawn_item(edit rng: Rng) -> Item {
   }
 }
 
+// The form of a range, by those of its start and its end.
+pub type RangeRules = Map<(Form, Form), Form>
+
+// Draws a rule for about half of the pairs. Some name forms that no number has.
+pub fn drawn_range_rules(seed: u64, rules: [ModelRule]) -> RangeRules {
+  var rng = random.stream(seed, 2), ranges = RangeRules()
+  allowed = rules.map(rule => rule.form) + [Form.other]
+  for first in Form.all {
+    for last in Form.all {
+      if rng.chance(0.5) { ranges[(first, last)] = any_of(edit rng, allowed) }
+    }
+  }
+
+  ranges
+}
+
 pub fn one_to_four<T: Owned>(edit rng: Rng, draw: fn(edit Rng) -> T) -> List<T> {
   List.filled_by(rng.between(1, 4), _ => draw(edit rng))
 }
@@ -124,6 +140,10 @@ pub fn rules_text(rules: [ModelRule]) -> Text {
   }
 
   text
+}
+
+pub fn range_rules_text(ranges: RangeRules) -> Text {
+  ranges.map((ends, form) => "{ends.0.name}..{ends.1.name}: {form.name}\n").join("")
 }
 
 fn check_text(check: Check) -> Text {

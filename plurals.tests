@@ -35,6 +35,12 @@ test "samples gives five of each kind unless it's told otherwise" {
   expect shown(other.decimals) == "0.0 0.1 0.2 0.3 0.4"
 }
 
+test "asking for negative numbers or ranges doesn't change the samples" {
+  rules = Rules("{english}; few: v = 30; other..other: few")
+  search = Search { include_negatives: each(false, true), include_ranges: each(false, true) }
+  expect samples(rules, search: search) == samples(rules)
+}
+
 test "both searches go to 20 decimals unless they're told otherwise" {
   rules = Rules("one: v = 20; two: v = 21")
   catch_all = Message([("*", "wording")])
@@ -79,7 +85,12 @@ test "max_steps bounds a search's time and memory, whichever of its inputs are l
   rules = rules_of_any_size(edit rng)
   message = message_of_any_size(edit rng)
   count = any_of(edit rng, [1, 1000, 1_000_000])
-  search = Search { max_decimals: any_of(edit rng, [0, 2, 1000]), max_steps: 1_000_000 }
+  search = Search {
+    max_decimals: any_of(edit rng, [0, 2, 1000]),
+    max_steps: 1_000_000,
+    include_negatives: each(false, true),
+    include_ranges: each(false, true),
+  }
 
   limits = tasks.Limits { cpu: :total(5s), memory: 16 * search.max_steps }
   expect tasks.isolated(limits, () => {

@@ -28,6 +28,9 @@ pub data Search {
 
   // missing_variants also covers negative numbers, for every argument. Samples never have any.
   include_negatives: Bool = false,
+
+  // Likewise for ranges, whose two ends are numbers from 0 up, in either order.
+  include_ranges: Bool = false,
 }
 
 // The first numbers of a category. Those that show a fraction are listed apart, with the fewest
@@ -89,6 +92,14 @@ fn Kept.counts_of(self, kind: Kind) -> List<Count> {
     and every at, number in @of(kind) { result[at] == :number(number) }
 
   (@numbers.get(kind) else return []).map(number => Count.number(number))
+}
+
+// Returns every number, with the integers first.
+internal fn Kept.all(self) -> List<Number> { @numbers.values().flat_map(numbers => numbers.keys()) }
+
+// Returns the first number of each kind, with the integers first.
+internal fn Kept.firsts(self) -> List<Number> {
+  @numbers.keys().filter_map(kind => @first_outside(Set(), kind))
 }
 
 // Returns the first number of this kind that isn't excluded.
