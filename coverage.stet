@@ -9,12 +9,15 @@ part proofs/coverage
 import ./budget { Budget, steps_to_keep }
 import ./message { Message, Selector, Variant, fits, spells_keys, ties_or_beats, write_keys }
 import ./number { Count, Number }
-import ./ranges { ends_to_try, first_ranges }
+import ./ranges { ends_to_try, fails_to_rise, first_ranges }
 import ./rules { Category, Rules }
 import ./sampling { Kept, Kind, Search, is_searched }
 
 // A variant to add, with keys as Message.new reads them, and numbers that need it.
 pub data MissingVariant { keys: Text, example: List<Count> }
+
+// Where some keys are in the list, and how many ranges in their example are level or fall.
+data Listed { at: Size, not_rising: Size }
 
 internal fn missing_variants(
   message: Message,
@@ -27,14 +30,14 @@ internal fn missing_variants(
   var budget = Budget(search.max_steps)
   choices = counts_to_try(message, rules, search, edit budget)
 
-  var found = List<MissingVariant>(), seen = Set<Text>()
+  var found = List<MissingVariant>(), seen = Map<Text, Listed>()
   var positions = List.filled(choices.size, Size(0))
   loop {
     decreases budget.left
     invariant positions.size == choices.size
     invariant are_all_needed(found, message, rules, search)
-    invariant every keys in seen {
-      any missing in found { missing.keys == keys }
+    invariant every keys, listed in seen {
+      listed.at < found.size and found[listed.at].keys == keys
     }
 
     invariant every picks: Picks {
@@ -60,10 +63,16 @@ internal fn missing_variants(
     spec tried = example
     prove current.are_in(choices) and current.give(tried, choices)
     prove are_tried(tried, message, search)
-    if keys_to_add(message, rules, example) is some(keys) and not seen.has(keys) {
-      for count in example { budget.spend_on_count(count, steps_to_keep) }
-      seen.add(keys)
-      found.push(MissingVariant { keys, example })
+    if keys_to_add(message, rules, example) is some(keys) {
+      not_rising = example.count(fails_to_rise)
+      earlier = seen.get(keys)
+      if earlier is not some(listed) or not_rising < listed.not_rising {
+        for count in example { budget.spend_on_count(count, steps_to_keep) }
+        at = earlier?.at else found.size
+        seen[keys] = Listed { at, not_rising }
+        missing = MissingVariant { keys, example }
+        if at < found.size { found[at] = missing } else { found.push(missing) }
+      }
     }
 
     prove is_dealt_with(tried, found, message, rules)

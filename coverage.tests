@@ -151,6 +151,12 @@ test "one argument may be a range while another is a single number" {
     == "one =1 (0–1 1), one one (0–1 -1)"
 }
 
+test "an example has a rising range where it could have had a level one for another argument" {
+  keys = "=1 =0, one other, other zero, one one, other one, zero zero, zero one, zero other, * *"
+  expect gaps("zero: n = 0; one: n = 1", keys, Search { ..with_ranges, max_decimals: 0 })
+    == "one zero (0–1 0)"
+}
+
 test "the counts that are asked for count against max_steps" {
   keys = "{"=1 ".repeat(10)}, {"* ".repeat(10)}"
   search = each(negatives, with_ranges, both)
@@ -249,16 +255,17 @@ fn key_to_add(key: Key, seen: Seen) -> Str {
   if key == :anything { seen.form.name } else { key.text }
 }
 
-// Returns a count for each way that those in a search can look to one argument's keys.
+// Returns a count for each way that those in a search can look to one argument's keys. It's a
+// level or falling range only if it has to be.
 fn kinds_of_count(
   rules: [ModelRule],
   range_rules: RangeRules,
   keys: [Key],
   search: Search,
 ) -> Map<Seen, Count> {
-  var kinds = kinds_of_number(rules, keys), ends = Map<Form, Text>()
+  var kinds = kinds_of_number(rules, keys), numbers = Map<Form, List<Written>>()
   for number in model.all_numbers(81, 1) {
-    ends[model.form_of(rules, number)] = number.show()
+    numbers.get_or_insert(model.form_of(rules, number), []).push(number)
     if search.include_negatives and (number.whole != 0 or number.fraction != 0) {
       text = "-{number.show()}"
       kinds[seen_as(text, model.form_of(rules, number), keys)] = Count(text)
@@ -266,16 +273,23 @@ fn kinds_of_count(
   }
 
   if search.include_ranges {
-    for first, start in ends {
-      for last, end in ends {
-        form = range_rules.get((first, last)) else last
-        kinds[Seen { exact: "", form }] = Count("{start}..{end}")
+    for first, starts in numbers {
+      for last, ends in numbers {
+        // If any range between two forms rises, the widest does.
+        start = starts.min_by(tenths) else panic("a form is listed with a number")
+        end = ends.max_by(tenths) else panic("a form is listed with a number")
+        seen = Seen { exact: "", form: range_rules.get((first, last)) else last }
+        if not kinds.has(seen) or is_level_or_falling(kinds[seen]) {
+          kinds[seen] = Count("{start.show()}..{end.show()}")
+        }
       }
     }
   }
 
   kinds
 }
+
+fn tenths(number: Written) -> Int { number.whole * 10 + number.fraction }
 
 fn seen_as(text: Str, form: Form, keys: [Key]) -> Seen {
   Seen { exact: if keys.any(key => key.text == "={text}") { "={text}" } else { "" }, form }
@@ -322,6 +336,34 @@ test "choices and gaps are those that trying every count finds" (seed: u64) {
 
   found = plurals.missing_variants(translation, parsed, search)
   expect found.map(gap => gap.keys).sorted() == expected.keys().sorted()
+}
+
+fn as_float(number: Number) -> F64 { "{number}".to_float() else panic("a number prints as one") }
+
+fn is_level_or_falling(count: Count) -> Bool {
+  count is :range(start, end) and as_float(start) >= as_float(end)
+}
+
+// These rules' categories all start below 5, so the limit on a range's ends plays no part.
+test "no example has a level or falling range that it could do without" (seed: u64) {
+  rules = model.drawn_narrow_rules(seed)
+  range_rules = model.drawn_range_rules(seed, rules)
+  pairs = drawn_variants(seed, 2)
+  search = Search { max_decimals: 1, include_negatives: each(false, true), include_ranges: true }
+
+  var fewest = Map<Text, Int>()
+  second_kinds = kinds_of_count(rules, range_rules, pairs.map(keys => keys[1]), search)
+  for first, first_count in kinds_of_count(rules, range_rules, pairs.map(keys => keys[0]), search) {
+    for second, second_count in second_kinds {
+      keys = model_gap(pairs, first, second) else continue
+      flaws = [first_count, second_count].count(is_level_or_falling)
+      fewest[keys] = min(flaws, fewest.get(keys) else flaws)
+    }
+  }
+
+  parsed = Rules(model.rules_text(rules) + model.range_rules_text(range_rules))
+  found = plurals.missing_variants(message_of(pairs.map(keys => keys_text(keys))), parsed, search)
+  expect Map.of(found, gap => (gap.keys, Int(gap.example.count(is_level_or_falling)))) == fewest
 }
 
 type NamedCount = Size where it <= 120

@@ -179,7 +179,7 @@ proof fn one_more_is_done(
   rules: Rules,
 ) {
   require current.give(tried, choices), is_dealt_with(tried, found, message, rules)
-  require before.is_prefix_of(found)
+  require before.size <= found.size, every at, missing in before { found[at].keys == missing.keys }
   claim current.are_done(choices, found, message, rules)
   claim every picks: Picks {
     if picks.are_done(choices, before, message, rules) {
