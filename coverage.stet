@@ -9,7 +9,9 @@ part proofs/coverage
 import ./budget { Budget, steps_to_keep }
 import ./message { Message, Selector, Variant, fits, spells_keys, ties_or_beats, write_keys }
 import ./number { Count, Number }
-import ./ranges { ends_to_try, fails_to_rise, first_ranges }
+import ./ranges {
+  ends_to_try, fails_to_rise, first_ranges, is_searched_range, stand_for_all_ranges,
+}
 import ./rules { Category, Rules }
 import ./sampling { Kept, Kind, Search, is_searched }
 
@@ -128,13 +130,13 @@ fn counts_to_try(
   var choices = List<List<Count>>()
   for at, exact in named {
     invariant choices.size == at
-      and every done, counts in choices { stand_for_all(counts, message, done, rules, search) }
+      and every done, earlier in choices { stand_for_all(earlier, message, done, rules, search) }
 
     budget.spend(exact.size)
     unnamed = first_unnamed(kept, exact)
-    proof named_and_unnamed_stand_for_all(unnamed, exact, kept, message, at, rules, search)
     stand_ins = Category.all.filter_map(category => stand_in(category, kept, exact, ranges, search))
     for count in stand_ins { budget.spend_on_count(count, steps_to_keep) }
+    proof these_stand_for_all(unnamed, exact, stand_ins, kept, ranges, message, at, rules, search)
     choices.push((unnamed + exact.keys()).map(number => Count.number(number)) + stand_ins)
   }
 
@@ -263,17 +265,17 @@ spec fn are_tried(counts: [Count], message: Message, search: Search) -> Bool {
 
 // The search covers this count, or a key for this argument names it.
 spec fn is_tried(count: Count, message: Message, argument: Int, search: Search) -> Bool {
+  is_asked_for(count, search) or (count is :number(number) and is_named(number, message, argument))
+}
+
+// Zero has no sign, so a negative Number is the negative of one above 0.
+spec fn is_asked_for(count: Count, search: Search) -> Bool {
   match count {
     :number(number) => {
-      is_named(number, message, argument)
-        or (number.fraction.size <= search.max_decimals
-          and (search.include_negatives or not number.is_negative))
+      number.fraction.size <= search.max_decimals
+        and (search.include_negatives or not number.is_negative)
     }
-    :range(start, end) => {
-      search.include_ranges
-        and is_searched(start, search.max_decimals)
-        and is_searched(end, search.max_decimals)
-    }
+    :range(_, _) => search.include_ranges and is_searched_range(count, search.max_decimals)
   }
 }
 

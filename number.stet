@@ -57,6 +57,11 @@ pub fn Count.of_int(value: Int) -> Count {
 
 // Returns the same digits with the other sign, or none for zero, which has no sign.
 internal fn Number.negated(self) -> Number? {
+  claim (result is none) == (value_of(@whole) == 0 and value_of(@fraction) == 0)
+  claim if result is some(other) {
+    other.whole == @whole and other.fraction == @fraction and other.is_negative != @is_negative
+  }
+
   if @whole.is_empty() and @fraction.all(digit => digit == 0) { return none }
   Number { ..self, is_negative: not @is_negative }
 }

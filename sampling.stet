@@ -95,10 +95,16 @@ fn Kept.counts_of(self, kind: Kind) -> List<Count> {
 }
 
 // Returns every number, with the integers first.
-internal fn Kept.all(self) -> List<Number> { @numbers.values().flat_map(numbers => numbers.keys()) }
+internal fn Kept.all(self) -> List<Number> {
+  claim @are_from_every_kind(result)
+
+  @numbers.values().flat_map(numbers => numbers.keys())
+}
 
 // Returns the first number of each kind, with the integers first.
 internal fn Kept.firsts(self) -> List<Number> {
+  claim @are_from_every_kind(result)
+
   @numbers.keys().filter_map(kind => @first_outside(Set(), kind))
 }
 
@@ -490,6 +496,16 @@ internal spec fn Kept.of(self, kind: Kind) -> [Number] {
   claim result.size <= @count and result.all_distinct(number => number)
 
   if @numbers.get(kind) is some(numbers) { numbers.keys() } else { [] }
+}
+
+// These numbers were kept, and there's one of each kind that has any.
+internal spec fn Kept.are_from_every_kind(self, numbers: [Number]) -> Bool {
+  (every number in numbers {
+    any kind: Kind { @of(kind).has(number) }
+  })
+    and every kind: Kind {
+      @of(kind).is_empty() or any number in numbers { @of(kind).has(number) }
+    }
 }
 
 // It has only numbers that are searched, each under its own kind, and it accounts for them all.

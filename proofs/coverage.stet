@@ -48,36 +48,140 @@ spec fn are_unnamed(
     }
 }
 
-proof fn named_and_unnamed_stand_for_all(
-  unnamed: [Number],
+// A category has a stand-in or a number that isn't named, unless all of its counts are named.
+proof fn each_category_is_reached(
+  count: Count,
   named: Set<Number>,
   kept: Kept,
+  ranges: Map<Category, Count>,
+  rules: Rules,
+  search: Search,
+) {
+  require kept.is_complete(rules, search.max_decimals), named.size < kept.count
+  require if search.include_ranges { stand_for_all_ranges(ranges, rules, search.max_decimals) }
+  require is_unnamed_and_asked_for(count, named, search)
+  claim first_unnamed_in(rules.category(count), kept, named) is not none
+    or stand_in(rules.category(count), kept, named, ranges, search) is not none
+
+  if count is :number(number) {
+    size = if number.is_negative { number.negated() else number } else { number }
+    prove is_searched(size, search.max_decimals)
+    sign_is_ignored(number, size, rules)
+
+    // More numbers were kept than are named, unless that kind has no more.
+    others = kept.of(sampling.kind_of(rules, size))
+    if every other in others { named.has(other) } {
+      pigeonhole(others, other => other, named.keys())
+      prove others.has(size)
+      prove number.is_negative and size.negated() == some(number)
+    }
+  }
+}
+
+proof fn sign_is_ignored(a: Number, b: Number, rules: Rules) {
+  require a.whole == b.whole, a.fraction == b.fraction
+  claim rules.number_category(a) == rules.number_category(b)
+}
+
+spec fn is_unnamed_and_asked_for(count: Count, named: Set<Number>, search: Search) -> Bool {
+  is_asked_for(count, search) and if count is :number(number) { not named.has(number) }
+}
+
+proof fn a_stand_in_is_in_its_category(
+  category: Category,
+  named: Set<Number>,
+  kept: Kept,
+  ranges: Map<Category, Count>,
+  rules: Rules,
+  search: Search,
+) {
+  require kept.is_complete(rules, search.max_decimals)
+  require if search.include_ranges {
+    stand_for_all_ranges(ranges, rules, search.max_decimals)
+  } else {
+    ranges.is_empty()
+  }
+
+  claim if stand_in(category, kept, named, ranges, search) is some(count) {
+    rules.category(count) == category and is_unnamed_and_asked_for(count, named, search)
+  }
+
+  if stand_in(category, kept, named, ranges, search) is some(:number(negative))
+      and negative.negated() is some(number) {
+    sign_is_ignored(negative, number, rules)
+  }
+}
+
+proof fn these_stand_for_all(
+  unnamed: [Number],
+  named: Set<Number>,
+  stand_ins: [Count],
+  kept: Kept,
+  ranges: Map<Category, Count>,
   message: Message,
   argument: Int,
   rules: Rules,
   search: Search,
 ) {
+  spec counts = (unnamed + named.keys()).map(number => Count.number(number)) + stand_ins
+
+  require stand_ins
+    == Category.all.filter_map(category => stand_in(category, kept, named, ranges, search))
   require kept.is_complete(rules, search.max_decimals), named.size < kept.count
   require every number: Number { named.has(number) == is_named(number, message, argument) }
   require are_unnamed(unnamed, kept, named, Category.all.size)
+  require if search.include_ranges {
+    stand_for_all_ranges(ranges, rules, search.max_decimals)
+  } else {
+    ranges.is_empty()
+  }
 
-  spec counts = (unnamed + named.keys()).map(number => Count.number(number))
   claim stand_for_all(counts, message, argument, rules, search)
 
-  prove every number: Number {
-    if is_searched(number, search.max_decimals) and not named.has(number) {
-      any tried in unnamed {
-        look_alike(:number(tried), :number(number), message, argument, rules)
-      }
+  prove every category: Category {
+    if stand_in(category, kept, named, ranges, search) is some(count) {
+      rules.category(count) == category and is_unnamed_and_asked_for(count, named, search)
     }
   } by {
-    // More numbers were kept than are named, unless that kind has no more.
-    others = kept.of(sampling.kind_of(rules, number))
-    if every other in others { named.has(other) } {
-      pigeonhole(others, other => other, named.keys())
-    }
+    a_stand_in_is_in_its_category(category, named, kept, ranges, rules, search)
+  }
 
-    prove any other in others { not named.has(other) }
+  prove every number in unnamed { is_searched(number, search.max_decimals) }
+  prove every tried in stand_ins { is_asked_for(tried, search) }
+  prove every at, tried in counts { is_tried(tried, message, argument, search) } by {
+    if at < unnamed.size {
+      prove tried == :number(unnamed[at])
+    } else if at < unnamed.size + named.size {
+      prove has_exact_key(tried, message, argument)
+    } else {
+      prove tried == stand_ins[at - unnamed.size - named.size]
+    }
+  }
+
+  prove every count: Count {
+    if has_exact_key(count, message, argument) {
+      any tried in counts { look_alike(tried, count, message, argument, rules) }
+    }
+  } by {
+    prove counts.has(count)
+  }
+
+  prove every count: Count {
+    if is_unnamed_and_asked_for(count, named, search) {
+      any tried in counts { look_alike(tried, count, message, argument, rules) }
+    }
+  } by {
+    each_category_is_reached(count, named, kept, ranges, rules, search)
+    category = rules.category(count)
+    if stand_in(category, kept, named, ranges, search) is some(tried) {
+      prove Category.all[Int(category)] == category
+      prove stand_ins.has(tried)
+      prove counts.has(tried) and look_alike(tried, count, message, argument, rules)
+    } else if unnamed.find_where(number => rules.number_category(number) == category) is some(at) {
+      prove look_alike(counts[at], count, message, argument, rules)
+    } else {
+      prove false
+    }
   }
 }
 
