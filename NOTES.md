@@ -29,7 +29,6 @@ None.
 - Rules are written in the syntax of Unicode's CLDR.
 - A key that names a number beyond `max_decimals` brings only that number into a search, and not its
   negative or a range that ends in it.
-- A searched range has no negative end, even if negative numbers are asked for too.
 - A "+", leading zeros and the sign of zero are dropped, so "007" is 7 and "-0" is 0.
 - A number has ASCII digits on both sides of any point, and no spaces, grouping or exponent.
 - A range's ends may be equal, negative or in either order.

@@ -40,7 +40,7 @@ test "choosing a wording" {
 | `Message(variants)` | Makes a message from pairs of keys and a wording. | `InvalidMessage` |
 | `message.choose(rules, counts)` | Returns a wording as you gave it. Putting the numbers in is up to you. | `WrongArgumentCount` |
 | `samples(rules, count, search)` | Lists each category's first `count` (5) integers and decimals. | `TooComplex` |
-| `missing_variants(message, rules, search)` | Lists keys to add, each with example numbers. | `TooComplex` |
+| `missing_variants(message, rules, search)` | Lists keys to add, each with example counts. | `TooComplex` |
 
 ## Rules
 Rules are written as in Unicode's CLDR, and separated by semicolons or line breaks. The first that a
@@ -68,10 +68,45 @@ number beats a category, which beats `*`, and the first argument where two varia
 `=1` doesn't take 1.0, -1 or a range. A message is refused unless one variant has only `*`.
 
 A `*` is taken to be worded for `other`. So a variant is missing when some numbers get a `*` for one
-in any other category. Both searches cover single numbers from 0 up, of any size, with up to 20
-decimals. They don't try ranges, or negative numbers that no key names. If your counts are whole, pass
-`search: Search { max_decimals: 0 }`. A search that needs more than `max_steps` fails, and never returns
-part of a list. The default allows some seconds of work, and up to about a gigabyte of memory.
+in any other category.
+
+## What a search covers
+Both searches cover single numbers from 0 up, of any size, with up to 20 decimals. If your counts are
+whole, pass `search: Search { max_decimals: 0 }`. `missing_variants` also tries each number that an
+argument's keys name. If your counts can be negative or ranges, ask it for either or both:
+
+```stet
+import you/plurals { Count, Message, Rules, Search }
+
+test "asking for negative numbers and ranges" {
+  english = Rules("one: i = 1 and v = 0")
+  degrees = Message([("=1", "one degree"), ("*", "# degrees")])
+  expect plurals.missing_variants(degrees, english).is_empty()
+
+  below_zero = plurals.missing_variants(degrees, english, Search { include_negatives: true })
+  expect below_zero[0].keys == "one" and below_zero[0].example == [Count("-1")]
+
+  spans = plurals.missing_variants(degrees, english, Search { include_ranges: true })
+  expect spans[0].keys == "one" and spans[0].example == [Count("0–1")]
+}
+```
+
+| Option | What `missing_variants` then covers too |
+|-|-|
+| `include_negatives` | The negative of every number within `max_decimals`. Zero has none, though 0.5 has. |
+| `include_ranges` | Every range whose two ends are numbers from 0 up within `max_decimals`, equal or in either order. With both options, an end still isn't negative. |
+
+Each applies to every argument, so one may be a range while another is a single number. `samples`
+ignores both.
+
+An example has a rising range (0–1) in preference to one that's level or falls (1–1, 2–0), as far as
+these ranges go: those that start at a category's first integer or first decimal, and end at one of a
+category's first ten integers or first ten decimals, as `samples` lists them. More ends are tried if an
+argument's keys name ten or more numbers. So where a range rule's ends only rise further out, the
+example may not: `one: n = 10; few: v = 1; one..other: few` with whole counts gives 10–0, and not 10–11.
+
+A search that needs more than `max_steps` fails, and never returns part of a list. The default allows
+some seconds of work, and up to about a gigabyte of memory.
 
 ## What's proved
 - **Numbers.** Every text with the form of a number is accepted, and keeps its sign, the value of its
@@ -79,6 +114,7 @@ part of a list. The default allows some seconds of work, and up to about a gigab
   ends that were written. `Count.of_int` keeps its value, and a number or a range prints as itself.
 - **Categories.** Once the rules have been read, a number's category is that of the first rule that it
   meets, in exact arithmetic on any number of digits. A range's follows from those of its ends.
+  Rules that are accepted never give a range a category that has no rule, apart from `other`.
 - **Messages.** A message is accepted exactly when its keys are valid, each variant has as many as the
   others, one is a catch-all and no two mean the same. Each variant has the keys and wording you gave.
 - **Choosing.** `choose` fails only for the wrong number of counts. Otherwise its variant fits them, and
@@ -86,9 +122,10 @@ part of a list. The default allows some seconds of work, and up to about a gigab
 - **Samples.** Every sample is in its category and within `max_decimals`, and a list has no repeats and
   no more than `count`. Every number that the search covers is among its category's samples, unless
   that list is full. So no category that has such a number is left out.
-- **Missing variants.** Each example really is uncovered, and its keys are those of the variant that it
-  gets, with a category in place of each `*`. Any uncovered numbers that the search covers, or that the
-  argument's keys name, have their keys in the list. Once you add the list, a second search finds nothing.
+- **Missing variants.** Each example really is uncovered, and holds only counts that you asked about or
+  that the argument's keys name. Its keys are those of the variant that it gets, with a category in
+  place of each `*`. Any such counts that are uncovered, including negative numbers and ranges if you
+  asked for them, have their keys in the list. Once you add the list, the same search finds nothing.
 - Reading rules and both searches never loop forever.
 
 What's proved of the searches is about those that return a list, and not those that fail with
@@ -106,5 +143,7 @@ panics at one of the package's eight checks of its own assumptions.
 - That samples are the smallest and in order, with one entry for each category, and that no missing
   variant is listed twice. These run on generated rules and messages, and both searches are compared
   with a slow model that tries every small number.
+- The order of the missing variants, which example each gets, and that its ranges rise where they can.
+- That asking for negative numbers or ranges doesn't change the samples.
 - That real languages' searches fit in `max_steps`, and that it bounds the time and memory of others.
-- The defaults for `count`, `max_decimals` and `max_steps`.
+- The defaults for `count`, `max_decimals` and `max_steps`, and that both options are off.

@@ -15,7 +15,7 @@ import ./ranges {
 import ./rules { Category, Rules }
 import ./sampling { Kept, Kind, Search, is_searched }
 
-// A variant to add, with keys as Message.new reads them, and numbers that need it.
+// A variant to add, with keys as Message.new reads them, and counts that need it.
 pub data MissingVariant { keys: Text, example: List<Count> }
 
 // Where some keys are in the list, and how many ranges in their example are level or fall.

@@ -51,9 +51,11 @@ pub fn samples(rules: Rules, count: SampleCount = 5, search: Search = Search {})
   sampling.samples(rules, count, search)
 }
 
-// Lists the variants that a message needs in this language, each with numbers that show why. A "*"
-// is taken to be worded for `other`, so numbers are uncovered if the variant that they get has "*"
-// for one in any other category. Once all of these are added, nothing is missing.
+// Lists the variants that a message needs in this language, each with counts that show why. A "*"
+// is taken to be worded for `other`, so counts are uncovered if the variant that they get has "*"
+// for one in any other category. Once all of these are added, the same search finds nothing.
+//
+// It covers negative numbers and ranges only if `search` asks for them.
 pub fn missing_variants(
   message: Message,
   rules: Rules,
