@@ -36,7 +36,6 @@ internal fn missing_variants(
   var positions = List.filled(choices.size, Size(0))
   loop {
     decreases budget.left
-    invariant positions.size == choices.size
     invariant are_all_needed(found, message, rules, search)
     invariant every keys, listed in seen {
       listed.at < found.size and found[listed.at].keys == keys
@@ -77,7 +76,6 @@ internal fn missing_variants(
       }
     }
 
-    prove is_dealt_with(tried, found, message, rules)
     proof one_more_is_done(current, tried, choices, before, found, message, rules)
     if not advance(edit positions, choices) {
       proof picks_stand_for_all(choices, found, message, rules, search)

@@ -26,7 +26,6 @@ internal fn first_ranges(kept: Kept, rules: Rules, edit budget: Budget) -> Map<C
   starts = kept.firsts()
   ends = kept.all()
   for row, start in starts {
-    invariant join_these(ranges, starts, ends, rules)
     invariant every done in starts[..row] { have_ranges_from(ranges, done, ends, rules) }
 
     for column, end in ends {

@@ -48,7 +48,7 @@ spec fn are_unnamed(
     }
 }
 
-// A category has a stand-in or a number that isn't named, unless all of its counts are named.
+// If a count isn't named, its category has a number that isn't named, or else a stand-in.
 proof fn each_category_is_reached(
   count: Count,
   named: Set<Number>,
@@ -64,16 +64,14 @@ proof fn each_category_is_reached(
     or stand_in(rules.category(count), kept, named, ranges, search) is not none
 
   if count is :number(number) {
-    size = if number.is_negative { number.negated() else number } else { number }
-    prove is_searched(size, search.max_decimals)
-    sign_is_ignored(number, size, rules)
+    unsigned = if number.is_negative { number.negated() else number } else { number }
+    sign_is_ignored(number, unsigned, rules)
 
     // More numbers were kept than are named, unless that kind has no more.
-    others = kept.of(sampling.kind_of(rules, size))
+    others = kept.of(sampling.kind_of(rules, unsigned))
     if every other in others { named.has(other) } {
       pigeonhole(others, other => other, named.keys())
-      prove others.has(size)
-      prove number.is_negative and size.negated() == some(number)
+      prove others.has(unsigned)
     }
   }
 }
@@ -85,31 +83,6 @@ proof fn sign_is_ignored(a: Number, b: Number, rules: Rules) {
 
 spec fn is_unnamed_and_asked_for(count: Count, named: Set<Number>, search: Search) -> Bool {
   is_asked_for(count, search) and if count is :number(number) { not named.has(number) }
-}
-
-proof fn a_stand_in_is_in_its_category(
-  category: Category,
-  named: Set<Number>,
-  kept: Kept,
-  ranges: Map<Category, Count>,
-  rules: Rules,
-  search: Search,
-) {
-  require kept.is_complete(rules, search.max_decimals)
-  require if search.include_ranges {
-    stand_for_all_ranges(ranges, rules, search.max_decimals)
-  } else {
-    ranges.is_empty()
-  }
-
-  claim if stand_in(category, kept, named, ranges, search) is some(count) {
-    rules.category(count) == category and is_unnamed_and_asked_for(count, named, search)
-  }
-
-  if stand_in(category, kept, named, ranges, search) is some(:number(negative))
-      and negative.negated() is some(number) {
-    sign_is_ignored(negative, number, rules)
-  }
 }
 
 proof fn these_stand_for_all(
@@ -142,12 +115,9 @@ proof fn these_stand_for_all(
     if stand_in(category, kept, named, ranges, search) is some(count) {
       rules.category(count) == category and is_unnamed_and_asked_for(count, named, search)
     }
-  } by {
-    a_stand_in_is_in_its_category(category, named, kept, ranges, rules, search)
   }
 
   prove every number in unnamed { is_searched(number, search.max_decimals) }
-  prove every tried in stand_ins { is_asked_for(tried, search) }
   prove every at, tried in counts { is_tried(tried, message, argument, search) } by {
     if at < unnamed.size {
       prove tried == :number(unnamed[at])
@@ -174,13 +144,9 @@ proof fn these_stand_for_all(
     each_category_is_reached(count, named, kept, ranges, rules, search)
     category = rules.category(count)
     if stand_in(category, kept, named, ranges, search) is some(tried) {
-      prove Category.all[Int(category)] == category
       prove stand_ins.has(tried)
-      prove counts.has(tried) and look_alike(tried, count, message, argument, rules)
-    } else if unnamed.find_where(number => rules.number_category(number) == category) is some(at) {
-      prove look_alike(counts[at], count, message, argument, rules)
     } else {
-      prove false
+      prove any number in unnamed { rules.number_category(number) == category }
     }
   }
 }
