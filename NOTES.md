@@ -1,7 +1,9 @@
 # Notes
 
 ## Open questions about the spec
-None.
+- Should a style be refused if its decimal or group mark is its range mark followed by its minus sign?
+  With the range mark "-" and the decimal mark "--", both 1.5 and 1..-5 are written "1--5". It's
+  accepted for now, since the reasons for refusing a style don't include it, and no digit is changed.
 
 ## Rules that must always hold
 1. A number's category is the one that my rules give for its written digits, however many there are,
@@ -19,6 +21,10 @@ None.
 8. `max_steps` bounds a search's time and memory, however long its numbers are.
 9. Negative numbers and ranges are searched only if I ask for them, apart from a number that a key
    names. Asking never changes my samples, or the wording that's chosen.
+10. The number that a reader sees is the one that chose the wording, digit for digit, however long it
+    is and whatever the style.
+11. Every hidden number that's listed has an example that really shows it, and none is left out among
+    the counts that I asked about. Those are the counts that the search for missing variants covers.
 
 ## Other rules
 - An exact key takes only its written digits: `=1` takes "1", and `=1.0` takes "1.0".
@@ -38,3 +44,8 @@ None.
   a constant above 2^63 - 1, or a range that's given a category with no rule, apart from `other`.
 - CLDR's retired words (`is`, `in`, `within`, `mod`, `not`) aren't read.
 - A missing variant's keys never have `*`, since a new one could take numbers from another variant.
+- A message is accepted whatever its wordings hold. Placeholders are only read when it's prepared.
+- A bad placeholder or a hidden number gives its variant's keys in their standard spelling, so the
+  keys "01  few" are given as "=1 few".
+- A style with several faults is refused for just one of them.
+- A style's minus sign may be the same as any of its marks.
