@@ -9,6 +9,7 @@ import ./message as variants
 import ./number
 import ./rules as plural_rules
 import ./sampling { is_searched }
+import ./style
 
 // Rules, messages and numbers may all come from outside, and none of them should cause a crash.
 must only panic explicitly
@@ -24,6 +25,9 @@ pub type InvalidRules = scan.ParseError
 pub type Message = variants.Message
 pub type InvalidMessage = variants.InvalidMessage
 pub type WrongArgumentCount = variants.WrongArgumentCount
+
+pub type Style = style.Style
+pub type InvalidStyle = style.InvalidStyle
 
 pub type Search = sampling.Search
 pub type TooComplex = budget.TooComplex
