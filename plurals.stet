@@ -7,6 +7,7 @@ import ./budget
 import ./coverage { are_all_needed, leave_nothing_out }
 import ./message as variants
 import ./number
+import ./prepared
 import ./rules as plural_rules
 import ./sampling { is_searched }
 import ./style
@@ -26,6 +27,8 @@ pub type Message = variants.Message
 pub type InvalidMessage = variants.InvalidMessage
 pub type WrongArgumentCount = variants.WrongArgumentCount
 
+pub type PreparedMessage = prepared.PreparedMessage
+pub type InvalidPlaceholder = prepared.InvalidPlaceholder
 pub type Style = style.Style
 pub type InvalidStyle = style.InvalidStyle
 

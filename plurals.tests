@@ -27,6 +27,18 @@ test "each failure says what's wrong" {
   expect outcome("", ["*"], "1", 10) == "the search needs more than max_steps, which is 10"
 }
 
+test "a bad placeholder or style says what's wrong" {
+  expect (PreparedMessage(Message([("* *", "#")])).fill(Rules(""), []) catch e { "{e}" })
+    == `"#" in the variant for "* *" doesn't name one of the message's numbers`
+
+  expect ({
+    _ = Style(group_mark: ".")
+    ""
+  } catch e {
+    "{e}"
+  }) == `"." is more than one of the decimal, group and range marks`
+}
+
 fn shown(counts: [Count]) -> Text { counts.map(count => "{count}").join(" ") }
 
 test "samples gives five of each kind unless it's told otherwise" {

@@ -76,6 +76,8 @@ pub fn Style.new(
   }
 }
 
+internal const default_style: Style = Style() catch _ { panic("the defaults make a style") }
+
 internal fn Style.write(self, count: Count) -> Text {
   match count {
     :number(number) => @write_number(number)
