@@ -29,7 +29,7 @@ internal fn Budget.spend(edit self, steps: Size) fails TooComplex {
 }
 
 // Pays for work that takes this many steps on a short number, and grows with its length.
-fn Budget.spend_on(edit self, number: Number, steps: Size) fails TooComplex {
+internal fn Budget.spend_on(edit self, number: Number, steps: Size) fails TooComplex {
   claim @left <= old @left
 
   for _ in 0..steps_to_read(number) { @spend(steps) }

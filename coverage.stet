@@ -180,7 +180,7 @@ fn stand_in(
   ranges.get(category)
 }
 
-fn exact_numbers(message: Message, argument: Size) -> Set<Number> {
+internal fn exact_numbers(message: Message, argument: Size) -> Set<Number> {
   require argument < message.argument_count
   claim every number: Number { result.has(number) == is_named(number, message, argument) }
 

@@ -1,0 +1,45 @@
+import ./languages { english, russian }
+
+fn differ(a: Str, b: Str) -> Bool { values_differ(Count(a), Count(b)) }
+
+test "only a count's value matters, and not how it's written" {
+  expect not differ("1", "1.0") and not differ("-0.50", "-0.5") and not differ("0", "-0.00")
+  expect differ("1", "-1") and differ("1", "10") and differ("0.1", "0.01")
+  expect differ("1", "1.{"0".repeat(30)}1")
+  expect differ("1", "1..1") and differ("1..1", "1")
+  expect differ("1..2", "2..1") and differ("1..2", "1..3") and differ("0..2", "1..2")
+  expect not differ("1..2", "1.0..2.00")
+}
+
+// The groups for a message with one argument. Its keys are separated by spaces.
+fn groups_for(rules: Str, keys: Str, search: Search = Search {}) -> Text {
+  message = Message(keys.words().map(key => (key, "")))
+  var budget = Budget(search.max_steps)
+  groups_to_try(message, Rules(rules), search, edit budget)[0]
+    .map(group => "{group.first}{group.second.map(count => " {count}") else ""}")
+    .join(", ")
+}
+
+test "each category has two values if it can, and each named number has one" {
+  expect groups_for(english, "*") == "0 2, 1"
+  expect groups_for(english, "=1 =2 =-0.5 *") == "0 3, 1, 2, -0.5"
+  expect groups_for(russian, "=1 *") == "0 5, 21 31, 2 3, 0.0 0.1, 1"
+}
+
+test "a second value is found after every way of writing the first" {
+  expect groups_for("one: n = 1", "*") == "0 2, 1"
+  expect groups_for("one: v != 0 and n = 1 or v = 20 and n = 2", "*")
+    == "0 1, 1.0 2.{"0".repeat(20)}"
+
+  expect groups_for("one: v != 0 and n = 1 or v = 2 and n = 2,3", "=2.00 *", Search {
+    max_decimals: 2,
+  }) == "0 1, 1.0 3.00, 2.00"
+}
+
+test "a negative number or a range is used where there's no other" {
+  both = Search { max_decimals: 0, include_negatives: true, include_ranges: true }
+  expect groups_for(english, "*", both) == "0 2, 1 -1"
+  expect groups_for(english, "=1 *", both) == "0 2, -1 0–1, 1"
+  expect groups_for(english, "=1 =-1 *", both) == "0 2, 0–1 2–1, 1, -1"
+  expect groups_for("zero: n = 0", "*", Search { include_negatives: true }) == "0, 1 2"
+}
