@@ -193,7 +193,7 @@ internal fn exact_numbers(message: Message, argument: Size) -> Set<Number> {
 }
 
 // Moves to the next combination as an odometer does, and returns false after the last.
-fn advance(edit positions: [Size], choices: [List<Count>]) -> Bool {
+internal fn advance(edit positions: [Size], choices: [List<Count>]) -> Bool {
   require positions.size == choices.size
   spec from = (old positions).map(at => Int(at))
   claim if result { positions.size > 0 }

@@ -5,6 +5,7 @@ pub module
 import scan
 import ./budget
 import ./coverage { are_all_needed, leave_nothing_out }
+import ./hidden
 import ./message as variants
 import ./number
 import ./prepared
@@ -37,6 +38,7 @@ pub type TooComplex = budget.TooComplex
 pub type SampleCount = sampling.SampleCount
 pub type Samples = sampling.Samples
 pub type MissingVariant = coverage.MissingVariant
+pub type HiddenNumber = hidden.HiddenNumber
 
 // Returns the first `count` integers and the first `count` decimals of each category, from 0 up. A
 // category is left out only if none of the numbers that `search` covers is in it.
@@ -73,4 +75,17 @@ pub fn missing_variants(
   claim if succeeds { leave_nothing_out(result, message, rules, search) }
 
   coverage.missing_variants(message, rules, search)
+}
+
+// Lists each variant that has no placeholder for an argument, though the counts that get it differ
+// in that argument's value, as a Russian "one file" does for 1 and 21. They're in the order of the
+// variants, and then of the arguments.
+//
+// It covers the same counts as missing_variants.
+pub fn hidden_numbers(
+  message: PreparedMessage,
+  rules: Rules,
+  search: Search = Search {},
+) -> List<HiddenNumber> fails TooComplex {
+  hidden.hidden_numbers(message, rules, search)
 }

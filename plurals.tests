@@ -108,5 +108,6 @@ test "max_steps bounds a search's time and memory, whichever of its inputs are l
   expect tasks.isolated(limits, () => {
     _ = samples(rules, count, search) catch TooComplex { .. } {}
     _ = missing_variants(message, rules, search) catch TooComplex { .. } {}
+    _ = hidden_numbers(PreparedMessage(message), rules, search) catch TooComplex { .. } {}
   }) succeeds
 }

@@ -10,6 +10,10 @@ import ./wording { Piece, read_pieces }
 pub type PreparedMessage {
   pub readonly message: Message,
   internal readonly wordings: List<List<Piece>>,
+
+  // The positions of each variant and of each argument that it has a placeholder for. A search asks
+  // often, and a wording can be long.
+  shown: Set<(Size, Size)>,
 }
   claim @wordings.size == @message.variants.size
   claim every pieces in @wordings {
@@ -29,16 +33,25 @@ InvalidPlaceholder is Shown {
 // Reads every wording of a message. "#1" is a placeholder for the first argument, and so is "#" if
 // there's no other. "##" is a plain "#".
 pub fn PreparedMessage.new(take message: Message) -> PreparedMessage fails InvalidPlaceholder {
-  var wordings = List<List<Piece>>()
-  for variant in message.variants {
+  var wordings = List<List<Piece>>(), shown = Set<(Size, Size)>()
+  for position, variant in message.variants {
     pieces = read_pieces(variant.wording, message.argument_count) catch unknown {
       fail InvalidPlaceholder { placeholder: unknown.written, keys: write_keys(variant.selectors) }
+    }
+
+    for piece in pieces {
+      if piece is :placeholder(at) { shown.add((position, at)) }
     }
 
     wordings.push(pieces)
   }
 
-  PreparedMessage { message, wordings }
+  PreparedMessage { message, wordings, shown }
+}
+
+// Whether the variant at this position has a placeholder for the argument at that one.
+internal fn PreparedMessage.shows(self, variant: Size, argument: Size) -> Bool {
+  @shown.has((variant, argument))
 }
 
 // Returns the wording that Message.choose gives, with the counts in place of its placeholders.

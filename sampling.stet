@@ -26,7 +26,8 @@ pub data Search {
   // A search that needs more fails with TooComplex. The default is some seconds of work.
   max_steps: Size = 100_000_000,
 
-  // missing_variants also covers negative numbers, for every argument. Samples never have any.
+  // missing_variants and hidden_numbers also cover negative numbers, for every argument. Samples
+  // never have any.
   include_negatives: Bool = false,
 
   // Likewise for ranges, whose two ends are numbers from 0 up, in either order.
