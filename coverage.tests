@@ -1,7 +1,8 @@
-import random
 import ./budget { TooComplex }
 import ./languages { arabic, czech, english, french, russian }
-import ./model { Form, ModelRule, RangeRules, Written }
+import ./model {
+  Form, Key, ModelRule, RangeRules, Seen, Written, drawn_variants, keys_text, model_choice, seen_as,
+}
 import ./plurals
 
 fn message_of(keys: [Text]) -> Message {
@@ -192,40 +193,6 @@ test "a long exact key counts against max_steps each time that it's tried or kep
   expect gaps(english, "={long} {tried}", search) fails TooComplex { .. }
 }
 
-table Key      | text: Str | rank: Int {
-  anything     | "*"       | 0
-  zero         | "zero"    | 1
-  one          | "one"     | 1
-  two          | "two"     | 1
-  few          | "few"     | 1
-  many         | "many"    | 1
-  other        | "other"   | 1
-  exactly_0    | "=0"      | 2
-  exactly_1    | "=1"      | 2
-  exactly_1_0  | "=1.0"    | 2
-  exactly_0_50 | "=0.50"   | 2
-  minus_1      | "=-1"     | 2
-}
-
-// Up to eight variants and the catch-all. They come from a seed so that "*" can be the commonest
-// key.
-fn drawn_variants(seed: u64, argument_count: Size) -> List<List<Key>> {
-  var rng = random.stream(seed, 1), variants = Set<List<Key>>()
-  for _ in 0..rng.between(0, 8) {
-    variants.add(List.filled_by(argument_count, _ => {
-      if rng.chance(0.3) { Key.anything } else { model.any_of(edit rng, Key.all) }
-    }))
-  }
-
-  variants.add(List.filled(argument_count, Key.anything))
-  variants.keys()
-}
-
-fn keys_text(keys: [Key]) -> Text { keys.map(key => key.text).join(" ") }
-
-// What a key can see of a number: its exact key if there's one, and its category.
-data Seen { exact: Text, form: Form }
-
 // Returns a number for each way that the search's numbers can look to one argument's keys.
 fn kinds_of_number(rules: [ModelRule], keys: [Key]) -> Map<Seen, Count> {
   var kinds = Map<Seen, Count>()
@@ -245,10 +212,6 @@ fn kinds_of_number(rules: [ModelRule], keys: [Key]) -> Map<Seen, Count> {
   }
 
   kinds
-}
-
-fn takes(key: Key, seen: Seen) -> Bool {
-  key.text == "*" or key.text == seen.exact or key.text == seen.form.name
 }
 
 fn key_to_add(key: Key, seen: Seen) -> Str {
@@ -291,10 +254,6 @@ fn kinds_of_count(
 
 fn tenths(number: Written) -> Int { number.whole * 10 + number.fraction }
 
-fn seen_as(text: Str, form: Form, keys: [Key]) -> Seen {
-  Seen { exact: if keys.any(key => key.text == "={text}") { "={text}" } else { "" }, form }
-}
-
 // Returns the keys to add for two counts that look like this, or none if they're covered.
 fn model_gap(pairs: [List<Key>], first: Seen, second: Seen) -> Text? {
   (a, b) = model_choice(pairs, first, second)
@@ -303,12 +262,6 @@ fn model_gap(pairs: [List<Key>], first: Seen, second: Seen) -> Text? {
   }
 
   none
-}
-
-fn model_choice(pairs: [List<Key>], first: Seen, second: Seen) -> (Key, Key) {
-  fitting = pairs.filter(keys => takes(keys[0], first) and takes(keys[1], second))
-  best = fitting.max_by(keys => (keys[0].rank, keys[1].rank)) else panic("there's a catch-all")
-  (best[0], best[1])
 }
 
 test "choices and gaps are those that trying every count finds" (seed: u64) {

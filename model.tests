@@ -155,3 +155,51 @@ fn check_text(check: Check) -> Text {
 fn item_text(item: Item) -> Text {
   if item.length == 0 { "{item.low}" } else { "{item.low}..{item.low + item.length}" }
 }
+
+pub table Key  | text: Str | rank: Int {
+  anything     | "*"       | 0
+  zero         | "zero"    | 1
+  one          | "one"     | 1
+  two          | "two"     | 1
+  few          | "few"     | 1
+  many         | "many"    | 1
+  other        | "other"   | 1
+  exactly_0    | "=0"      | 2
+  exactly_1    | "=1"      | 2
+  exactly_1_0  | "=1.0"    | 2
+  exactly_0_50 | "=0.50"   | 2
+  minus_1      | "=-1"     | 2
+}
+
+// Up to eight variants and the catch-all. They come from a seed so that "*" can be the commonest
+// key.
+pub fn drawn_variants(seed: u64, argument_count: Size) -> List<List<Key>> {
+  var rng = random.stream(seed, 1), variants = Set<List<Key>>()
+  for _ in 0..rng.between(0, 8) {
+    variants.add(List.filled_by(argument_count, _ => {
+      if rng.chance(0.3) { Key.anything } else { any_of(edit rng, Key.all) }
+    }))
+  }
+
+  variants.add(List.filled(argument_count, Key.anything))
+  variants.keys()
+}
+
+pub fn keys_text(keys: [Key]) -> Text { keys.map(key => key.text).join(" ") }
+
+// What a key can see of a number: its exact key if there's one, and its category.
+pub data Seen { exact: Text, form: Form }
+
+pub fn seen_as(text: Str, form: Form, keys: [Key]) -> Seen {
+  Seen { exact: if keys.any(key => key.text == "={text}") { "={text}" } else { "" }, form }
+}
+
+fn takes(key: Key, seen: Seen) -> Bool {
+  key.text == "*" or key.text == seen.exact or key.text == seen.form.name
+}
+
+pub fn model_choice(pairs: [List<Key>], first: Seen, second: Seen) -> (Key, Key) {
+  fitting = pairs.filter(keys => takes(keys[0], first) and takes(keys[1], second))
+  best = fitting.max_by(keys => (keys[0].rank, keys[1].rank)) else panic("there's a catch-all")
+  (best[0], best[1])
+}
