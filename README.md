@@ -1,7 +1,8 @@
 # plurals
 Chooses a message's wording for one or more numbers, from plural rules that you supply. Numbers are
-judged by their written digits, however many, so 1 and 1.0 can differ and nothing is rounded. For
-translators, it finds sample numbers for each category, and the variants that a message lacks.
+judged by their written digits, however many, so 1 and 1.0 can differ and nothing is rounded. It
+puts them into the wording in your style. For translators, it finds sample numbers for each category,
+the variants that a message lacks, and the wordings that hide a number.
 
 Add it with `stet add PATH/TO/THIS/FOLDER you/plurals`. demo/main.stet is a whole program.
 
@@ -38,9 +39,13 @@ test "choosing a wording" {
 | `Rules(text)` | Reads a language's rules. | `InvalidRules`, with a line and a column |
 | `rules.category(count)` | Returns `zero`, `one`, `two`, `few`, `many` or `other`. | |
 | `Message(variants)` | Makes a message from pairs of keys and a wording. | `InvalidMessage` |
-| `message.choose(rules, counts)` | Returns a wording as you gave it. Putting the numbers in is up to you. | `WrongArgumentCount` |
+| `message.choose(rules, counts)` | Returns a wording as you gave it. | `WrongArgumentCount` |
+| `PreparedMessage(message)` | Reads the placeholders in a message's wordings. | `InvalidPlaceholder` |
+| `prepared.fill(rules, counts, style)` | Returns the chosen wording with the counts in it. The style is optional. | `WrongArgumentCount` |
+| `Style(…)` | Says how counts are written. | `InvalidStyle`, with the reason |
 | `samples(rules, count, search)` | Lists each category's first `count` (5) integers and decimals. | `TooComplex` |
 | `missing_variants(message, rules, search)` | Lists keys to add, each with example counts. | `TooComplex` |
+| `hidden_numbers(prepared, rules, search)` | Lists the variants that need a placeholder, each with two lists of counts. | `TooComplex` |
 
 ## Rules
 Rules are written as in Unicode's CLDR, and separated by semicolons or line breaks. The first that a
@@ -70,10 +75,68 @@ number beats a category, which beats `*`, and the first argument where two varia
 A `*` is taken to be worded for `other`. So a variant is missing when some numbers get a `*` for one
 in any other category.
 
+## Putting the numbers in
+```stet
+import you/plurals { Count, Message, PreparedMessage, Rules, Style }
+
+test "filling a wording" {
+  english = Rules("one: i = 1 and v = 0")
+  files = PreparedMessage(Message([("one", "# file"), ("*", "# files")]))
+  expect files.fill(english, [Count("1")]) == "1 file"
+  expect files.fill(english, [Count("1..3")]) == "1–3 files"
+
+  style = Style(decimal_mark: ",", group_mark: ".")
+  expect files.fill(english, [Count("1234.50")], style) == "1.234,50 files"
+}
+```
+
+A wording is read from left to right. `##` is a plain `#`. A `#` with all the ASCII digits after it is
+a placeholder for that argument, counting from 1, without leading zeros. `#` alone means `#1`, but only
+in a message with exactly one argument. Preparing fails on any other placeholder, even in a variant
+that no counts get, and gives the first one and its variant's keys. A wording may show an argument
+several times or never, and what's put in is never read for placeholders. `prepared.message` is the
+message that was prepared.
+
+| Part of a style | Default | Meaning |
+|-|-|-|
+| `decimal_mark` | `.` | Goes before the fraction, which is never grouped. |
+| `minus_sign` | `-` | Goes before a negative number. |
+| `range_mark` | `–` | Goes between a range's ends, each written as a single number is. |
+| `group_mark` | empty | Goes between the groups of a whole part. |
+| `first_group_size` | 3 | The size of the group nearest the point. |
+| `later_group_size` | 3 | The size of each group further left. |
+| `min_digits_to_group` | 0 | The fewest digits that a whole part needs to be grouped at all. |
+| `digits` | `0123456789` | One Unicode code point for each of 0 to 9. |
+
+A style is refused if it lacks exactly ten different digits, if a group size is 0, if the decimal mark,
+minus sign or range mark is empty, if any two of the decimal, group and range marks are equal, or if a
+mark or the minus sign holds an ASCII digit or one of the style's.
+
+## Hidden numbers
+A variant hides an argument if its wording has no placeholder for it, and two lists of counts that both
+get that variant differ in that argument's value. 1 and 1.0 have the same value, and 1 and -1 don't. A
+range differs from every single number, and from a range with another value at either end.
+
+```stet
+import you/plurals { Count, Message, PreparedMessage, Rules }
+
+test "finding a wording that hides its number" {
+  russian = Rules("one: v = 0 and i % 10 = 1 and i % 100 != 11")
+  files = PreparedMessage(Message([("one", "один файл"), ("*", "# файлов")]))
+
+  hidden = plurals.hidden_numbers(files, russian)
+  expect hidden.size == 1 and hidden[0].keys == "one" and hidden[0].argument == 1
+  expect hidden[0].example == ([Count("1")], [Count("21")])
+}
+```
+
+Each variant and argument is listed once, in the order of the variants and then of the arguments.
+
 ## What a search covers
-Both searches cover single numbers from 0 up, of any size, with up to 20 decimals. If your counts are
-whole, pass `search: Search { max_decimals: 0 }`. `missing_variants` also tries each number that an
-argument's keys name. If your counts can be negative or ranges, ask it for either or both:
+All three searches cover single numbers from 0 up, of any size, with up to 20 decimals. If your counts
+are whole, pass `search: Search { max_decimals: 0 }`. `missing_variants` and `hidden_numbers` also try
+each number that an argument's keys name. If your counts can be negative or ranges, ask them for either
+or both:
 
 ```stet
 import you/plurals { Count, Message, Rules, Search }
@@ -91,7 +154,7 @@ test "asking for negative numbers and ranges" {
 }
 ```
 
-| Option | What `missing_variants` then covers too |
+| Option | What `missing_variants` and `hidden_numbers` then cover too |
 |-|-|
 | `include_negatives` | The negative of every number within `max_decimals`. Zero has none, though 0.5 has. |
 | `include_ranges` | Every range whose two ends are numbers from 0 up within `max_decimals`, equal or in either order. With both options, an end still isn't negative. |
@@ -99,7 +162,7 @@ test "asking for negative numbers and ranges" {
 Each applies to every argument, so one may be a range while another is a single number. `samples`
 ignores both.
 
-An example has a rising range (0–1) in preference to one that's level or falls (1–1, 2–0), as far as
+A missing variant's example prefers a rising range (0–1) to a level or falling one (1–1, 2–0), as far as
 these ranges go: those that start at a category's first integer or first decimal, and end at one of a
 category's first ten integers or first ten decimals, as `samples` lists them. More ends are tried if an
 argument's keys name ten or more numbers. So where a range rule's ends only rise further out, the

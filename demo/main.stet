@@ -1,7 +1,7 @@
 // A program that uses the package. It words a Polish message for some counts, and then shows what a
-// translator would need to finish it.
+// translator would need to finish it, and to mend another.
 
-import plurals { Count, Message, Rules }
+import plurals { Count, Message, PreparedMessage, Rules, Style }
 
 const polish = """
   one: i = 1 and v = 0
@@ -14,11 +14,12 @@ fn listed(counts: [Count]) -> Text { counts.map(count => "{count}").join(", ") }
 
 fn main() {
   rules = Rules(polish)
+  style = Style(decimal_mark: ",", group_mark: " ", min_digits_to_group: 5)
   liters = Message([("=0", "pusto"), ("one", "# litr"), ("few", "# litry"), ("*", "# litra")])
+  prepared = PreparedMessage(liters)
 
-  for written in ["0", "1", "1.0", "22", "2–4"] {
-    wording = liters.choose(rules, [Count(written)])
-    Console.print(wording.replace("#", written.replace(".", ",")))
+  for written in ["0", "1", "1.0", "22", "2–4", "12345.5"] {
+    Console.print(prepared.fill(rules, [Count(written)], style))
   }
 
   Console.print("\nSamples:")
@@ -30,5 +31,14 @@ fn main() {
   for missing in plurals.missing_variants(liters, rules) {
     wording = liters.choose(rules, missing.example)
     Console.print("  {missing.keys}, since {listed(missing.example)} gets \"{wording}\"")
+  }
+
+  Console.print("\nHiding a number:")
+  bottles =
+    PreparedMessage(Message([("one", "butelka"), ("few", "dwie butelki"), ("*", "# butelek")]))
+  for hidden in plurals.hidden_numbers(bottles, rules) {
+    (first, second) = hidden.example
+    text = bottles.fill(rules, first, style)
+    Console.print("  {hidden.keys}, since {listed(first)} and {listed(second)} both get \"{text}\"")
   }
 }

@@ -1,6 +1,6 @@
 import system { FakeLog, FakeStdout }
 
-test "the demo words its counts, and finds that many is missing" {
+test "the demo words its counts, and finds that many is missing and few hides a number" {
   var stdout = FakeStdout.new()
   code = with Console = edit stdout, Log = FakeLog.new() { main() }
   expect code == 0
@@ -10,6 +10,7 @@ test "the demo words its counts, and finds that many is missing" {
     1,0 litra
     22 litry
     2–4 litry
+    12 345,5 litra
 
     Samples:
       one: 1
@@ -19,6 +20,9 @@ test "the demo words its counts, and finds that many is missing" {
 
     Still to translate:
       many, since 5 gets "# litra"
+
+    Hiding a number:
+      few, since 2 and 3 both get "dwie butelki"
 
     """
 }
