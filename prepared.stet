@@ -4,7 +4,7 @@ import ./message { Message, WrongArgumentCount, write_keys }
 import ./number { Count }
 import ./rules { Rules }
 import ./style { Style, default_style }
-import ./wording { Piece, read_pieces }
+import ./wording { Piece, are_for_arguments, read_pieces }
 
 // Each of the message's variants has its wording at the same position in `wordings`.
 pub type PreparedMessage {
@@ -16,9 +16,10 @@ pub type PreparedMessage {
   shown: Set<(Size, Size)>,
 }
   claim @wordings.size == @message.variants.size
-  claim every pieces in @wordings {
-    every piece in pieces {
-      if piece is :placeholder(at) { at < @message.argument_count }
+  claim every pieces in @wordings { are_for_arguments(pieces, @message.argument_count) }
+  claim every variant: Size {
+    every argument: Size {
+      @shown.has((variant, argument)) == has_placeholder(@wordings, variant, argument)
     }
   }
 
@@ -33,13 +34,30 @@ InvalidPlaceholder is Shown {
 // Reads every wording of a message. "#1" is a placeholder for the first argument, and so is "#" if
 // there's no other. "##" is a plain "#".
 pub fn PreparedMessage.new(take message: Message) -> PreparedMessage fails InvalidPlaceholder {
+  claim if succeeds { identical(result.message, old message) }
+
   var wordings = List<List<Piece>>(), shown = Set<(Size, Size)>()
   for position, variant in message.variants {
+    invariant wordings.size == position
+    invariant every pieces in wordings { are_for_arguments(pieces, message.argument_count) }
+    invariant every done: Size {
+      every at: Size { shown.has((done, at)) == has_placeholder(wordings, done, at) }
+    }
+
     pieces = read_pieces(variant.wording, message.argument_count) catch unknown {
       fail InvalidPlaceholder { placeholder: unknown.written, keys: write_keys(variant.selectors) }
     }
 
-    for piece in pieces {
+    spec before = shown
+    for seen, piece in pieces {
+      invariant every done: Size {
+        every at: Size {
+          shown.has((done, at))
+            == (before.has((done, at))
+              or (done == position and pieces[..seen].has(:placeholder(at))))
+        }
+      }
+
       if piece is :placeholder(at) { shown.add((position, at)) }
     }
 
@@ -51,6 +69,8 @@ pub fn PreparedMessage.new(take message: Message) -> PreparedMessage fails Inval
 
 // Whether the variant at this position has a placeholder for the argument at that one.
 internal fn PreparedMessage.shows(self, variant: Size, argument: Size) -> Bool {
+  claim result == has_placeholder(@wordings, variant, argument)
+
   @shown.has((variant, argument))
 }
 
@@ -61,12 +81,23 @@ pub fn PreparedMessage.fill(
   counts: [Count],
   style: Style = default_style,
 ) -> Text fails WrongArgumentCount {
+  claim fails == (counts.size != @message.argument_count)
+  claim if succeeds {
+    any position, variant in @message.variants {
+      @message.is_best(variant, counts, counts.map(count => rules.category(count)))
+        and result.bytes == finished_text(@wordings[position], counts, style)
+    }
+  }
+
   if counts.size != @message.argument_count {
     fail WrongArgumentCount { expected: @message.argument_count, given: counts.size }
   }
 
   var text = ""
-  for piece in @wordings[@message.find_best(counts, counts.map(count => rules.category(count)))] {
+  pieces = @wordings[@message.find_best(counts, counts.map(count => rules.category(count)))]
+  for done, piece in pieces {
+    invariant text.bytes == finished_text(pieces[..done], counts, style)
+
     match piece {
       :text(plain) => text.add(plain)
       :placeholder(at) => text.add(style.write(counts[at]))
@@ -74,4 +105,18 @@ pub fn PreparedMessage.fill(
   }
 
   text
+}
+
+// What the pieces of a wording mean. Only claims use these.
+
+internal spec fn has_placeholder(wordings: [List<Piece>], variant: Int, argument: Size) -> Bool {
+  wordings.get(variant) is some(pieces) and pieces.has(:placeholder(argument))
+}
+
+spec fn finished_text(pieces: [Piece], counts: [Count], style: Style) -> [u8] {
+  last = pieces.last() else return []
+  finished_text(pieces[..pieces.size - 1], counts, style) + match last {
+    :text(plain) => plain.bytes
+    :placeholder(at) => if counts.get(at) is some(count) { style.spelling(count) } else { [] }
+  }
 }

@@ -10,6 +10,9 @@ const ascii_digits = ascii_set("0123456789")
 
 internal fn read_pieces(wording: Str, argument_count: Size) -> List<Piece>
     fails UnknownPlaceholder {
+  claim terminates
+  claim if succeeds { are_for_arguments(result, argument_count) }
+
   var pieces = List<Piece>(), rest = wording
   loop {
     decreases rest.size
@@ -34,4 +37,10 @@ fn position_of(digits: Str, argument_count: Size) -> Size? {
   if digits.starts_with("0") { return none }
   argument = if digits.is_empty() and argument_count == 1 { 1 } else { try digits.to_int() }
   if 1 <= argument <= argument_count { argument - 1 } else { none }
+}
+
+internal spec fn are_for_arguments(pieces: [Piece], argument_count: Int) -> Bool {
+  every piece in pieces {
+    if piece is :placeholder(at) { at < argument_count }
+  }
 }
