@@ -134,7 +134,7 @@ spec fn reduced(value: Int, modulus: Modulus?) -> Int {
 }
 
 // How many digits are left once the zeros at the end are dropped.
-spec fn trimmed_size(digits: [Digit]) -> Int {
+internal spec fn trimmed_size(digits: [Digit]) -> Int {
   claim 0 <= result <= digits.size
   claim result == 0 or digits[result - 1] != 0
   claim every at in result..digits.size { digits[at] == 0 }

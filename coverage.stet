@@ -256,18 +256,18 @@ spec fn is_dealt_with(
   }
 }
 
-spec fn are_tried(counts: [Count], message: Message, search: Search) -> Bool {
+internal spec fn are_tried(counts: [Count], message: Message, search: Search) -> Bool {
   counts.size == message.argument_count
     and every at, count in counts { is_tried(count, message, at, search) }
 }
 
 // The search covers this count, or a key for this argument names it.
-spec fn is_tried(count: Count, message: Message, argument: Int, search: Search) -> Bool {
+internal spec fn is_tried(count: Count, message: Message, argument: Int, search: Search) -> Bool {
   is_asked_for(count, search) or (count is :number(number) and is_named(number, message, argument))
 }
 
 // Zero has no sign, so a negative Number is the negative of one above 0.
-spec fn is_asked_for(count: Count, search: Search) -> Bool {
+internal spec fn is_asked_for(count: Count, search: Search) -> Bool {
   match count {
     :number(number) => {
       number.fraction.size <= search.max_decimals
@@ -277,7 +277,7 @@ spec fn is_asked_for(count: Count, search: Search) -> Bool {
   }
 }
 
-spec fn is_named(number: Number, message: Message, argument: Int) -> Bool {
+internal spec fn is_named(number: Number, message: Message, argument: Int) -> Bool {
   any variant in message.variants {
     variant.selectors.get(argument) == some(Selector.exact(number))
   }

@@ -3,20 +3,24 @@
 //
 // Each number that a key names is a group by itself, and the other counts are grouped by category.
 
+part proofs/groups
+
 import ./budget { Budget, steps_to_keep }
-import ./condition { without_trailing_zeros }
-import ./coverage { exact_numbers }
+import ./condition { trimmed_size, without_trailing_zeros }
+import ./coverage { exact_numbers, is_asked_for, is_named, is_tried, look_alike, sign_is_ignored }
 import ./message { Message }
-import ./number { Count, Number }
+import ./number { Count, Digit, Number }
 import ./ranges { fails_to_rise }
 import ./rules { Category, Rules }
-import ./sampling { Search }
+import ./sampling { Kept, Kind, Search, is_searched, kind_of }
 
 // `second` has another value than `first`, and is none if all of the group's counts have the same.
 internal data Group { first: Count, second: Count? }
 
 // 1 and 1.0 have the same value. A range never has that of a single number.
 internal fn values_differ(a: Count, b: Count) -> Bool {
+  claim result == (value(a) != value(b))
+
   match (a, b) {
     (:number(x), :number(y)) => numbers_differ(x, y)
     (:range(a_start, a_end), :range(b_start, b_end)) => {
@@ -39,15 +43,25 @@ internal fn groups_to_try(
   search: Search,
   edit budget: Budget,
 ) -> List<List<Group>> {
+  claim if succeeds {
+    result.size == message.argument_count
+      and every at, groups in result { cover_argument(groups, message, at, rules, search) }
+  }
+
   named = List.filled_by(message.argument_count, at => exact_numbers(message, at))
   most_named = named.map(numbers => numbers.size).max() else return []
   counts = enough_counts(most_named, rules, search, edit budget)
 
   var all = List<List<Group>>()
-  for exact in named {
+  for at, exact in named {
+    invariant all.size == at
+      and every done, earlier in all { cover_argument(earlier, message, done, rules, search) }
+
     budget.spend(exact.size)
     singles = exact.keys().map(number => Group { first: :number(number), second: none })
-    all.push(group_by_category(counts, exact, rules, edit budget) + singles)
+    unnamed = group_by_category(counts, exact, rules, edit budget)
+    proof these_cover_argument(unnamed, singles, counts, exact, message, at, rules, search)
+    all.push(unnamed + singles)
   }
 
   all
@@ -61,9 +75,16 @@ fn enough_counts(
   search: Search,
   edit budget: Budget,
 ) -> List<Count> {
+  claim if succeeds {
+    every named: Set<Number> {
+      if named.size <= most_named { are_enough(result, named, rules, search) }
+    }
+  }
+
   // One value can be written in max_decimals + 1 ways, as 1, 1.0, 1.00 and so on.
   room = most_named + search.max_decimals + 2
-  numbers = sampling.first_numbers(rules, room, search.max_decimals, edit budget).all()
+  kept = sampling.first_numbers(rules, room, search.max_decimals, edit budget)
+  numbers = kept.all()
   for number in numbers { budget.spend_on(number, steps_to_keep) }
 
   unsigned = numbers.map(number => Count.number(number))
@@ -74,32 +95,62 @@ fn enough_counts(
     List<Count>()
   }
 
+  prove every named: Set<Number> {
+    if named.size <= most_named {
+      are_enough(unsigned + negatives + ranges, named, rules, search)
+    }
+  } by {
+    these_are_enough(kept, numbers, unsigned, negatives, ranges, named, rules, search)
+  }
+
   unsigned + negatives + ranges
 }
 
 fn negatives_of(numbers: [Number]) -> List<Count> {
+  claim are_negatives_of(result, numbers)
+
   numbers.filter_map(number => number.negated()).map(negative => Count.number(negative))
 }
 
 // A range's category follows from those of its ends, so two values from each category are enough
 // ends. Rising ranges come first.
 fn ranges_of(numbers: [Count], rules: Rules, edit budget: Budget) -> List<Count> {
-  var ends = List<Number>()
-  for group in group_by_category(numbers, Set(), rules, edit budget) {
-    if group.first is :number(number) { ends.push(number) }
-    if group.second is some(:number(number)) { ends.push(number) }
-  }
+  claim if succeeds { are_ranges_of(result, numbers, rules) }
 
+  groups = group_by_category(numbers, Set(), rules, edit budget)
+  ends = numbers_in(groups)
   var ranges = List<Count>()
-  for start in ends {
-    for end in ends {
+  for row, start in ends {
+    invariant pair_up(ranges, ends, row, 0)
+
+    for column, end in ends {
+      invariant pair_up(ranges, ends, row, column)
+
       range = Count.range(start, end)
       budget.spend_on_count(range, steps_to_keep)
       ranges.push(range)
     }
   }
 
-  ranges.sorted_by(fails_to_rise)
+  spec unsorted = ranges
+  sorted = ranges.sorted_by(fails_to_rise)
+  prove every range: Count { sorted.has(range) == unsorted.has(range) }
+  proof two_ends_are_enough(sorted, ends, groups, numbers, rules)
+  sorted
+}
+
+fn numbers_in(groups: [Group]) -> List<Number> {
+  claim are_numbers_in(result, groups)
+
+  var numbers = List<Number>()
+  for at, group in groups {
+    invariant are_numbers_in(numbers, groups[..at])
+
+    if group.first is :number(number) { numbers.push(number) }
+    if group.second is some(:number(number)) { numbers.push(number) }
+  }
+
+  numbers
 }
 
 // Returns the first two values of each category, among the counts that aren't named.
@@ -109,8 +160,20 @@ fn group_by_category(
   rules: Rules,
   edit budget: Budget,
 ) -> List<Group> {
+  claim if succeeds { are_groups_of(result, counts, named, rules) }
+
   var groups = Map<Category, Group>()
-  for count in counts {
+  for at, count in counts {
+    invariant every category, group in groups {
+      rules.category(group.first) == category and group.is_from(counts, named, rules)
+    }
+
+    invariant every done in counts[..at] {
+      if is_unnamed(done, named) {
+        groups.get(rules.category(done)) is some(group) and group.has_value_for(done)
+      }
+    }
+
     budget.spend_on_category(rules, count)
     if count is :number(number) and named.has(number) { continue }
     category = rules.category(count)
@@ -127,4 +190,71 @@ fn group_by_category(
   }
 
   groups.values()
+}
+
+// What has to be found. Only claims use these.
+
+// A number's value. Its whole part has no leading zeros, and its fraction has no trailing ones.
+internal spec data Amount { is_negative: Bool, whole: List<Digit>, fraction: List<Digit> }
+internal spec type Value = single(Amount) | span(Amount, Amount)
+
+internal spec fn value(count: Count) -> Value {
+  match count {
+    :number(number) => :single(amount(number))
+    :range(start, end) => :span(amount(start), amount(end))
+  }
+}
+
+spec fn amount(number: Number) -> Amount {
+  Amount {
+    is_negative: number.is_negative,
+    whole: number.whole,
+    fraction: number.fraction[..trimmed_size(number.fraction)],
+  }
+}
+
+// The groups hold only counts that are tried for this argument, and one of them stands for each.
+internal spec fn cover_argument(
+  groups: [Group],
+  message: Message,
+  argument: Int,
+  rules: Rules,
+  search: Search,
+) -> Bool {
+  (every group in groups { group.is_right(message, argument, rules, search) })
+    and every count: Count {
+      if is_tried(count, message, argument, search) {
+        any group in groups { group.stands_for(count, message, argument, rules) }
+      }
+    }
+}
+
+internal spec fn Group.is_right(
+  self,
+  message: Message,
+  argument: Int,
+  rules: Rules,
+  search: Search,
+) -> Bool {
+  is_tried(@first, message, argument, search)
+    and if @second is some(second) {
+      is_tried(second, message, argument, search)
+        and look_alike(@first, second, message, argument, rules)
+        and value(second) != value(@first)
+    }
+}
+
+internal spec fn Group.stands_for(
+  self,
+  count: Count,
+  message: Message,
+  argument: Int,
+  rules: Rules,
+) -> Bool {
+  look_alike(@first, count, message, argument, rules) and @has_value_for(count)
+}
+
+// It has this count's value, or else two others.
+internal spec fn Group.has_value_for(self, count: Count) -> Bool {
+  @second is not none or value(@first) == value(count)
 }

@@ -4,12 +4,14 @@
 // groups. An argument varies if its group has two values, or if its value isn't the one that it had
 // when the variant was first chosen.
 
+part proofs/hidden
+
 import ./budget { Budget, steps_to_keep }
-import ./coverage { advance }
-import ./groups { groups_to_try, values_differ }
-import ./message { write_keys }
+import ./coverage { Picks, advance, are_tried, is_before, look_alike }
+import ./groups { Group, cover_argument, groups_to_try, value, values_differ }
+import ./message { Message, fits, spells_keys, write_keys }
 import ./number { Count }
-import ./prepared { PreparedMessage }
+import ./prepared { PreparedMessage, has_placeholder }
 import ./rules { Rules }
 import ./sampling { Search }
 
@@ -33,6 +35,9 @@ internal fn hidden_numbers(
   rules: Rules,
   search: Search,
 ) -> List<HiddenNumber> {
+  claim if succeeds { are_all_hidden(result, prepared, rules, search) }
+  claim if succeeds { leave_none_hidden(result, prepared, rules, search) }
+
   message = prepared.message
   var budget = Budget(search.max_steps)
   groups = groups_to_try(message, rules, search, edit budget)
@@ -41,36 +46,118 @@ internal fn hidden_numbers(
   var reached = Map<Size, Reached>(), positions = List.filled(choices.size, Size(0))
   loop {
     decreases budget.left
+    invariant positions.size == choices.size and are_right(reached, prepared, rules, search)
+    invariant every picks: Picks {
+      if picks.are_in(choices) and is_before(picks.list, positions.map(at => Int(at))) {
+        are_done(picks, groups, reached, prepared, rules)
+      }
+    }
 
     picked = List.filled_by(message.argument_count, at => {
       groups[at].get(positions[at]) else panic("0 is named, or its category has a group")
     })
 
-    counts = picked.map(group => group.first)
-    for count in counts {
-      budget.spend_on_category(rules, count)
-      budget.spend_on_count(count, message.variants.size)
+    spec current = Picks { list: positions.map(at => Int(at)) }
+    spec before = reached
+    prove current.are_in(choices) and give(current, picked, groups)
+    try_groups(edit reached, picked, prepared, rules, search, edit budget)
+    proof one_more_is_done(current, picked, groups, before, reached, prepared, rules)
+    if not advance(edit positions, choices) {
+      list = in_order(prepared, reached)
+      proof picks_stand_for_all(groups, choices, reached, prepared, rules, search)
+      proof the_list_is_right(list, reached, prepared, rules, search)
+      return list
     }
+  }
+}
 
-    chosen = message.find_best(counts, counts.map(count => rules.category(count)))
-    if not reached.has(chosen) { spend_to_keep(counts, edit budget) }
-    edit known =
-      reached.get_or_insert_by(chosen, () => Reached { first_counts: counts, examples: Map() })
-    for at, group in picked {
-      if prepared.shows(chosen, at) or known.examples.has(at) { continue }
-      budget.spend_on_count(known.first_counts[at], 1)
-      example = find_example(counts, at, group.second, known.first_counts) else continue
-      spend_to_keep(example.0, edit budget)
-      spend_to_keep(example.1, edit budget)
-      known.examples[at] = example
-    }
+// Adds what one group for each argument shows about the variant that they get.
+fn try_groups(
+  edit reached: Map<Size, Reached>,
+  picked: [Group],
+  prepared: PreparedMessage,
+  rules: Rules,
+  search: Search,
+  edit budget: Budget,
+) {
+  require picked.size == prepared.message.argument_count
+  proved require are_right(reached, prepared, rules, search)
+  proved require every at, group in picked { group.is_right(prepared.message, at, rules, search) }
+  claim if succeeds { budget.left <= old budget.left - picked.size }
+  claim if succeeds {
+    are_right(reached, prepared, rules, search) and adds_to(reached, old reached)
+  }
 
-    if not advance(edit positions, choices) { return in_order(prepared, reached) }
+  claim if succeeds { are_dealt_with(picked, reached, prepared, rules) }
+
+  message = prepared.message
+  counts = picked.map(group => group.first)
+  for paid, count in counts {
+    invariant budget.left <= old budget.left - paid
+
+    budget.spend_on_category(rules, count)
+    budget.spend_on_count(count, message.variants.size)
+  }
+
+  chosen = message.find_best(counts, counts.map(count => rules.category(count)))
+  prove are_tried(counts, message, search) and get_variant(counts, chosen, message, rules)
+  if not reached.has(chosen) {
+    spend_to_keep(counts, edit budget)
+    reached[chosen] = Reached { first_counts: counts, examples: Map() }
+  }
+
+  reached[chosen].add_examples(picked, counts, chosen, prepared, rules, search, edit budget)
+  proof groups_are_dealt_with(picked, counts, chosen, reached, prepared, rules)
+}
+
+// `counts` has the first of each of the picked groups, and gets the chosen variant.
+fn Reached.add_examples(
+  edit self,
+  picked: [Group],
+  counts: [Count],
+  chosen: Size,
+  prepared: PreparedMessage,
+  rules: Rules,
+  search: Search,
+  edit budget: Budget,
+) {
+  proved require counts == picked.map(group => group.first)
+  proved require are_tried(counts, prepared.message, search)
+  proved require get_variant(counts, chosen, prepared.message, rules)
+  proved require every at, group in picked { group.is_right(prepared.message, at, rules, search) }
+  proved require @is_right(chosen, prepared, rules, search)
+  claim budget.left <= old budget.left
+  claim if succeeds {
+    @is_right(chosen, prepared, rules, search) and @adds_to(old self)
+  }
+
+  claim if succeeds {
+    every at, group in picked { @has_settled(group, at, chosen, prepared) }
+  }
+
+  for at, group in picked {
+    invariant budget.left <= old budget.left
+    invariant @is_right(chosen, prepared, rules, search) and @adds_to(old self)
+    invariant every done in 0..at { @has_settled(picked[done], done, chosen, prepared) }
+
+    if prepared.shows(chosen, at) or @examples.has(at) { continue }
+    budget.spend_on_count(@first_counts[at], 1)
+    example = find_example(counts, at, group.second, @first_counts) else continue
+    proof an_example_shows_it(
+      example, counts, group, @first_counts, at, chosen, prepared, rules, search,
+    )
+    spend_to_keep(example.0, edit budget)
+    spend_to_keep(example.1, edit budget)
+    @examples[at] = example
   }
 }
 
 // Returns two lists that get the same variant as `counts` does, with different values at `at`.
 fn find_example(counts: [Count], at: Size, second: Count?, first_counts: [Count]) -> Example? {
+  require at < counts.size, at < first_counts.size
+  claim (result is none) == (second is none and value(first_counts[at]) == value(counts[at]))
+  claim if result is some(example) { is_made_from(example, counts, at, second, first_counts) }
+
   if second is some(other) {
     var changed = copy counts
     changed[at] = other
@@ -81,18 +168,100 @@ fn find_example(counts: [Count], at: Size, second: Count?, first_counts: [Count]
 }
 
 fn spend_to_keep(counts: [Count], edit budget: Budget) {
+  claim budget.left <= old budget.left
+
   for count in counts { budget.spend_on_count(count, steps_to_keep) }
 }
 
 fn in_order(prepared: PreparedMessage, reached: Map<Size, Reached>) -> List<HiddenNumber> {
+  claim lists_up_to(result, reached, prepared.message, prepared.message.variants.size, 0)
+
   var list = List<HiddenNumber>()
   for position, variant in prepared.message.variants {
+    invariant lists_up_to(list, reached, prepared.message, position, 0)
+
     known = reached.get(position) else continue
     for at in 0..prepared.message.argument_count {
+      invariant lists_up_to(list, reached, prepared.message, position, at)
+
       example = known.examples.get(at) else continue
       list.push(HiddenNumber { keys: write_keys(variant.selectors), argument: at + 1, example })
     }
   }
 
   list
+}
+
+// What has to be listed. Only claims use these.
+
+internal spec fn are_all_hidden(
+  list: [HiddenNumber],
+  prepared: PreparedMessage,
+  rules: Rules,
+  search: Search,
+) -> Bool {
+  every found in list {
+    any position, variant in prepared.message.variants {
+      spells_keys(found.keys, variant.selectors)
+        and show_hiding(
+          found.example.0,
+          found.example.1,
+          position,
+          found.argument - 1,
+          prepared,
+          rules,
+          search,
+        )
+    }
+  }
+}
+
+internal spec fn leave_none_hidden(
+  list: [HiddenNumber],
+  prepared: PreparedMessage,
+  rules: Rules,
+  search: Search,
+) -> Bool {
+  every a: List<Count> {
+    every b: List<Count> {
+      every position, variant in prepared.message.variants {
+        every at in 0..prepared.message.argument_count {
+          if show_hiding(a, b, position, at, prepared, rules, search) {
+            any found in list {
+              spells_keys(found.keys, variant.selectors) and found.argument == at + 1
+            }
+          }
+        }
+      }
+    }
+  }
+}
+
+// Both lists are among those that missing_variants covers, and both get the variant at this
+// position. They differ in the value of an argument that it has no placeholder for.
+spec fn show_hiding(
+  a: [Count],
+  b: [Count],
+  position: Int,
+  at: Int,
+  prepared: PreparedMessage,
+  rules: Rules,
+  search: Search,
+) -> Bool {
+  are_tried(a, prepared.message, search)
+    and are_tried(b, prepared.message, search)
+    and get_variant(a, position, prepared.message, rules)
+    and get_variant(b, position, prepared.message, rules)
+    and 0 <= at < prepared.message.argument_count
+    and value(a[at]) != value(b[at])
+    and not has_placeholder(prepared.wordings, position, at)
+}
+
+spec fn get_variant(counts: [Count], position: Int, message: Message, rules: Rules) -> Bool {
+  0 <= position < message.variants.size
+    and message.is_best(
+      message.variants[position],
+      counts,
+      counts.map(count => rules.category(count)),
+    )
 }

@@ -5,7 +5,7 @@ pub module
 import scan
 import ./budget
 import ./coverage { are_all_needed, leave_nothing_out }
-import ./hidden
+import ./hidden { are_all_hidden, leave_none_hidden }
 import ./message as variants
 import ./number
 import ./prepared
@@ -87,5 +87,9 @@ pub fn hidden_numbers(
   rules: Rules,
   search: Search = Search {},
 ) -> List<HiddenNumber> fails TooComplex {
+  claim terminates
+  claim if succeeds { are_all_hidden(result, message, rules, search) }
+  claim if succeeds { leave_none_hidden(result, message, rules, search) }
+
   hidden.hidden_numbers(message, rules, search)
 }

@@ -98,6 +98,9 @@ fn Kept.counts_of(self, kind: Kind) -> List<Count> {
 // Returns every number, with the integers first.
 internal fn Kept.all(self) -> List<Number> {
   claim @are_from_every_kind(result)
+  claim every kind: Kind {
+    every number in @of(kind) { result.has(number) }
+  }
 
   @numbers.values().flat_map(numbers => numbers.keys())
 }

@@ -9,7 +9,13 @@ spec fn has_exact_key(count: Count, message: Message, argument: Int) -> Bool {
 }
 
 // No key for this argument can tell the two apart.
-spec fn look_alike(a: Count, b: Count, message: Message, argument: Int, rules: Rules) -> Bool {
+internal spec fn look_alike(
+  a: Count,
+  b: Count,
+  message: Message,
+  argument: Int,
+  rules: Rules,
+) -> Bool {
   rules.category(a) == rules.category(b)
     and (a == b or not (has_exact_key(a, message, argument) or has_exact_key(b, message, argument)))
 }
@@ -76,7 +82,7 @@ proof fn each_category_is_reached(
   }
 }
 
-proof fn sign_is_ignored(a: Number, b: Number, rules: Rules) {
+internal proof fn sign_is_ignored(a: Number, b: Number, rules: Rules) {
   require a.whole == b.whole, a.fraction == b.fraction
   claim rules.number_category(a) == rules.number_category(b)
 }
@@ -154,13 +160,13 @@ proof fn these_stand_for_all(
 // The odometer
 
 // A position in each argument's list of numbers to try.
-spec data Picks { list: List<Int> }
+internal spec data Picks { list: List<Int> }
 
-spec fn Picks.are_in(self, choices: [List<Count>]) -> Bool {
+internal spec fn Picks.are_in(self, choices: [List<Count>]) -> Bool {
   @list.size == choices.size and every at, pick in @list { 0 <= pick < choices[at].size }
 }
 
-spec fn is_before(a: [Int], b: [Int]) -> Bool {
+internal spec fn is_before(a: [Int], b: [Int]) -> Bool {
   any at in 0..min(a.size, b.size) {
     a[at] < b[at] and every earlier in 0..at { a[earlier] == b[earlier] }
   }
