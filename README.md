@@ -162,8 +162,8 @@ test "asking for negative numbers and ranges" {
 Each applies to every argument, so one may be a range while another is a single number. `samples`
 ignores both.
 
-A missing variant's example prefers a rising range (0–1) to a level or falling one (1–1, 2–0), as far as
-these ranges go: those that start at a category's first integer or first decimal, and end at one of a
+A missing variant's example prefers a rising range (0–1) to a level or falling one (1–1, 2–0), as far
+as these ranges go: those that start at a category's first integer or first decimal, and end at one of a
 category's first ten integers or first ten decimals, as `samples` lists them. More ends are tried if an
 argument's keys name ten or more numbers. So where a range rule's ends only rise further out, the
 example may not: `one: n = 10; few: v = 1; one..other: few` with whole counts gives 10–0, and not 10–11.
@@ -182,6 +182,11 @@ some seconds of work, and up to about a gigabyte of memory.
   others, one is a catch-all and no two mean the same. Each variant has the keys and wording you gave.
 - **Choosing.** `choose` fails only for the wrong number of counts. Otherwise its variant fits them, and
   beats every other that fits, so a variant for exactly those numbers is never passed over.
+- **Filling.** `fill` fails only for the wrong number of counts. Once the wordings have been read, its
+  text is that of the variant that choosing gives, with each placeholder replaced by its count. The
+  count has the style's sign, marks and groups, and someone who reads the style's digits in it finds
+  exactly the count's digits, in order. A style that's accepted has the parts that you gave, and its
+  digits all differ and are in none of its marks.
 - **Samples.** Every sample is in its category and within `max_decimals`, and a list has no repeats and
   no more than `count`. Every number that the search covers is among its category's samples, unless
   that list is full. So no category that has such a number is left out.
@@ -189,11 +194,15 @@ some seconds of work, and up to about a gigabyte of memory.
   that the argument's keys name. Its keys are those of the variant that it gets, with a category in
   place of each `*`. Any such counts that are uncovered, including negative numbers and ranges if you
   asked for them, have their keys in the list. Once you add the list, the same search finds nothing.
-- Reading rules and both searches never loop forever.
+- **Hidden numbers.** Once the wordings have been read, each listed variant has no placeholder for
+  that argument, and both lists of its example get it and differ in that argument's value. They hold
+  only counts that `missing_variants` covers, and every variant and argument that two such lists would
+  show to be hidden is listed.
+- Reading rules or a wording, and all three searches, never loop forever.
 
 What's proved of the searches is about those that return a list, and not those that fail with
 `TooComplex`. The proofs rely on the claims of Stet's own libraries, and say nothing of a call that
-panics at one of the package's eight checks of its own assumptions.
+panics at one of the package's nine checks of its own assumptions.
 
 ## What's checked on every call
 - The searches use a greatest common divisor from a library that doesn't prove it. One that was wrong
@@ -202,9 +211,15 @@ panics at one of the package's eight checks of its own assumptions.
 ## What's only tested
 - Reading rules from text, including those for ranges, and that valid ones are accepted. Generated
   conditions of any shape are written out and read back, and stray marks in them have to be refused.
+- Reading a wording: which parts are placeholders, which argument each is for, and which are refused.
+  Generated wordings are compared with a slow model.
+- The other reasons for refusing a style, that valid ones are accepted, and that the default one writes
+  a count as it prints.
+- The order of the hidden numbers, that none is listed twice, and which example each gets. The list is
+  compared with a slow model that tries every small number.
 - That every valid range is accepted, and which error each refusal gives.
 - That samples are the smallest and in order, with one entry for each category, and that no missing
-  variant is listed twice. These run on generated rules and messages, and both searches are compared
+  variant is listed twice. These run on generated rules and messages, and those two searches are compared
   with a slow model that tries every small number.
 - The order of the missing variants, which example each gets, and that its ranges rise where they can.
 - That asking for negative numbers or ranges doesn't change the samples.
