@@ -121,8 +121,6 @@ fn ranges_of(numbers: [Count], rules: Rules, edit budget: Budget) -> List<Count>
   ends = numbers_in(groups)
   var ranges = List<Count>()
   for row, start in ends {
-    invariant pair_up(ranges, ends, row, 0)
-
     for column, end in ends {
       invariant pair_up(ranges, ends, row, column)
 
@@ -143,9 +141,7 @@ fn numbers_in(groups: [Group]) -> List<Number> {
   claim are_numbers_in(result, groups)
 
   var numbers = List<Number>()
-  for at, group in groups {
-    invariant are_numbers_in(numbers, groups[..at])
-
+  for group in groups {
     if group.first is :number(number) { numbers.push(number) }
     if group.second is some(:number(number)) { numbers.push(number) }
   }

@@ -46,7 +46,6 @@ internal fn hidden_numbers(
   var reached = Map<Size, Reached>(), positions = List.filled(choices.size, Size(0))
   loop {
     decreases budget.left
-    invariant positions.size == choices.size and are_right(reached, prepared, rules, search)
     invariant every picks: Picks {
       if picks.are_in(choices) and is_before(picks.list, positions.map(at => Int(at))) {
         are_done(picks, groups, reached, prepared, rules)
@@ -59,7 +58,6 @@ internal fn hidden_numbers(
 
     spec current = Picks { list: positions.map(at => Int(at)) }
     spec before = reached
-    prove current.are_in(choices) and give(current, picked, groups)
     try_groups(edit reached, picked, prepared, rules, search, edit budget)
     proof one_more_is_done(current, picked, groups, before, reached, prepared, rules)
     if not advance(edit positions, choices) {
@@ -92,15 +90,12 @@ fn try_groups(
 
   message = prepared.message
   counts = picked.map(group => group.first)
-  for paid, count in counts {
-    invariant budget.left <= old budget.left - paid
-
+  for count in counts {
     budget.spend_on_category(rules, count)
     budget.spend_on_count(count, message.variants.size)
   }
 
   chosen = message.find_best(counts, counts.map(count => rules.category(count)))
-  prove are_tried(counts, message, search) and get_variant(counts, chosen, message, rules)
   if not reached.has(chosen) {
     spend_to_keep(counts, edit budget)
     reached[chosen] = Reached { first_counts: counts, examples: Map() }
@@ -137,8 +132,6 @@ fn Reached.add_examples(
 
   for at, group in picked {
     invariant budget.left <= old budget.left
-    invariant @is_right(chosen, prepared, rules, search) and @adds_to(old self)
-    invariant every done in 0..at { @has_settled(picked[done], done, chosen, prepared) }
 
     if prepared.shows(chosen, at) or @examples.has(at) { continue }
     budget.spend_on_count(@first_counts[at], 1)

@@ -39,7 +39,6 @@ pub fn PreparedMessage.new(take message: Message) -> PreparedMessage fails Inval
   var wordings = List<List<Piece>>(), shown = Set<(Size, Size)>()
   for position, variant in message.variants {
     invariant wordings.size == position
-    invariant every pieces in wordings { are_for_arguments(pieces, message.argument_count) }
     invariant every done: Size {
       every at: Size { shown.has((done, at)) == has_placeholder(wordings, done, at) }
     }

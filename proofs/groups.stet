@@ -93,8 +93,6 @@ proof fn these_cover_argument(
   require singles == named.keys().map(number => Group { first: :number(number), second: none })
   claim cover_argument(unnamed + singles, message, argument, rules, search)
 
-  prove every group in unnamed { group.is_right(message, argument, rules, search) }
-  prove every group in singles { group.is_right(message, argument, rules, search) }
   prove every count: Count {
     if is_tried(count, message, argument, search) {
       any group in unnamed + singles { group.stands_for(count, message, argument, rules) }
@@ -102,10 +100,6 @@ proof fn these_cover_argument(
   } by {
     if is_unnamed(count, named) {
       a_represented_count_has_a_group(count, unnamed, counts, named, rules)
-      prove any group in unnamed { group.stands_for(count, message, argument, rules) }
-    } else {
-      prove singles.has(Group { first: count, second: none })
-      prove any group in singles { group.stands_for(count, message, argument, rules) }
     }
   }
 }
@@ -124,27 +118,12 @@ proof fn a_long_list_has_another_value(
   claim any number in numbers { not named.has(number) and amount(number) != amount(avoided) }
 
   if every number in numbers { named.has(number) or amount(number) == amount(avoided) } {
-    prove every a in numbers {
-      every b in numbers {
-        if slot(a, named) == slot(b, named) { a == b }
-      }
-    } by {
-      if not named.has(a) and not named.has(b) { decimals_fix_the_spelling(a, b) }
-    }
-
     pigeonhole_in_range(numbers, number => slot(number, named), 0, named.size + max_decimals + 1)
   }
 }
 
 spec fn slot(number: Number, named: Set<Number>) -> Int {
   named.keys().find(number) else (named.size + number.fraction.size)
-}
-
-proof fn decimals_fix_the_spelling(a: Number, b: Number) {
-  require amount(a) == amount(b), a.fraction.size == b.fraction.size
-  claim a == b
-
-  prove every at, digit in a.fraction { digit == b.fraction[at] }
 }
 
 // If a number's kind was kept in full, it's there itself. If not, there are too many for one value.
@@ -167,9 +146,7 @@ proof fn a_number_is_represented(
 
   claim is_represented(:number(number), counts, named, rules)
 
-  if others.has(unsigned) {
-    these_represent(:number(number), :number(number), :number(number), counts, named, rules)
-  } else {
+  if not others.has(unsigned) {
     a_long_list_has_another_value(others, named, number, max_decimals)
     if others.first_where(other => not named.has(other)) is some(a) {
       a_long_list_has_another_value(others, named, a, max_decimals)
@@ -244,11 +221,11 @@ proof fn two_ends_are_enough(
   require pair_up(ranges, ends, ends.size, 0)
   claim are_ranges_of(ranges, numbers, rules)
 
-  prove every end in ends { numbers.has(:number(end)) }
   prove every range: Count {
     if has_ends_among(range, numbers, rules) { is_represented(range, ranges, Set(), rules) }
   } by {
     if range is :range(start, end) {
+      // Each end is represented, so the range is.
       an_end_is_represented(start, ends, groups, numbers, rules)
       an_end_is_represented(end, ends, groups, numbers, rules)
       a_range_is_represented(start, end, ranges, ends, rules)
@@ -280,7 +257,6 @@ proof fn an_end_is_represented(
   require every count in numbers { count is :number(_) }
   claim is_represented_end(number, ends, rules)
 
-  a_represented_count_has_a_group(:number(number), groups, numbers, Set(), rules)
   prove every group in groups {
     if rules.category(group.first) == rules.category(:number(number))
         and group.has_value_for(:number(number)) {
@@ -373,10 +349,6 @@ proof fn these_are_enough(
     unsigned.has(:number(number)) and counts.has(:number(number))
   }
 
-  prove every count in unsigned { is_asked_for(count, search) }
-  prove every count in negatives { is_asked_for(count, search) }
-  prove every count in ranges { is_asked_for(count, search) }
-  prove every count in counts { is_asked_for(count, search) }
   prove every count: Count {
     if is_asked_for(count, search) and is_unnamed(count, named) {
       is_represented(count, counts, named, rules)
@@ -385,14 +357,14 @@ proof fn these_are_enough(
     match count {
       :number(number) => {
         positive = if number.is_negative { number.negated() else number } else { number }
+
+        // A negative number is in the same category as its positive.
         sign_is_ignored(number, positive, rules)
-        prove if number.is_negative { positive.negated() == some(number) }
         a_number_is_represented(number, positive, counts, kept, named, rules, max_decimals)
       }
       :range(start, end) => {
         a_number_is_represented(start, start, unsigned, kept, Set(), rules, max_decimals)
         a_number_is_represented(end, end, unsigned, kept, Set(), rules, max_decimals)
-        prove has_ends_among(count, unsigned, rules)
         ranges_are_never_named(count, ranges, counts, named, rules)
       }
     }

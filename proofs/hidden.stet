@@ -107,21 +107,6 @@ proof fn alike_counts_get_the_same(
   require a.size == b.size, get_variant(a, position, message, rules)
   require every at in 0..a.size { look_alike(a[at], b[at], message, at, rules) }
   claim get_variant(b, position, message, rules)
-
-  categories = a.map(count => rules.category(count))
-  prove categories == b.map(count => rules.category(count))
-  prove every variant in message.variants {
-    fits(variant, a, categories) == fits(variant, b, categories)
-  }
-}
-
-proof fn counts_get_one_variant(counts: [Count], position: Int, message: Message, rules: Rules) {
-  require get_variant(counts, position, message, rules)
-  claim every other in 0..message.variants.size {
-    if get_variant(counts, other, message, rules) { other == position }
-  } by {
-    prove message.variants[other].selectors == message.variants[position].selectors
-  }
 }
 
 spec fn is_made_from(
@@ -190,7 +175,6 @@ proof fn groups_are_dealt_with(
     }
   } by {
     alike_counts_get_the_same(firsts, counts, position, prepared.message, rules)
-    counts_get_one_variant(counts, position, prepared.message, rules)
   }
 }
 
@@ -247,9 +231,6 @@ proof fn one_more_is_done(
   }
 
   nothing_is_forgotten(before, reached, prepared, rules)
-  prove every other: List<Group> {
-    if give(current, other, groups) { other == picked }
-  }
 }
 
 spec fn deals_with_all(
@@ -295,15 +276,10 @@ proof fn picks_stand_for_all(
       }),
     }
 
-    prove every at, pick in picks.list {
-      0 <= pick < groups[at].size and groups[at][pick].stands_for(counts[at], message, at, rules)
-    }
-
     picked = range_list(0, counts.size).map(at => groups[at][picks.list[at]])
     prove picks.are_in(choices)
       and give(picks, picked, groups)
       and stand_for(picked, counts, message, rules)
-    prove are_dealt_with(picked, reached, prepared, rules)
   }
 }
 

@@ -11,6 +11,7 @@ proof fn texts_are_read_in_turn(style: Style, a: [u8], in_a: [Int], b: [u8], in_
   require reads_as(style, a, in_a), reads_as(style, b, in_b)
   claim reads_as(style, a + b, in_a + in_b)
 
+  // No character spans the join, so each text is read by itself.
   utf8_join(a, b)
   utf8_chars_join(a, b)
   flat_map_join(utf8_chars(a), utf8_chars(b), point => style.digit_for(point))
@@ -26,7 +27,6 @@ proof fn reader_sees_digit(style: Style, digit: Digit) {
   claim reads_as(style, "{style.digits[digit]}".bytes, [Int(digit)])
 
   prove utf8_chars("{style.digits[digit]}".bytes) == [Int(style.digits[digit])]
-  prove style.digit_for(Int(style.digits[digit])) == [Int(digit)]
 }
 
 proof fn reader_sees_ungrouped(style: Style, digits: [Digit]) {
@@ -43,7 +43,6 @@ proof fn reader_sees_ungrouped(style: Style, digits: [Digit]) {
       "{style.digits[last]}".bytes,
       [Int(last)],
     )
-    prove as_ints(digits) == as_ints(earlier) + [Int(last)]
   }
 }
 
@@ -58,7 +57,8 @@ proof fn reader_sees_grouped(style: Style, digits: [Digit], size: Int) {
     reader_sees_digit(style, last)
     reader_sees_no_marks(style)
     texts_are_read_in_turn(style, before, as_ints(earlier), digit, [Int(last)])
-    prove as_ints(digits) == as_ints(earlier) + [Int(last)]
+
+    // A group mark after the digit adds none.
     texts_are_read_in_turn(style, before + digit, as_ints(digits), style.group_mark, [])
   }
 }
@@ -79,6 +79,8 @@ proof fn reader_sees_number(style: Style, number: Number) {
   reader_sees_ungrouped(style, [0])
   reader_sees_grouped(style, number.whole, number.whole.size)
   reader_sees_ungrouped(style, number.fraction)
+
+  // The reader goes through the sign, the whole part, the point and the fraction.
   texts_are_read_in_turn(style, sign, [], whole, in_whole)
   texts_are_read_in_turn(style, sign + whole, in_whole, point, [])
   texts_are_read_in_turn(
@@ -97,6 +99,8 @@ proof fn reader_sees_count(style: Style, count: Count) {
     :number(number) => reader_sees_number(style, number)
     :range(start, end) => {
       (first, in_first) = (style.number_spelling(start), digits_of_number(start))
+
+      // The reader goes through the start, the range mark and the end.
       reader_sees_number(style, start)
       reader_sees_number(style, end)
       reader_sees_no_marks(style)
