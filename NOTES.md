@@ -1,9 +1,9 @@
 # Notes
 
 ## Open questions about the spec
-- Should a style be refused if its decimal or group mark is its range mark followed by its minus sign?
-  With the range mark "-" and the decimal mark "--", both 1.5 and 1..-5 are written "1--5". It's
-  accepted for now, since the reasons for refusing a style don't include it, and no digit is changed.
+- When filling adds zeros to a count, should the wording be chosen with them or without? The ticket on
+  prices doesn't say. Rule 10 settles it for now: they're added first. So with two decimals, 1 gives
+  "1.00 dollars" and not "1.00 dollar", and 0 gets a variant for `=0.00` but not one for `=0`.
 
 ## Rules that must always hold
 1. A number's category is the one that my rules give for its written digits, however many there are,
@@ -22,9 +22,12 @@
 9. Negative numbers and ranges are searched only if I ask for them, apart from a number that a key
    names. Asking never changes my samples, or the wording that's chosen.
 10. The number that a reader sees is the one that chose the wording, digit for digit, however long it
-    is and whatever the style.
+    is and whatever the style. That includes any zeros that filling adds.
 11. Every hidden number that's listed has an example that really shows it, and none is left out among
     the counts that I asked about. Those are the counts that the search for missing variants covers.
+12. Adding zeros never changes a count's value, and never drops a digit that I wrote.
+13. Without a list of the fewest decimals, or with 0 for every argument, filling shows each count with
+    just the decimals that I wrote, and the two give the same text.
 
 ## Other rules
 - An exact key takes only its written digits: `=1` takes "1", and `=1.0` takes "1.0".
@@ -49,3 +52,9 @@
   keys "01  few" are given as "=1 few".
 - A style with several faults is refused for just one of them.
 - A style's minus sign may be the same as any of its marks.
+- A style is accepted even if its decimal or group mark is its range mark followed by its minus sign.
+- An empty list of the fewest decimals is still a list, so it only suits a message with no arguments.
+- An entry above 20 is refused even if the wording doesn't show that argument, or its count already
+  has that many decimals.
+- Filling reports the wrong number of counts first, then a list of the wrong size, and then the first
+  entry above 20.
