@@ -66,6 +66,13 @@ internal fn Number.negated(self) -> Number? {
   Number { ..self, is_negative: not @is_negative }
 }
 
+// Returns the number with zeros added at its end, if it has fewer decimals than this.
+internal fn Number.padded(self, min_decimals: Size) -> Number {
+  var fraction = copy @fraction
+  fraction.grow_to(min_decimals, 0)
+  Number { ..self, fraction }
+}
+
 fn parse_range(text: Str) -> Count? {
   claim if result is some(count) {
     count is :range(start, end) and spells_range(text, start, end)

@@ -8,6 +8,7 @@ import ./coverage { are_all_needed, leave_nothing_out }
 import ./hidden { are_all_hidden, leave_none_hidden }
 import ./message as variants
 import ./number
+import ./padding
 import ./prepared
 import ./rules as plural_rules
 import ./sampling { is_searched }
@@ -30,6 +31,7 @@ pub type WrongArgumentCount = variants.WrongArgumentCount
 
 pub type PreparedMessage = prepared.PreparedMessage
 pub type InvalidPlaceholder = prepared.InvalidPlaceholder
+pub type InvalidMinDecimals = padding.InvalidMinDecimals
 pub type Style = style.Style
 pub type InvalidStyle = style.InvalidStyle
 

@@ -39,6 +39,14 @@ test "a bad placeholder or style says what's wrong" {
   }) == `"." is more than one of the decimal, group and range marks`
 }
 
+test "a bad list of the fewest decimals says what's wrong" {
+  price = PreparedMessage(Message([("*", "#")]))
+  expect (price.fill(Rules(""), [Count("1")], min_decimals: [2, 2]) catch e { "{e}" })
+    == "min_decimals needs 1 entry, but has 2"
+  expect (price.fill(Rules(""), [Count("1")], min_decimals: [21]) catch e { "{e}" })
+    == "min_decimals can't hold 21, which is above 20"
+}
+
 fn shown(counts: [Count]) -> Text { counts.map(count => "{count}").join(" ") }
 
 test "samples gives five of each kind unless it's told otherwise" {

@@ -2,6 +2,7 @@
 
 import ./message { Message, WrongArgumentCount, write_keys }
 import ./number { Count }
+import ./padding { InvalidMinDecimals, pad_counts }
 import ./rules { Rules }
 import ./style { Style, default_style }
 import ./wording { Piece, are_for_arguments, read_pieces }
@@ -74,23 +75,31 @@ internal fn PreparedMessage.shows(self, variant: Size, argument: Size) -> Bool {
 }
 
 // Returns the wording that Message.choose gives, with the counts in place of its placeholders.
+//
+// `min_decimals` has the fewest decimals to show for each argument, from 0 to 20. Zeros are added
+// before the wording is chosen, so with two decimals 1 gets the wording for 1.00.
 pub fn PreparedMessage.fill(
   self,
   rules: Rules,
   counts: [Count],
   style: Style = default_style,
-) -> Text fails WrongArgumentCount {
-  claim fails == (counts.size != @message.argument_count)
-  claim if succeeds {
-    any position, variant in @message.variants {
-      @message.is_best(variant, counts, counts.map(count => rules.category(count)))
-        and result.bytes == finished_text(@wordings[position], counts, style)
-    }
-  }
+  min_decimals: [Size]? = none,
+) -> Text fails WrongArgumentCount | InvalidMinDecimals {
+  claim if min_decimals is none { fails == (counts.size != @message.argument_count) }
+  claim if succeeds and min_decimals is none { @gives(rules, counts, style, result) }
 
   if counts.size != @message.argument_count {
     fail WrongArgumentCount { expected: @message.argument_count, given: counts.size }
   }
+
+  entries = min_decimals else return @choose_and_write(rules, counts, style)
+  @choose_and_write(rules, pad_counts(counts, entries), style)
+}
+
+// The same counts choose the wording and are shown in it, so the two always agree.
+fn PreparedMessage.choose_and_write(self, rules: Rules, counts: [Count], style: Style) -> Text {
+  require counts.size == @message.argument_count
+  claim @gives(rules, counts, style, result)
 
   var text = ""
   pieces = @wordings[@message.find_best(counts, counts.map(count => rules.category(count)))]
@@ -110,6 +119,20 @@ pub fn PreparedMessage.fill(
 
 internal spec fn has_placeholder(wordings: [List<Piece>], variant: Int, argument: Size) -> Bool {
   wordings.get(variant) is some(pieces) and pieces.has(:placeholder(argument))
+}
+
+// The text is the wording that these counts choose, with the same counts in it.
+spec fn PreparedMessage.gives(
+  self,
+  rules: Rules,
+  counts: [Count],
+  style: Style,
+  text: [u8],
+) -> Bool {
+  any position, variant in @message.variants {
+    @message.is_best(variant, counts, counts.map(count => rules.category(count)))
+      and text == finished_text(@wordings[position], counts, style)
+  }
 }
 
 spec fn finished_text(pieces: [Piece], counts: [Count], style: Style) -> [u8] {

@@ -1,0 +1,90 @@
+import ./languages { english }
+import ./message { Message, WrongArgumentCount }
+import ./prepared { PreparedMessage }
+import ./rules { Rules }
+import ./style { Style, default_style }
+
+fn filled(
+  variants: [(Str, Str)],
+  counts: Str,
+  min_decimals: [Size]?,
+  style: Style = default_style,
+) -> Text {
+  PreparedMessage(Message(variants))
+    .fill(Rules(english), counts.words().map(word => Count(word)), style, min_decimals)
+}
+
+const dollars: [(Str, Str); 2] = [("one", "# dollar"), ("*", "# dollars")]
+
+const tickets: [(Str, Str); 2] = [
+  ("one *", "#1 ticket for #2 dollars"),
+  ("* *", "#1 tickets for #2 dollars"),
+]
+
+fn price(count: Str) -> Text { filled(dollars, count, [2]) }
+
+test price {
+  "1.5"      => "1.50 dollars"
+  "12"       => "12.00 dollars"
+  "3.25"     => "3.25 dollars"
+  "-0.5"     => "-0.50 dollars"
+  "-0"       => "0.00 dollars"
+  "2.999"    => "2.999 dollars"
+  "4.500"    => "4.500 dollars"
+  "2..3.5"   => "2.00–3.50 dollars"
+  "0.125..4" => "0.125–4.00 dollars"
+}
+
+test "with 0 or no list, a count is shown as it was written" {
+  (count, text) = each(("12", "12 dollars"), ("1.5", "1.5 dollars"), ("1", "1 dollar"))
+  expect filled(dollars, count, [0]) == text
+  expect filled(dollars, count, none) == text
+}
+
+test "each argument has its own fewest decimals" {
+  expect filled(tickets, "3 4.5", [0, 2]) == "3 tickets for 4.50 dollars"
+  expect filled(tickets, "1 7", [0, 2]) == "1 ticket for 7.00 dollars"
+  expect filled([("* *", "#2, #1, #2")], "1 7", [1, 3]) == "7.000, 1.0, 7.000"
+}
+
+test "the decimal mark and the zeros are the style's, and don't count toward grouping" {
+  style = Style(decimal_mark: ",", group_mark: ".", min_digits_to_group: 5)
+  expect filled(dollars, "1234", [2], style) == "1234,00 dollars"
+  expect filled(dollars, "123456789012345678901.5", [2], style)
+    == "123.456.789.012.345.678.901,50 dollars"
+  expect filled(dollars, "5", [2], Style(digits: "०१२३४५६७८९")) == "५.०० dollars"
+}
+
+test "the wording is chosen by the number that's shown, with its zeros" {
+  expect price("1") == "1.00 dollars"
+  expect price("0..1") == "0.00–1.00 dollars"
+  expect filled([("one", "a dollar"), ("*", "dollars")], "1", [2]) == "dollars"
+  expect filled([("=0", "free"), ("*", "# dollars")], "0", [2]) == "0.00 dollars"
+  expect filled([("=0.00", "free"), ("*", "# dollars")], each("0", "0.0", "0.00"), [2]) == "free"
+
+  // An added zero changes the fraction as a number too.
+  cents = PreparedMessage(Message([("one", "# (five)"), ("few", "# (fifty)"), ("*", "#")]))
+  expect cents.fill(Rules("one: f = 5; few: f = 50"), [Count("1.5")], min_decimals: [2])
+    == "1.50 (fifty)"
+}
+
+test "an entry may be 20, and no more" {
+  expect filled(dollars, "7", [20]) == "7.00000000000000000000 dollars"
+  entry = each(21, 1 << 56)
+  expect filled(dollars, "7", [entry]) fails :entry_too_large(entry)
+  expect filled(dollars, "0." + "1".repeat(30), [entry]) fails :entry_too_large(entry)
+  expect filled([("* *", "#1")], "1 2", [0, entry]) fails :entry_too_large(entry)
+}
+
+test "the list needs one entry for each argument" {
+  expect filled(dollars, "7", [2, 2]) fails :wrong_entry_count(1, 2)
+  expect filled(tickets, "3 4.5", [2]) fails :wrong_entry_count(2, 1)
+  expect filled(dollars, "7", []) fails :wrong_entry_count(1, 0)
+  expect filled([("", "free")], "", []) == "free"
+}
+
+test "the counts are checked first, then the list's size, and then its entries in order" {
+  expect filled(tickets, "3", [21]) fails WrongArgumentCount { expected: 2, given: 1 }
+  expect filled(tickets, "3 4", [21]) fails :wrong_entry_count(2, 1)
+  expect filled(tickets, "3 4", [21, 22]) fails :entry_too_large(21)
+}
