@@ -1,5 +1,9 @@
+import random { Rng }
 import ./languages { english }
 import ./message { Message, WrongArgumentCount }
+import ./model {
+  any_of, drawn_range_rules, drawn_rules, drawn_variants, keys_text, range_rules_text, rules_text,
+}
 import ./prepared { PreparedMessage }
 import ./rules { Rules }
 import ./style { Style, default_style }
@@ -87,4 +91,44 @@ test "the counts are checked first, then the list's size, and then its entries i
   expect filled(tickets, "3", [21]) fails WrongArgumentCount { expected: 2, given: 1 }
   expect filled(tickets, "3 4", [21]) fails :wrong_entry_count(2, 1)
   expect filled(tickets, "3 4", [21, 22]) fails :entry_too_large(21)
+}
+
+// Adds zeros to a number's text, one at a time.
+fn model_pad(number: Str, min_decimals: Size) -> Text {
+  var text = "{number}"
+  while (text.cut('.').1 else "").size < min_decimals {
+    text.add(if text.contains(".") { "0" } else { ".0" })
+  }
+
+  text
+}
+
+// Most numbers are short, so that rules and exact keys can tell them from their padded forms.
+fn drawn_number(edit rng: Rng) -> Text {
+  any_of(edit rng, ["", "", "-"])
+    + any_of(edit rng, ["0", "1", "{rng.below(30)}", "1234567890".repeat(5)])
+    + any_of(edit rng, ["", "", ".0", ".5", ".{rng.below(1000)}", "." + "05".repeat(11)])
+}
+
+test "filling is the same as it would be had I written the zeros myself" (seed: u64) {
+  var rng = random.stream(seed, 3)
+  model = drawn_rules(seed)
+  rules = Rules(rules_text(model) + range_rules_text(drawn_range_rules(seed, model)))
+  variants = drawn_variants(seed, 2).map(keys => (keys_text(keys), "{keys_text(keys)}: #1, #2"))
+  prepared = PreparedMessage(Message(variants.map(pair => (pair.0[..], pair.1[..]))))
+  style = any_of(edit rng, [Style(), Style(",", "−", "~", ".", 3, 2, 5, "9876543210")])
+
+  for _ in 0..20 {
+    var counts = List<Count>(), entries = List<Size>(), by_hand = List<Count>()
+    for _ in 0..2 {
+      ends = List.filled_by(any_of(edit rng, [1, 1, 2]), _ => drawn_number(edit rng))
+      entry = any_of(edit rng, [1, 2, rng.between(0, 20)])
+      counts.push(Count(ends.join("..")))
+      entries.push(entry)
+      by_hand.push(Count(ends.map(end => model_pad(end, entry)).join("..")))
+    }
+
+    expect prepared.fill(rules, counts, style, entries) == prepared.fill(rules, by_hand, style)
+    expect prepared.fill(rules, counts, style, [0, 0]) == prepared.fill(rules, counts, style)
+  }
 }
