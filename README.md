@@ -41,7 +41,7 @@ test "choosing a wording" {
 | `Message(variants)` | Makes a message from pairs of keys and a wording. | `InvalidMessage` |
 | `message.choose(rules, counts)` | Returns a wording as you gave it. | `WrongArgumentCount` |
 | `PreparedMessage(message)` | Reads the placeholders in a message's wordings. | `InvalidPlaceholder` |
-| `prepared.fill(rules, counts, style)` | Returns the chosen wording with the counts in it. The style is optional. | `WrongArgumentCount` |
+| `prepared.fill(rules, counts, style, min_decimals)` | Returns the chosen wording with the counts in it. The last two are optional. | `WrongArgumentCount`, or `InvalidMinDecimals` with the reason |
 | `Style(…)` | Says how counts are written. | `InvalidStyle`, with the reason |
 | `samples(rules, count, search)` | Lists each category's first `count` (5) integers and decimals. | `TooComplex` |
 | `missing_variants(message, rules, search)` | Lists keys to add, each with example counts. | `TooComplex` |
@@ -112,6 +112,37 @@ A style is refused if it lacks exactly ten different digits, if a group size is 
 minus sign or range mark is empty, if any two of the decimal, group and range marks are equal, or if a
 mark or the minus sign holds an ASCII digit or one of the style's.
 
+## Showing prices with their cents
+`min_decimals` lists the fewest decimals to show, with one whole number from 0 to 20 for each argument.
+Filling fails if the list has another size, or an entry above 20.
+
+```stet
+import you/plurals { Count, Message, PreparedMessage, Rules, Style }
+
+test "filling in a price" {
+  english = Rules("one: i = 1 and v = 0")
+  bill = PreparedMessage(Message([
+    ("one *", "#1 ticket for #2 dollars"),
+    ("* *", "#1 tickets for #2 dollars"),
+  ]))
+
+  counts = [Count("3"), Count("4.5")]
+  expect bill.fill(english, counts, min_decimals: [0, 2]) == "3 tickets for 4.50 dollars"
+  expect bill.fill(english, counts, Style(decimal_mark: ","), [0, 2]) == "3 tickets for 4,50 dollars"
+
+  price = PreparedMessage(Message([("one", "# dollar"), ("*", "# dollars")]))
+  expect price.fill(english, [Count("1")], min_decimals: [2]) == "1.00 dollars"
+}
+```
+
+A count with fewer decimals gets zeros at its end, and so does each end of a range. One with as many or
+more is shown as it is, so 2.999 is never rounded.
+
+The zeros are added before the wording is chosen, so the wording suits the number that a reader sees.
+With two decimals, 1 is in the category of 1.00, and 0 gets a variant for `=0.00` but not one for `=0`.
+`choose` and the searches take no such list. To have a search cover your prices, leave `max_decimals` at
+least as high as the decimals that they show.
+
 ## Hidden numbers
 A variant hides an argument if its wording has no placeholder for it, and two lists of counts that both
 get that variant differ in that argument's value. 1 and 1.0 have the same value, and 1 and -1 don't. A
@@ -134,7 +165,7 @@ Each variant and argument is listed once, in the order of the variants and then 
 
 ## What a search covers
 All three searches cover single numbers from 0 up, of any size, with up to 20 decimals. If your counts
-are whole, pass `search: Search { max_decimals: 0 }`. `missing_variants` and `hidden_numbers` also try
+are shown whole, pass `search: Search { max_decimals: 0 }`. `missing_variants` and `hidden_numbers` also try
 each number that an argument's keys name. If your counts can be negative or ranges, ask them for either
 or both:
 

@@ -22,6 +22,11 @@ fn main() {
     Console.print(prepared.fill(rules, [Count(written)], style))
   }
 
+  Console.print("\nWith two decimals:")
+  for written in ["1", "2–4.5"] {
+    Console.print("  {prepared.fill(rules, [Count(written)], style, min_decimals: [2])}")
+  }
+
   Console.print("\nSamples:")
   for found in plurals.samples(rules, 4) {
     Console.print("  {found.category.name}: {listed(found.integers + found.decimals)}")

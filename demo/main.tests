@@ -12,6 +12,10 @@ test "the demo words its counts, and finds that many is missing and few hides a 
     2–4 litry
     12 345,5 litra
 
+    With two decimals:
+      1,00 litra
+      2,00–4,50 litra
+
     Samples:
       one: 1
       few: 2, 3, 4, 22
