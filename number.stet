@@ -68,6 +68,8 @@ internal fn Number.negated(self) -> Number? {
 
 // Returns the number with zeros added at its end, if it has fewer decimals than this.
 internal fn Number.padded(self, min_decimals: Size) -> Number {
+  claim is_padded(result, self, min_decimals)
+
   var fraction = copy @fraction
   fraction.grow_to(min_decimals, 0)
   Number { ..self, fraction }
@@ -169,6 +171,15 @@ internal spec fn spells(text: [u8], number: Number) -> Bool {
     and value_of(number.whole) == value_of_digits(whole, 10)
     and shows(fraction else [], number.fraction)
     and number.is_negative == (text[0] == '-' and not is_zero)
+}
+
+// `shown` is all that was written, followed by just enough zeros to have this many decimals.
+internal spec fn is_padded(shown: Number, written: Number, min_decimals: Int) -> Bool {
+  shown.is_negative == written.is_negative
+    and shown.whole == written.whole
+    and shown.fraction.size == max(written.fraction.size, min_decimals)
+    and shown.fraction[..written.fraction.size] == written.fraction
+    and every at in written.fraction.size..shown.fraction.size { shown.fraction[at] == 0 }
 }
 
 // The text is the start, one of the marks and the end.

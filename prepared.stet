@@ -2,7 +2,7 @@
 
 import ./message { Message, WrongArgumentCount, write_keys }
 import ./number { Count }
-import ./padding { InvalidMinDecimals, pad_counts }
+import ./padding { InvalidMinDecimals, are_padded, have_same_values, is_valid_list, pad_counts }
 import ./rules { Rules }
 import ./style { Style, default_style }
 import ./wording { Piece, are_for_arguments, read_pieces }
@@ -85,8 +85,19 @@ pub fn PreparedMessage.fill(
   style: Style = default_style,
   min_decimals: [Size]? = none,
 ) -> Text fails WrongArgumentCount | InvalidMinDecimals {
-  claim if min_decimals is none { fails == (counts.size != @message.argument_count) }
+  claim if counts.size != @message.argument_count { fails WrongArgumentCount }
+  claim succeeds
+    == (counts.size == @message.argument_count
+      and if min_decimals is some(list) { is_valid_list(list, counts.size) })
+
   claim if succeeds and min_decimals is none { @gives(rules, counts, style, result) }
+  claim if succeeds and min_decimals is some(list) {
+    any shown: List<Count> {
+      are_padded(shown, counts, list)
+        and have_same_values(shown, counts)
+        and @gives(rules, shown, style, result)
+    }
+  }
 
   if counts.size != @message.argument_count {
     fail WrongArgumentCount { expected: @message.argument_count, given: counts.size }
