@@ -59,6 +59,8 @@ test "no mark or sign may hold an ASCII digit, or one of the style's" {
 
 test "marks may be anything else" {
   expect Style(range_mark: "-").write(Count("-3..-1")) == "-3--1"
+  expect Style(decimal_mark: "--", range_mark: "-").write(Count("1.5")) == "1--5"
+  expect Style(range_mark: "-", group_mark: "--").write(Count("1000")) == "1--000"
   expect Style(decimal_mark: ",", group_mark: ".").write(Count("1234.5")) == "1.234,5"
   expect Style(range_mark: "..", group_mark: "९").write(Count("0.5..1000")) == "0.5..1९000"
 }
