@@ -213,11 +213,16 @@ some seconds of work, and up to about a gigabyte of memory.
   others, one is a catch-all and no two mean the same. Each variant has the keys and wording you gave.
 - **Choosing.** `choose` fails only for the wrong number of counts. Otherwise its variant fits them, and
   beats every other that fits, so a variant for exactly those numbers is never passed over.
-- **Filling.** `fill` fails only for the wrong number of counts. Once the wordings have been read, its
+- **Filling.** `fill` fails only for the wrong number of counts, or for a `min_decimals` of the wrong
+  size or with an entry above 20, and it always fails for those. Once the wordings have been read, its
   text is that of the variant that choosing gives, with each placeholder replaced by its count. The
   count has the style's sign, marks and groups, and someone who reads the style's digits in it finds
   exactly the count's digits, in order. A style that's accepted has the parts that you gave, and its
   digits all differ and are in none of its marks.
+- **Adding zeros.** With `min_decimals`, each number and each end of a range keeps its value, its sign
+  and all of its digits, and gets just the zeros that it lacks. The counts with those zeros are the ones
+  that choose the wording and are shown in it. A list with 0 for every argument gives the same text as
+  no list.
 - **Samples.** Every sample is in its category and within `max_decimals`, and a list has no repeats and
   no more than `count`. Every number that the search covers is among its category's samples, unless
   that list is full. So no category that has such a number is left out.
