@@ -203,26 +203,29 @@ A search that needs more than `max_steps` fails, and never returns part of a lis
 some seconds of work, and up to about a gigabyte of memory.
 
 ## What's proved
+Reading the text of your rules and wordings is only tested. So the proofs below are about the rules and
+wordings as the package read them.
+
 - **Numbers.** Every text with the form of a number is accepted, and keeps its sign, the value of its
   whole part and each of its fraction digits. Any other text that's accepted is a range, with the two
   ends that were written. `Count.of_int` keeps its value, and a number or a range prints as itself.
-- **Categories.** Once the rules have been read, a number's category is that of the first rule that it
-  meets, in exact arithmetic on any number of digits. A range's follows from those of its ends.
+- **Categories.** A number's category is that of the first rule that it meets, in exact arithmetic on
+  any number of digits. A range's is that of the rule for its two ends, or else that of its end.
   Rules that are accepted never give a range a category that has no rule, apart from `other`.
 - **Messages.** A message is accepted exactly when its keys are valid, each variant has as many as the
   others, one is a catch-all and no two mean the same. Each variant has the keys and wording you gave.
 - **Choosing.** `choose` fails only for the wrong number of counts. Otherwise its variant fits them, and
   beats every other that fits, so a variant for exactly those numbers is never passed over.
-- **Filling.** `fill` fails only for the wrong number of counts, or for a `min_decimals` of the wrong
-  size or with an entry above 20, and it always fails for those. Once the wordings have been read, its
-  text is that of the variant that choosing gives, with each placeholder replaced by its count. The
-  count has the style's sign, marks and groups, and someone who reads the style's digits in it finds
-  exactly the count's digits, in order. A style that's accepted has the parts that you gave, and its
-  digits all differ and are in none of its marks.
+- **Filling.** `fill` fails exactly when the number of counts is wrong, or `min_decimals` has the wrong
+  size or an entry above 20. Otherwise it gives the chosen wording, with each placeholder replaced by
+  its count.
+- **Styles.** A count is shown with the style's digits, sign, marks and groups, and no digit is lost,
+  added, changed or moved. A style that's accepted has the parts that you gave, and its digits all
+  differ and are in none of its marks.
 - **Adding zeros.** With `min_decimals`, each number and each end of a range keeps its value, its sign
   and all of its digits, and gets just the zeros that it lacks. The counts with those zeros are the ones
-  that choose the wording and are shown in it. A list with 0 for every argument gives the same text as
-  no list.
+  that choose the wording and are shown in it, so `fill` may pick another variant than `choose` does for
+  the counts that you passed. A list with 0 for every argument gives the same text as no list.
 - **Samples.** Every sample is in its category and within `max_decimals`, and a list has no repeats and
   no more than `count`. Every number that the search covers is among its category's samples, unless
   that list is full. So no category that has such a number is left out.
@@ -230,15 +233,15 @@ some seconds of work, and up to about a gigabyte of memory.
   that the argument's keys name. Its keys are those of the variant that it gets, with a category in
   place of each `*`. Any such counts that are uncovered, including negative numbers and ranges if you
   asked for them, have their keys in the list. Once you add the list, the same search finds nothing.
-- **Hidden numbers.** Once the wordings have been read, each listed variant has no placeholder for
-  that argument, and both lists of its example get it and differ in that argument's value. They hold
-  only counts that `missing_variants` covers, and every variant and argument that two such lists would
-  show to be hidden is listed.
+- **Hidden numbers.** Each listed variant has no placeholder for the listed argument. Both lists in its
+  example get that variant, differ in that argument's value, and hold only counts that
+  `missing_variants` covers. Among those counts, no hidden number is left out.
 - Reading rules or a wording, and all three searches, never loop forever.
 
-What's proved of the searches is about those that return a list, and not those that fail with
-`TooComplex`. The proofs rely on the claims of Stet's own libraries, and say nothing of a call that
-panics at one of the package's nine checks of its own assumptions.
+It isn't proved that a search returns a list, since it may fail with `TooComplex`. Adding the missing
+variants makes a message larger, so a search that fitted in `max_steps` may then fail. The proofs rely
+on the claims of Stet's own libraries, and say nothing of a call that panics at one of the package's
+nine checks of its own assumptions.
 
 ## What's checked on every call
 - The searches use a greatest common divisor from a library that doesn't prove it. One that was wrong
@@ -247,8 +250,8 @@ panics at one of the package's nine checks of its own assumptions.
 ## What's only tested
 - Reading rules from text, including those for ranges, and that valid ones are accepted. Generated
   conditions of any shape are written out and read back, and stray marks in them have to be refused.
-- Reading a wording: which parts are placeholders, which argument each is for, and which are refused.
-  Generated wordings are compared with a slow model.
+- Reading a wording: which parts are placeholders, which argument each is for, which are refused, and
+  that the rest of its text is kept. Generated wordings are compared with a slow model.
 - The other reasons for refusing a style, that valid ones are accepted, and that the default one writes
   a count as it prints.
 - The order of the hidden numbers, that none is listed twice, and which example each gets. The list is
