@@ -45,3 +45,41 @@ None of these is counted as a bug, but each could hurt a user.
    rule, and `##` avoids it, but preparing gives no warning.
 6. **A minus sign that's the same as the decimal mark makes a count read as another.** With
    `Style(minus_sign: ".")`, -5 is shown as ".5". NOTES.md allows that style.
+
+## 2027-01-06, at 8974c9e
+No new bug was found. The code hasn't changed since the review above, so its bug and its questions stand.
+
+### What was tried
+This review looked where that one didn't, again through a separate program that added the package.
+- CLDR's own text, as ICU 72 has it, with its samples and range rules: the cardinals of 219 locales and
+  the ordinals of 104, which make 85 different sets. All were accepted. 420,750 categories matched ICU's,
+  and each range rule and 4,935 of CLDR's samples got their own category. The integer samples begin as
+  CLDR's do, and every search of three arguments, with both options, fitted in `max_steps`.
+- 21,900 fills, in the 219 locales' styles and with `min_decimals`, matched ICU's text and category.
+- 1,500 rules were built around a known number, with up to 18 digits on each side of the point. `samples`
+  always found the category, and found just that number where the rule allowed no other.
+- README.md's limit on rising ranges held for 1,942 ranges in examples. Shuffling the variants never
+  changed which keys were missing, and none was listed twice.
+- Builds for JavaScript and WebAssembly matched the native one on 1,290 calls, with numbers beyond 2^53.
+- Rules and messages as constants that tasks share, counts in a Set, a message with no arguments, a
+  caller's release, and a caller's claims that rely on those of `choose` and `samples`.
+- 30 searches meant to outrun `max_steps`, with 1,000 decimals, 1,000 arguments, or five million values
+  of `t` in a rule. The worst took 6 s, and the largest 1.3 GB.
+
+### For the owner to decide
+None of these is counted as a bug. The first matters most.
+1. **Adding a missing variant can silently turn off an exact one.** With `one: i = 0,1`, as in French,
+   take the keys `one =0`, `* =0`, `one one`, `one *` and `* *`. The counts 2 and 0 get `* =0`,
+   "2 billets gratuits". `missing_variants` lists only `other one`, with the example 2 and 1. Once that's
+   added, 2 and 0 get it too, "2 billets pour 0 euro", and no counts get `* =0` any more. Both searches
+   then find nothing. Adding `other =0` as well keeps the wording, but nothing says so. This follows
+   from rules 3 and 6, though NOTES.md spells out `other` just so that a new variant won't "take numbers
+   from another variant".
+2. **A wording that can never be chosen gets no warning.** In English, with `zero` "no files", `one`
+   "# file" and `*` "# files", 0 gives "0 files", and both searches find nothing. NOTES.md allows the
+   key, but it's an easy slip for `=0`.
+3. **A grouped number in a rule is read as a list.** `many: n = 1,000,000` is accepted, and puts 0 and 1
+   in `many`. That's CLDR's syntax, but nobody means "000" as an item.
+4. **A published release can't spare its users the proofs.** `stet publish` passes, but reports
+   `malformed-claim` for the `proved require` lines at hidden.stet:82 and 123 and sampling.stet:241 and
+   242, and says that programs will have to prove the claims that they rely on. A small caller did, in 11 s.
