@@ -1,9 +1,7 @@
 # Notes
 
 ## Open questions about the spec
-- When filling adds zeros to a count, should the wording be chosen with them or without? The ticket on
-  prices doesn't say. Rule 10 settles it for now: they're added first. So with two decimals, 1 gives
-  "1.00 dollars" and not "1.00 dollar", and 0 gets a variant for `=0.00` but not one for `=0`.
+None.
 
 ## Rules that must always hold
 1. A number's category is the one that my rules give for its written digits, however many there are,
@@ -16,13 +14,14 @@
    search covers (from 0 up, within `max_decimals`).
 6. Every variant that's listed as missing has an example that really is uncovered, among the counts
    that I asked about. If any of those counts are uncovered, their keys are in the list, and once I
-   add the whole list, the same search finds nothing.
+   add the whole list, the same search finds nothing, unless it runs out of steps.
 7. No part of my rules is silently skipped, apart from CLDR's lists of samples.
 8. `max_steps` bounds a search's time and memory, however long its numbers are.
 9. Negative numbers and ranges are searched only if I ask for them, apart from a number that a key
    names. Asking never changes my samples, or the wording that's chosen.
 10. The number that a reader sees is the one that chose the wording, digit for digit, however long it
-    is and whatever the style. That includes any zeros that filling adds.
+    is and whatever the style. That includes any zeros that filling adds, for exact keys too. So with two
+    decimals, 1 gives "1.00 dollars", and 0 gets a variant for `=0.00` but not one for `=0`.
 11. Every hidden number that's listed has an example that really shows it, and none is left out among
     the counts that I asked about. Those are the counts that the search for missing variants covers.
 12. Adding zeros never changes a count's value, and never drops a digit that I wrote.
