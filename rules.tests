@@ -157,3 +157,9 @@ test "whitespace that can stand between words can indent a rule too" {
   gap = Char(each(u8(9), 10, 12, 13, 32))
   expect categories("one: n{gap}= 1\n{gap}two: n = 2", "1 2") == "one two"
 }
+
+test "other may not have two rules either" {
+  expect refusal("other:; other:") == "1:9 other has two rules"
+  expect refusal("other: @integer 0\n{english}\nother: @integer 2") == "3:1 other has two rules"
+  expect refusal("other:; one: n = 1; other..other: other") == "accepted"
+}
