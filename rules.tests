@@ -163,3 +163,19 @@ test "other may not have two rules either" {
   expect refusal("other: @integer 0\n{english}\nother: @integer 2") == "3:1 other has two rules"
   expect refusal("other:; one: n = 1; other..other: other") == "accepted"
 }
+
+test "rules in any order are refused at the first repeat, if there's one" (
+  heads: List<(Form, Form?)>,
+) {
+  var text = "", seen = Set<Text>(), expected = "accepted"
+  for at, (form, range_end) in heads {
+    name = if range_end is some(last) { "{form.name}..{last.name}" } else { "{form.name}" }
+    body = if range_end is not none { "other" } else if form == :other { "" } else { "n = 1" }
+    text.add("{name}: {body}\n")
+    if not seen.add(name) and expected == "accepted" {
+      expected = "{at + 1}:1 {name} has two rules"
+    }
+  }
+
+  expect refusal(text) == expected
+}
