@@ -15,7 +15,8 @@ None.
 6. Every variant that's listed as missing has an example that really is uncovered, among the counts
    that I asked about. If any of those counts are uncovered, their keys are in the list, and once I
    add the whole list, the same search finds nothing, unless it runs out of steps.
-7. No part of my rules is silently skipped, apart from CLDR's lists of samples.
+7. No part of my rules is silently skipped, apart from CLDR's lists of samples, and no category has
+   two rules.
 8. `max_steps` bounds a search's time and memory, however long its numbers are.
 9. Negative numbers and ranges are searched only if I ask for them, apart from a number that a key
    names. Asking never changes my samples, or the wording that's chosen.

@@ -31,7 +31,7 @@ pub fn Rules.new(text: Str) -> Rules fails ParseError {
   }
 
   var scanner = scan.new(text), rules = Rules { list: [], ranges: Map() }
-  var range_results = List<(Size, Category)>()
+  var written = Set<Category>(), range_results = List<(Size, Category)>()
   while scanner.skip_to_token() is not none {
     decreases scanner.remaining()
     invariant every _, given in rules.ranges { range_results.any(listed => listed.1 == given) }
@@ -42,7 +42,12 @@ pub fn Rules.new(text: Str) -> Rules fails ParseError {
     if scanner.eat_token("..") {
       range_results.push((start, rules.read_range_rule(edit scanner, start, category)))
     } else {
-      rules.read_number_rule(edit scanner, start, category)
+      scanner.expect_token(":")
+      if not written.add(category) {
+        fail scanner.error_at(start, "{category.name} has two rules")
+      }
+
+      rules.read_number_rule(edit scanner, category)
     }
 
     expect_separator(edit scanner)
@@ -60,14 +65,9 @@ pub fn Rules.new(text: Str) -> Rules fails ParseError {
 
 fn Rules.has_rule(self, category: Category) -> Bool { @list.any(rule => rule.category == category) }
 
-// Reads what follows the category in "one: n = 1". Errors about the whole rule point to `start`.
-fn Rules.read_number_rule(edit self, edit scanner: Scanner, start: Size, category: Category) {
+// Reads what follows the colon in "one: n = 1".
+fn Rules.read_number_rule(edit self, edit scanner: Scanner, category: Category) {
   claim scanner.remaining() <= old scanner.remaining()
-
-  scanner.expect_token(":")
-  if @has_rule(category) {
-    fail scanner.error_at(start, "{category.name} has two rules")
-  }
 
   if category != :other {
     @list.push(Rule { category, condition: read_condition(edit scanner) })
