@@ -179,3 +179,12 @@ test "rules in any order are refused at the first repeat, if there's one" (
 
   expect refusal(text) == expected
 }
+
+test "a grouped number isn't read as a list, if a group starts with 0" {
+  reason = "a comma separates numbers, so the next can't have a leading 0"
+  expect refusal("many: n = 1,000,000") == "1:13 {reason}"
+  expect refusal("few: n = 2, 03..4") == "1:13 {reason}"
+  expect categories("one: n = 1,0", "0 1 10") == "one one other"
+  expect categories("one: f = 01", "0.1 0.2") == "one other"
+  expect categories("many: n = 1,500", "1 500 1500") == "many many other"
+}
