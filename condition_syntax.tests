@@ -77,3 +77,24 @@ test "nothing is dropped from a long list, or from many ands or ors" {
 
   expect read(written(condition, " ")) == condition
 }
+
+test "a leading zero is refused right after a comma, and changes nothing elsewhere" (seed: u64) {
+  var rng = random.new(seed)
+  condition = Condition { alternatives: [drawn_relations(edit rng)] }
+  text = written(condition, each("", " ", "\r\n\t"))
+  zeros = each("0", "00")
+  for at in 1..text.size {
+    if not text[at].is_digit() or text[at - 1].is_digit() { continue }
+    padded = "{text[..at]}{zeros}{text[at..]}"
+    if text[..at].trim().ends_with(",") {
+      expect refused_at(padded) == at
+    } else {
+      expect read(padded) == condition
+    }
+  }
+}
+
+fn refused_at(text: Str) -> Size? {
+  _ = read(text) catch e { return e.offset }
+  none
+}
