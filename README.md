@@ -67,6 +67,10 @@ lists may end a rule, and are skipped. Any other text after an `@` is refused.
 The last line above is for ranges: one that starts in `other` and ends in `one` is `few`. A range with
 no such rule takes the category of its end.
 
+A comma always separates a list's items, so write numbers without grouping. In a condition, a number that
+comes right after a comma is refused if it has several digits and starts with 0, as in `1,000,000`. That
+doesn't catch every grouped number: `1,500` is still a list of two, 1 and 500.
+
 ## Messages
 A variant has one key for each argument: an exact number such as `=1`, a category, or `*`. An exact
 number beats a category, which beats `*`, and the first argument where two variants differ decides.

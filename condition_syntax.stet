@@ -37,7 +37,7 @@ fn read_relation(edit scanner: Scanner) -> Relation {
   if not is_negated and not scanner.eat_token("=") { fail scanner.error("expected = or !=") }
 
   var spans: List<Span> = [read_span(edit scanner)]
-  while scanner.eat_token(",") { spans.push(read_span(edit scanner)) }
+  while scanner.eat_token(",") { spans.push(read_later_span(edit scanner)) }
   Relation { operand, modulus, is_negated, spans }
 }
 
@@ -52,6 +52,18 @@ fn read_modulus(edit scanner: Scanner) -> Modulus {
   _ = scanner.skip_to_token()
   start = scanner.offset()
   Modulus.of(read_natural(edit scanner)) else fail scanner.error_at(start, "can't divide by 0")
+}
+
+// Reads a span that follows a comma. Whoever writes "1,000" means a thousand, and not 1 or 0.
+fn read_later_span(edit scanner: Scanner) -> Span {
+  claim scanner.remaining() <= old scanner.remaining()
+
+  _ = scanner.skip_to_token()
+  if scanner.rest.bytes is ['0', '0'..='9', ..] {
+    fail scanner.error("a comma separates numbers, so the next can't have a leading 0")
+  }
+
+  read_span(edit scanner)
 }
 
 fn read_span(edit scanner: Scanner) -> Span {
