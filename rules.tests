@@ -188,3 +188,28 @@ test "a grouped number isn't read as a list, if a group starts with 0" {
   expect categories("one: f = 01", "0.1 0.2") == "one other"
   expect categories("many: n = 1,500", "1 500 1500") == "many many other"
 }
+
+test "what follows @integer or @decimal has to be a list of samples" {
+  expect refusal("few: n = 2 @integer 2 ..4") == "1:23 expected the end of the rule"
+  expect refusal("one: n = 1 @integerc") == "1:20 expected a sample"
+  expect refusal("one: n = 1 @integer") == "1:20 expected a sample"
+  expect refusal("one: n = 1 @integer ,5") == "1:21 expected a sample"
+  expect refusal("one: n = 1 @integer 1 21") == "1:23 expected the end of the rule"
+  expect refusal("one: n = 1 @integer 1~") == "1:23 expected a sample"
+  expect refusal("one: n = 1 @integer 1,") == "1:23 expected a sample"
+}
+
+test "a list of samples may have signs, spans and exponents, and go on after a line break" {
+  samples = each(
+    "@integer 0, 2~16, 1c6, … @decimal 0.0~1.5, 1.0000001c6, …",
+    "@integer -1, +1, ...",
+    "@decimal 1.1e6",
+  )
+
+  expect Rules("one: n = 1 {samples}") == Rules("one: n = 1")
+  for at, byte in samples.bytes {
+    if byte == ',' {
+      expect Rules("one: n = 1 {inserted(samples, at + 1, "\n")}") == Rules("one: n = 1")
+    }
+  }
+}
