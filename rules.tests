@@ -1,5 +1,6 @@
+import random { Rng }
 import ./languages { arabic, english, english_ordinals, french, icelandic, latvian, russian }
-import ./model { Form }
+import ./model { Form, any_of, one_to_four }
 
 fn categories(rules: Str, counts: Str) -> Text {
   parsed = Rules(rules)
@@ -210,6 +211,71 @@ test "a list of samples may have signs, spans and exponents, and go on after a l
   for at, byte in samples.bytes {
     if byte == ',' {
       expect Rules("one: n = 1 {inserted(samples, at + 1, "\n")}") == Rules("one: n = 1")
+    }
+  }
+}
+
+// These three say what a list of samples is by splitting it up, and share nothing with the reader.
+fn is_sample_list(text: Str) -> Bool {
+  var items = text.split(',').map(item => item.trim())
+  if items.size > 1 and items[items.size - 1] is "…" | "..." { _ = items.pop() }
+  items.all(item => item.count("~") <= 1 and item.split('~').all(end => is_sample(end.trim())))
+}
+
+fn is_sample(text: Str) -> Bool {
+  unsigned = (text.strip_prefix("-") else text.trim_prefix("+")).replace("e", "c")
+  (number, exponent) = unsigned.cut('c')
+  (whole, fraction) = number.cut('.')
+  is_digits(whole) and is_digits(fraction else "0") and is_digits(exponent else "0")
+}
+
+fn is_digits(text: Str) -> Bool {
+  not text.is_empty() and text.bytes.all(byte => byte.is_digit())
+}
+
+// Draws a list of samples, and then adds or drops up to two characters.
+fn drawn_samples(edit rng: Rng) -> Text {
+  var items = one_to_four(edit rng, drawn_sample_item)
+  if rng.chance(0.3) { items.push(any_of(edit rng, ["…", "..."])) }
+
+  var chars = " {items.join(any_of(edit rng, [",", ", ", "\n, "]))}".char_list()
+  for _ in 0..rng.between(0, 2) {
+    if rng.chance(0.3) {
+      _ = chars.remove(rng.below(chars.size))
+    } else {
+      chars.insert(rng.between(0, chars.size), any_of(edit rng, "05.,~…+-ce \n".char_list()))
+    }
+  }
+
+  chars.map(c => "{c}").join("")
+}
+
+fn drawn_sample_item(edit rng: Rng) -> Text {
+  ends = List.filled_by(rng.between(1, 2), _ => {
+    any_of(edit rng, ["", "", "-", "+"])
+      + any_of(edit rng, ["0", "7", "016", "9".repeat(30)])
+      + any_of(edit rng, ["", "", ".0", ".50"])
+      + any_of(edit rng, ["", "", "c6", "e12"])
+  })
+
+  ends.join(any_of(edit rng, ["~", " ~ "]))
+}
+
+test "a well-formed list of samples is skipped, and nothing else is" (seed: u64) {
+  var rng = random.new(seed)
+  for _ in 0..20 {
+    samples = drawn_samples(edit rng)
+
+    // A list that's pasted from a web page may have spaces that aren't ASCII.
+    pasted = samples.replace(" ", any_of(edit rng, [" ", "\u{a0}"]))
+    text = "one: n = 1 @{any_of(edit rng, ["integer", "decimal"])}{pasted}"
+      + any_of(edit rng, ["; ", "\n", " @decimal 1.0\n"])
+      + "two: n = 2"
+
+    if is_sample_list(samples) {
+      expect Rules(text) == Rules("one: n = 1; two: n = 2")
+    } else {
+      expect Rules(text) fails ParseError { .. }
     }
   }
 }
