@@ -15,8 +15,8 @@ None.
 6. Every variant that's listed as missing has an example that really is uncovered, among the counts
    that I asked about. If any of those counts are uncovered, their keys are in the list, and once I
    add the whole list, the same search finds nothing, unless it runs out of steps.
-7. No part of my rules is silently skipped, apart from CLDR's lists of samples, and no category has
-   two rules.
+7. No part of my rules is silently skipped, apart from well-formed lists of samples, and no category
+   has two rules.
 8. `max_steps` bounds a search's time and memory, however long its numbers are.
 9. Negative numbers and ranges are searched only if I ask for them, apart from a number that a key
    names. Asking never changes my samples, or the wording that's chosen.
@@ -45,6 +45,8 @@ None.
 - A key for a category that the language lacks is accepted, and never fits.
 - Rules are refused for a repeated category or range, a condition on `other`, `% 0`, a backward span,
   a constant above 2^63 - 1, or a range that's given a category with no rule, apart from `other`.
+- A list of samples may have any of Unicode's spaces, or none, before and after each sample, comma and
+  "~". There are none inside a sample.
 - CLDR's retired words (`is`, `in`, `within`, `mod`, `not`) aren't read.
 - A missing variant's keys never have `*`, since a new one could take numbers from another variant.
 - A message is accepted whatever its wordings hold. Placeholders are only read when it's prepared.

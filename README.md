@@ -49,8 +49,8 @@ test "choosing a wording" {
 
 ## Rules
 Rules are written as in Unicode's CLDR, and separated by semicolons or line breaks. The first that a
-number meets gives its category, and one that meets none is `other`. CLDR's `@integer` and `@decimal`
-lists may end a rule, and are skipped. Any other text after an `@` is refused.
+number meets gives its category, and one that meets none is `other`. No category may have two rules, not
+even `other`.
 
     one: v = 0 and i % 10 = 1 and i % 100 != 11
     few: v = 0 and i % 10 = 2..4 and i % 100 != 12..14 or n = 1000,2000
@@ -70,6 +70,12 @@ no such rule takes the category of its end.
 A comma always separates a list's items, so write numbers without grouping. In a condition, a number that
 comes right after a comma is refused if it has several digits and starts with 0, as in `1,000,000`. That
 doesn't catch every grouped number: `1,500` is still a list of two, 1 and 500.
+
+CLDR's lists of samples, such as `@integer 0, 2~16, 1c6, …` or `@decimal 0.0~1.5`, may end a rule, and are
+skipped. A list has one or more items with commas between them, and may end with a comma and `…` or `...`.
+An item is a sample, or two joined by `~`. A sample is digits, with an optional sign, an optional point
+and digits, and an optional `c` or `e` and digits. A list may span lines, and its values aren't checked.
+Any other text after an `@` is refused.
 
 ## Messages
 A variant has one key for each argument: an exact number such as `=1`, a category, or `*`. An exact
@@ -254,6 +260,8 @@ nine checks of its own assumptions.
 ## What's only tested
 - Reading rules from text, including those for ranges, and that valid ones are accepted. Generated
   conditions of any shape are written out and read back, and stray marks in them have to be refused.
+  So do a repeated rule, and a leading zero after a comma. Lists of samples, whole and damaged, are
+  compared with a slow model.
 - Reading a wording: which parts are placeholders, which argument each is for, which are refused, and
   that the rest of its text is kept. Generated wordings are compared with a slow model.
 - The other reasons for refusing a style, that valid ones are accepted, and that the default one writes

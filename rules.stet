@@ -4,6 +4,7 @@ import scan { ParseError, Scanner }
 import ./condition { Condition, meets }
 import ./condition_syntax { read_condition, read_name }
 import ./number { Count, Number }
+import ./sample_syntax { skip_samples }
 
 pub type Category = zero | one | two | few | many | other
 
@@ -74,24 +75,6 @@ fn Rules.read_number_rule(edit self, edit scanner: Scanner, category: Category) 
   }
 
   skip_samples(edit scanner)
-}
-
-// Skips lists such as "@integer 0, 2~16, 1c6, …". It stops at anything that a list can't hold, so
-// that a misplaced part of a rule is refused, and not lost.
-fn skip_samples(edit scanner: Scanner) {
-  claim scanner.remaining() <= old scanner.remaining()
-
-  while scanner.eat_token("@") {
-    if not (scanner.eat("integer") or scanner.eat("decimal")) {
-      fail scanner.error("expected integer or decimal")
-    }
-
-    _ = scanner.eat_chars_while(is_in_samples)
-  }
-}
-
-fn is_in_samples(c: Char) -> Bool {
-  c.is_space() or c is '0'..='9' | '.' | ',' | '~' | '…' | '+' | '-' | 'c' | 'e'
 }
 
 // Reads what follows the dots in "other..one: few", and returns the category that it gives.
