@@ -90,3 +90,15 @@ test "a reader gets the same number back, and its groups have the style's sizes"
     expect sizes[1..sizes.size - 1].all(each_size => each_size == later)
   }
 }
+
+fn refusal(decimal_mark: Str, minus_sign: Str) -> Text {
+  _ = Style(decimal_mark, minus_sign) catch e { return "{e}" }
+  "accepted"
+}
+
+test "the minus sign may be the group mark or the range mark, but not the decimal mark" {
+  expect Style(minus_sign: "-", range_mark: "-").write(Count("-5..-3")) == "-5--3"
+  expect Style(group_mark: "-").write(Count("-5000")) == "-5-000"
+  expect refusal(".", ".") == `"." can't be both the minus sign and the decimal mark`
+  expect refusal(",", ",") == `"," can't be both the minus sign and the decimal mark`
+}
