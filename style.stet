@@ -22,6 +22,9 @@ pub type Style {
     every digit in @digits { not utf8_chars(mark).has(Int(digit)) }
   }
 
+  // The decimal mark only ever means that a fraction follows.
+  claim every other in [@minus_sign, @range_mark, @group_mark] { other != @decimal_mark }
+
 pub type InvalidStyle =
   | not_ten_digits(Text)
   | zero_group_size

@@ -102,3 +102,14 @@ test "the minus sign may be the group mark or the range mark, but not the decima
   expect refusal(".", ".") == `"." can't be both the minus sign and the decimal mark`
   expect refusal(",", ",") == `"," can't be both the minus sign and the decimal mark`
 }
+
+test "a style is accepted unless a reader could take one of its marks for another" {
+  marks = List.filled_by(4, _ => each(".", ",", "-", ".."))
+  [decimal, minus, range, group] = marks[..] else panic("there are four")
+  if marks.count(mark => mark == decimal) == 1 and range != group {
+    expect Style(decimal, minus, range, group).write(Count("-1000.5..2"))
+      == "{minus}1{group}000{decimal}5{range}2"
+  } else {
+    expect Style(decimal, minus, range, group) fails _
+  }
+}
