@@ -53,7 +53,7 @@ None.
 - A bad placeholder or a hidden number gives its variant's keys in their standard spelling, so the
   keys "01  few" are given as "=1 few".
 - A style with several faults is refused for just one of them.
-- A style's minus sign may be the same as any of its marks.
+- A style's minus sign may be the same as its group mark or its range mark.
 - A style is accepted even if its decimal or group mark is its range mark followed by its minus sign.
 - An empty list of the fewest decimals is still a list, so it only suits a message with no arguments.
 - An entry above 20 is refused even if the wording doesn't show that argument, or its count already

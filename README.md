@@ -119,8 +119,8 @@ message that was prepared.
 | `digits` | `0123456789` | One Unicode code point for each of 0 to 9. |
 
 A style is refused if it lacks exactly ten different digits, if a group size is 0, if the decimal mark,
-minus sign or range mark is empty, if any two of the decimal, group and range marks are equal, or if a
-mark or the minus sign holds an ASCII digit or one of the style's.
+minus sign or range mark is empty, if any two of the decimal, group and range marks are equal, if the
+minus sign is the decimal mark, or if a mark or the minus sign holds an ASCII digit or one of the style's.
 
 ## Showing prices with their cents
 `min_decimals` lists the fewest decimals to show, with one whole number from 0 to 20 for each argument.
@@ -231,7 +231,7 @@ wordings as the package read them.
   its count.
 - **Styles.** A count is shown with the style's digits, sign, marks and groups, and no digit is lost,
   added, changed or moved. A style that's accepted has the parts that you gave, and its digits all
-  differ and are in none of its marks.
+  differ and are in none of its marks. Its decimal mark isn't its minus sign, or another of its marks.
 - **Adding zeros.** With `min_decimals`, each number and each end of a range keeps its value, its sign
   and all of its digits, and gets just the zeros that it lacks. The counts with those zeros are the ones
   that choose the wording and are shown in it, so `fill` may pick another variant than `choose` does for

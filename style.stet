@@ -33,6 +33,7 @@ pub type InvalidStyle =
   | empty_range_mark
   | repeated_mark(Text)
   | digit_in_mark(Text)
+  | minus_is_decimal_mark(Text)
 
 InvalidStyle is Shown {
   fn text(self) -> Text {
@@ -44,6 +45,7 @@ InvalidStyle is Shown {
       :empty_range_mark => "the range mark can't be empty"
       :repeated_mark(mark) => "\"{mark}\" is more than one of the decimal, group and range marks"
       :digit_in_mark(mark) => "\"{mark}\" can't be a mark or the minus sign, since it holds a digit"
+      :minus_is_decimal_mark(mark) => "\"{mark}\" can't be both the minus sign and the decimal mark"
     }
   }
 }
@@ -84,6 +86,8 @@ pub fn Style.new(
   for mark in [decimal_mark, minus_sign, range_mark, group_mark] {
     if mark.char_list().any(c => c is '0'..='9' or ten.has(c)) { fail :digit_in_mark(mark) }
   }
+
+  if minus_sign == decimal_mark { fail :minus_is_decimal_mark(minus_sign) }
 
   Style {
     decimal_mark,
