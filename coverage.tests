@@ -364,3 +364,23 @@ test "once the missing variants are added, their examples get them and none is m
   for gap in found { expect mended.choose(parsed, gap.example) == gap.keys }
   expect plurals.missing_variants(mended, parsed, search).is_empty()
 }
+
+// Keeping exact keys
+
+const simple_french = "one: i = 0,1"
+const tickets = "one =0, * =0, one one, one *, * *"
+
+// Returns the keys that some counts get once the whole list is added, which has to leave no gaps.
+fn choice_once_mended(rules: Str, keys: Str, counts: Str) -> Text {
+  draft = keys.split_text(", ").map(each_keys => "{each_keys}")
+  found = plurals.missing_variants(message_of(draft), Rules(rules))
+  mended = message_of(draft + found.map(gap => gap.keys))
+  expect plurals.missing_variants(mended, Rules(rules)).is_empty()
+  "{mended.choose(Rules(rules), counts.words().map(word => Count(word)))}"
+}
+
+test "adding the missing variants doesn't turn off a wording for an exact number" {
+  expect choice_once_mended(simple_french, tickets, "2 0") == "other =0"
+  expect choice_once_mended(simple_french, tickets, "2 1") == "other one"
+  expect choice_once_mended(english, "one * =0, * =1 *, * * *", "1 1 0") == "one =1 =0"
+}
