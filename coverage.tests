@@ -1,7 +1,9 @@
+import random
 import ./budget { TooComplex }
 import ./languages { arabic, czech, english, french, russian }
 import ./model {
-  Form, Key, ModelRule, RangeRules, Seen, Written, drawn_variants, keys_text, model_choice, seen_as,
+  Form, Key, ModelRule, RangeRules, Seen, Written, any_of, drawn_variants, keys_text, model_choice,
+  seen_as,
 }
 import ./plurals
 
@@ -383,4 +385,54 @@ test "adding the missing variants doesn't turn off a wording for an exact number
   expect choice_once_mended(simple_french, tickets, "2 0") == "other =0"
   expect choice_once_mended(simple_french, tickets, "2 1") == "other one"
   expect choice_once_mended(english, "one * =0, * =1 *, * * *", "1 1 0") == "one =1 =0"
+}
+
+// A message with so few different keys that its variants often compete for the same counts.
+data Crowded { keys: List<Text>, rules: Rules, search: Search, all_counts: List<List<Count>> }
+
+fn drawn_crowded(seed: u64) -> Crowded {
+  var rng = random.new(seed)
+  argument_count = rng.between(2, 4)
+  words = ["*", "*", "*", "one", "other", "=0", "=1"]
+  var keys = Set<Text>()
+  for _ in 0..rng.between(1, 8) {
+    keys.add(List.filled_by(argument_count, _ => any_of(edit rng, words)).join(" "))
+  }
+
+  keys.add(List.filled(argument_count, "*").join(" "))
+  rules = Rules(any_of(edit rng, [english, simple_french]))
+  search = Search {
+    max_decimals: 1,
+    include_negatives: rng.chance(0.3),
+    include_ranges: rng.chance(0.3),
+  }
+
+  // In both languages, every count looks like one of these to the keys.
+  var kinds: List<Count> = [Count("0"), Count("1"), Count("2"), Count("0.5")]
+  if search.include_negatives { kinds.push(Count("-1")) }
+  if search.include_ranges { kinds.push(Count("0..1")) }
+
+  var all_counts: List<List<Count>> = [[]]
+  for _ in 0..argument_count {
+    all_counts = all_counts.flat_map(counts => kinds.map(kind => counts + [kind]))
+  }
+
+  Crowded { keys: keys.keys(), rules, search, all_counts }
+}
+
+fn chosen_keys(translation: Message, rules: Rules, counts: [Count]) -> List<Text> {
+  translation.choose(rules, counts).words().map(key => "{key}")
+}
+
+test "once the whole list is added, no counts have lost an exact key or are uncovered" (seed: u64) {
+  Crowded { keys, rules, search, all_counts } = drawn_crowded(seed)
+  draft = message_of(keys)
+  mended = message_of(keys + plurals.missing_variants(draft, rules, search).map(gap => gap.keys))
+  for counts in all_counts {
+    after = chosen_keys(mended, rules, counts)
+    for at, key in chosen_keys(draft, rules, counts) {
+      if key.starts_with("=") { expect after[at] == key }
+      expect after[at] != "*" or rules.category(counts[at]) == :other
+    }
+  }
 }
