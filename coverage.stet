@@ -7,19 +7,12 @@
 part proofs/coverage
 
 import ./budget { Budget, steps_to_keep }
+import ./listing { Listing, MissingVariant }
 import ./message { Message, Selector, Variant, fits, spells_keys, ties_or_beats, write_keys }
 import ./number { Count, Number }
-import ./ranges {
-  ends_to_try, fails_to_rise, first_ranges, is_searched_range, stand_for_all_ranges,
-}
+import ./ranges { ends_to_try, first_ranges, is_searched_range, stand_for_all_ranges }
 import ./rules { Category, Rules }
 import ./sampling { Kept, Kind, Search, is_searched }
-
-// A variant to add, with keys as Message.new reads them, and counts that need it.
-pub data MissingVariant { keys: Text, example: List<Count> }
-
-// Where some keys are in the list, and how many ranges in their example are level or fall.
-data Listed { at: Size, not_rising: Size }
 
 internal fn missing_variants(
   message: Message,
@@ -32,18 +25,13 @@ internal fn missing_variants(
   var budget = Budget(search.max_steps)
   choices = counts_to_try(message, rules, search, edit budget)
 
-  var found = List<MissingVariant>(), seen = Map<Text, Listed>()
-  var positions = List.filled(choices.size, Size(0))
+  var found = Listing(), positions = List.filled(choices.size, Size(0))
   loop {
     decreases budget.left
-    invariant are_all_needed(found, message, rules, search)
-    invariant every keys, listed in seen {
-      listed.at < found.size and found[listed.at].keys == keys
-    }
-
+    invariant are_all_needed(found.entries, message, rules, search)
     invariant every picks: Picks {
       if picks.are_in(choices) and is_before(picks.list, positions.map(at => Int(at))) {
-        picks.are_done(choices, found, message, rules)
+        picks.are_done(choices, found.entries, message, rules)
       }
     }
 
@@ -60,26 +48,18 @@ internal fn missing_variants(
     }
 
     spec current = Picks { list: positions.map(at => Int(at)) }
-    spec before = found
+    spec before = found.entries
     spec tried = example
     prove current.are_in(choices) and current.give(tried, choices)
     prove are_tried(tried, message, search)
     if keys_to_add(message, rules, example) is some(keys) {
-      not_rising = example.count(fails_to_rise)
-      earlier = seen.get(keys)
-      if earlier is not some(listed) or not_rising < listed.not_rising {
-        for count in example { budget.spend_on_count(count, steps_to_keep) }
-        at = earlier?.at else found.size
-        seen[keys] = Listed { at, not_rising }
-        missing = MissingVariant { keys, example }
-        if at < found.size { found[at] = missing } else { found.push(missing) }
-      }
+      found.offer(MissingVariant { keys, example }, edit budget)
     }
 
-    proof one_more_is_done(current, tried, choices, before, found, message, rules)
+    proof one_more_is_done(current, tried, choices, before, found.entries, message, rules)
     if not advance(edit positions, choices) {
-      proof picks_stand_for_all(choices, found, message, rules, search)
-      return found
+      proof picks_stand_for_all(choices, found.entries, message, rules, search)
+      return found.into_entries()
     }
   }
 }

@@ -6,6 +6,7 @@ import scan
 import ./budget
 import ./coverage { are_all_needed, leave_nothing_out }
 import ./hidden { are_all_hidden, leave_none_hidden }
+import ./listing
 import ./message as variants
 import ./number
 import ./padding
@@ -39,7 +40,7 @@ pub type Search = sampling.Search
 pub type TooComplex = budget.TooComplex
 pub type SampleCount = sampling.SampleCount
 pub type Samples = sampling.Samples
-pub type MissingVariant = coverage.MissingVariant
+pub type MissingVariant = listing.MissingVariant
 pub type HiddenNumber = hidden.HiddenNumber
 
 // Returns the first `count` integers and the first `count` decimals of each category, from 0 up. A

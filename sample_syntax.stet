@@ -1,7 +1,7 @@
 // Skips the lists of samples that may end a rule in CLDR, such as "@integer 0, 2~16, 1c6, …".
 //
-// Their values aren't used. Their form is checked so that a misplaced part of a rule is refused, and
-// not lost.
+// Their values aren't used. Their form is checked so that a misplaced part of a rule is refused,
+// and not lost.
 
 import scan { Scanner }
 

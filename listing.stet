@@ -1,0 +1,41 @@
+// Collects missing variants, each once, with the best example that's offered for it.
+
+import ./budget { Budget, steps_to_keep }
+import ./number { Count }
+import ./ranges { fails_to_rise }
+
+// A variant to add, with keys as Message.new reads them, and counts that need it.
+pub data MissingVariant { keys: Text, example: List<Count> }
+
+internal type Listing { internal readonly entries: List<MissingVariant>, seen: Map<Text, Listed> }
+  claim every keys, listed in @seen {
+    listed.at < @entries.size and @entries[listed.at].keys == keys
+  }
+
+// Where some keys are in the list, and how many ranges in their example are level or fall.
+data Listed { at: Size, not_rising: Size }
+
+internal fn Listing.new() -> Listing { Listing { entries: [], seen: Map() } }
+
+// Adds an entry whose keys are new, or replaces one whose example has more ranges that don't rise.
+internal fn Listing.offer(edit self, take missing: MissingVariant, edit budget: Budget) {
+  claim budget.left <= old budget.left
+  claim if succeeds {
+    any entry in @entries { entry.keys == (old missing).keys }
+  }
+
+  claim every entry in @entries { entry == old missing or (old @entries).has(entry) }
+  claim (old @entries).size <= @entries.size
+    and every at, entry in old @entries { @entries[at].keys == entry.keys }
+
+  not_rising = missing.example.count(fails_to_rise)
+  earlier = @seen.get(missing.keys)
+  if earlier is some(listed) and listed.not_rising <= not_rising { return }
+
+  for count in missing.example { budget.spend_on_count(count, steps_to_keep) }
+  at = earlier?.at else @entries.size
+  @seen[missing.keys] = Listed { at, not_rising }
+  if at < @entries.size { @entries[at] = missing } else { @entries.push(missing) }
+}
+
+internal fn Listing.into_entries(take self) -> List<MissingVariant> { @entries }
