@@ -12,9 +12,10 @@ None.
 4. A message without a catch-all is refused, so one that's accepted has a wording for any numbers.
 5. Every sample really is in its category, and no category is left out that has a number which the
    search covers (from 0 up, within `max_decimals`).
-6. Every variant that's listed as missing has an example that really is uncovered, among the counts
-   that I asked about. If any of those counts are uncovered, their keys are in the list, and once I
-   add the whole list, the same search finds nothing, unless it runs out of steps.
+6. Every variant that's listed as missing has an example among the counts that I asked about, which
+   really is uncovered or, if the entry has a `copy_from`, really would lose an exact key. If any of
+   those counts are uncovered, their keys are in the list, and once I add the whole list, the same
+   search finds nothing, unless it runs out of steps.
 7. No part of my rules is silently skipped, apart from well-formed lists of samples, and no category
    has two rules.
 8. `max_steps` bounds a search's time and memory, however long its numbers are.
@@ -28,6 +29,8 @@ None.
 12. Adding zeros never changes a count's value, and never drops a digit that I wrote.
 13. Without a list of the fewest decimals, or with 0 for every argument, filling shows each count with
     just the decimals that I wrote, and the two give the same text.
+14. Adding the whole list of missing variants never makes counts that I asked about lose an exact key,
+    and leaves none of them uncovered.
 
 ## Other rules
 - An exact key takes only its written digits: `=1` takes "1", and `=1.0` takes "1.0".
@@ -49,6 +52,9 @@ None.
   "~". There are none inside a sample.
 - CLDR's retired words (`is`, `in`, `within`, `mod`, `not`) aren't read.
 - A missing variant's keys never have `*`, since a new one could take numbers from another variant.
+- A missing variant stays in the list even if a later entry takes its example from it.
+- Counts from several variants may need the same entry to keep an exact key. Its `copy_from` names only
+  the variant that its example gets.
 - A message is accepted whatever its wordings hold. Placeholders are only read when it's prepared.
 - A bad placeholder or a hidden number gives its variant's keys in their standard spelling, so the
   keys "01  few" are given as "=1 few".

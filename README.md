@@ -85,6 +85,38 @@ number beats a category, which beats `*`, and the first argument where two varia
 A `*` is taken to be worded for `other`. So a variant is missing when some numbers get a `*` for one
 in any other category.
 
+## Keeping exact keys
+Earlier arguments decide first, so a variant that you add can take counts from one that has an exact key
+for a later argument. `missing_variants` therefore ends its list with the entries that prevent that. Only
+these have a `copy_from`, which is the keys of the variant that their example gets today.
+
+```stet
+import you/plurals { Count, Message, Rules }
+
+test "keeping the wording for free tickets" {
+  french = Rules("one: i = 0,1")
+  tickets = Message([
+    ("one =0", "#1 billet gratuit"),
+    ("* =0", "#1 billets gratuits"),
+    ("one one", "#1 billet pour #2 euro"),
+    ("one *", "#1 billet pour #2 euros"),
+    ("* *", "#1 billets pour #2 euros"),
+  ])
+
+  missing = plurals.missing_variants(tickets, french)
+  expect missing.size == 2
+  expect missing[0].keys == "other one" and missing[0].copy_from is none
+  expect missing[1].keys == "other =0" and missing[1].copy_from == "* =0"
+  expect missing[1].example == [Count("2"), Count("0")]
+}
+```
+
+Counts lose an exact key if their variant has one for an argument, and the variant that they'd get once
+the list is added has none for it. For all such counts that the search covers, it also lists the keys of
+the variant that they'd get, with the lost exact keys put back. It repeats that with the longer list until
+no counts lose one. Each entry is listed once, with such counts as its example, though they may be covered
+today.
+
 ## Putting the numbers in
 ```stet
 import you/plurals { Count, Message, PreparedMessage, Rules, Style }

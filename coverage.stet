@@ -7,6 +7,7 @@
 part proofs/coverage
 
 import ./budget { Budget, steps_to_keep }
+import ./exact_keys { keep_exact_keys, may_lose_exact_key }
 import ./listing { Listing, MissingVariant }
 import ./message { Message, Selector, Variant, fits, spells_keys, ties_or_beats, write_keys }
 import ./number { Count, Number }
@@ -25,7 +26,8 @@ internal fn missing_variants(
   var budget = Budget(search.max_steps)
   choices = counts_to_try(message, rules, search, edit budget)
 
-  var found = Listing(), positions = List.filled(choices.size, Size(0))
+  var found = Listing(), at_risk = List<List<Size>>()
+  var positions = List.filled(choices.size, Size(0))
   loop {
     decreases budget.left
     invariant are_all_needed(found.entries, message, rules, search)
@@ -35,10 +37,7 @@ internal fn missing_variants(
       }
     }
 
-    example = List.filled_by(message.argument_count, at => {
-      choices[at].get(positions[at]) else panic("0 is named, or its category has a sample")
-    })
-
+    example = counts_at(positions, choices)
     spec left = budget.left
     for paid, count in example {
       invariant budget.left <= left - paid
@@ -52,38 +51,47 @@ internal fn missing_variants(
     spec tried = example
     prove current.are_in(choices) and current.give(tried, choices)
     prove are_tried(tried, message, search)
-    if keys_to_add(message, rules, example) is some(keys) {
-      found.offer(MissingVariant { keys, example }, edit budget)
+    categories = example.map(count => rules.category(count))
+    chosen = message.variants[message.find_best(example, categories)]
+    if selectors_to_add(chosen, categories) is some(needed) {
+      prove need_selectors(message, rules, tried, needed)
+      found.offer(MissingVariant { keys: write_keys(needed), example }, edit budget)
     }
+
+    // Positions are so much smaller than counts that the steps above pay for keeping them.
+    if may_lose_exact_key(chosen) { at_risk.push(positions) }
 
     proof one_more_is_done(current, tried, choices, before, found.entries, message, rules)
     if not advance(edit positions, choices) {
       proof picks_stand_for_all(choices, found.entries, message, rules, search)
-      return found.into_entries()
+      return keep_exact_keys(found.into_entries(), at_risk, choices, message, rules, edit budget)
     }
   }
 }
 
-// Returns the keys of the variant that these counts need, or none if the one that they get will do.
-fn keys_to_add(message: Message, rules: Rules, counts: [Count]) -> Text? {
-  require counts.size == message.argument_count
-  claim (result is not none) == is_uncovered(message, rules, counts)
-  claim if result is some(keys) { need_keys(message, rules, counts, keys) }
+// Returns the count that's at its position in each argument's choices.
+internal fn counts_at(positions: [Size], choices: [List<Count>]) -> List<Count> {
+  require positions.size == choices.size
 
-  categories = counts.map(count => rules.category(count))
-  selectors = message.variants[message.find_best(counts, categories)].selectors
-  if not any at in 0..counts.size { selectors[at] == :anything and categories[at] != :other } {
+  List.filled_by(choices.size, at => {
+    choices[at].get(positions[at]) else panic("0 is named, or its category has a sample")
+  })
+}
+
+// Returns the keys that counts in these categories need, or none if their chosen variant will do.
+fn selectors_to_add(chosen: Variant, categories: [Category]) -> List<Selector>? {
+  require chosen.selectors.size == categories.size
+
+  selectors = chosen.selectors
+  if not any at in 0..selectors.size { selectors[at] == :anything and categories[at] != :other } {
     return none
   }
 
   // These keys beat the chosen variant's. They spell out `other` too, since a new variant with a
   // "*" could take over numbers that another one covers.
-  needed = List.filled_by(counts.size, at => {
+  List.filled_by(selectors.size, at => {
     if selectors[at] == :anything { Selector.category(categories[at]) } else { selectors[at] }
   })
-
-  prove need_selectors(message, rules, counts, needed)
-  write_keys(needed)
 }
 
 // Returns the counts to try for each argument: the first number of each category that no key for

@@ -15,7 +15,12 @@ fn message_of(keys: [Text]) -> Message {
 fn gaps(rules: Str, keys: Str, search: Search = Search {}) -> Text {
   translation = message_of(keys.split_text(", ").map(each_keys => "{each_keys}"))
   found = plurals.missing_variants(translation, Rules(rules), search)
-  found.map(gap => "{gap.keys} ({gap.example.map(count => "{count}").join(" ")})").join(", ")
+  found.map(gap_text).join(", ")
+}
+
+fn gap_text(gap: MissingVariant) -> Text {
+  source = gap.copy_from.map(keys => " from {keys}") else ""
+  "{gap.keys} ({gap.example.map(count => "{count}").join(" ")}){source}"
 }
 
 test "a category with no variant is missing, apart from other" {
@@ -83,8 +88,10 @@ test "each argument may be negative, whatever the others' keys name" {
   expect gaps(english, keys) == ""
   expect gaps(english, keys, negatives)
     == "other one (0 -1), =1 one (1 -1), one other (-1 0), one =1 (-1 1), one one (-1 -1)"
+      + ", other =1 (0 1) from * =1"
 
-  expect gaps(english, "=1 one, =-1 one, =1 *, =-1 *, * =1, * *", negatives) == "other one (0 -1)"
+  expect gaps(english, "=1 one, =-1 one, =1 *, =-1 *, * =1, * *", negatives)
+    == "other one (0 -1), other =1 (0 1) from * =1"
 }
 
 const with_ranges = Search { include_ranges: true }
@@ -148,6 +155,7 @@ test "one argument may be a range while another is a single number" {
   keys = "=1 =1, =1 *, * =1, * *"
   expect gaps(english, keys, with_ranges)
     == "other one (0 0–1), =1 one (1 0–1), one other (0–1 0), one =1 (0–1 1), one one (0–1 0–1)"
+      + ", other =1 (0 1) from * =1"
 
   expect gaps(english, keys, both) == gaps(english, keys, negatives)
   expect gaps(english, "=1 =1, =-1 one, =1 one, * =1, other one, one other, * *", both)
@@ -216,8 +224,8 @@ fn kinds_of_number(rules: [ModelRule], keys: [Key]) -> Map<Seen, Count> {
   kinds
 }
 
-fn key_to_add(key: Key, seen: Seen) -> Str {
-  if key == :anything { seen.form.name } else { key.text }
+fn key_to_add(key: Key, seen: Seen) -> Key {
+  if key == :anything { Key.from_name(seen.form.name) else panic("a form has a key") } else { key }
 }
 
 // Returns a count for each way that those in a search can look to one argument's keys. It's a
@@ -257,13 +265,54 @@ fn kinds_of_count(
 fn tenths(number: Written) -> Int { number.whole * 10 + number.fraction }
 
 // Returns the keys to add for two counts that look like this, or none if they're covered.
-fn model_gap(pairs: [List<Key>], first: Seen, second: Seen) -> Text? {
+fn model_gap(pairs: [List<Key>], first: Seen, second: Seen) -> List<Key>? {
   (a, b) = model_choice(pairs, first, second)
   if (a == :anything and first.form != :other) or (b == :anything and second.form != :other) {
-    return "{key_to_add(a, first)} {key_to_add(b, second)}"
+    return [key_to_add(a, first), key_to_add(b, second)]
   }
 
   none
+}
+
+// Returns the keys that two counts get from `longer`, with their lost exact keys put back, or none
+// if they lose none.
+fn model_loss(pairs: [List<Key>], longer: [List<Key>], first: Seen, second: Seen) -> List<Key>? {
+  (a, b) = model_choice(pairs, first, second)
+  if a.rank < 2 and b.rank < 2 { return none }
+  (c, d) = model_choice(longer, first, second)
+  (loses_a, loses_b) = (a.rank == 2 and c.rank < 2, b.rank == 2 and d.rank < 2)
+  if not loses_a and not loses_b { return none }
+  [if loses_a { a } else { c }, if loses_b { b } else { d }]
+}
+
+// Returns all the keys to add, each with the fewest level or falling ranges that its example needs.
+fn model_list(
+  pairs: [List<Key>],
+  first_kinds: Map<Seen, Count>,
+  second_kinds: Map<Seen, Count>,
+) -> Map<Text, Int> {
+  var fewest = Map<List<Key>, Int>()
+  loop {
+    listed = fewest.keys()
+    longer = pairs + listed
+    for first, first_count in first_kinds {
+      for second, second_count in second_kinds {
+        needed = if listed.is_empty() {
+          model_gap(pairs, first, second)
+        } else {
+          model_loss(pairs, longer, first, second)
+        }
+
+        keys = needed else continue
+        flaws = [first_count, second_count].count(is_level_or_falling)
+        fewest[keys] = min(flaws, fewest.get(keys) else flaws)
+      }
+    }
+
+    if fewest.size == listed.size {
+      return Map.of(listed, keys => (keys_text(keys), fewest[keys]))
+    }
+  }
 }
 
 test "choices and gaps are those that trying every count finds" (seed: u64) {
@@ -279,17 +328,17 @@ test "choices and gaps are those that trying every count finds" (seed: u64) {
   translation = message_of(pairs.map(keys => keys_text(keys)))
   parsed = Rules(model.rules_text(rules) + model.range_rules_text(range_rules))
 
-  var expected = Set<Text>()
+  first_kinds = kinds_of_count(rules, range_rules, pairs.map(keys => keys[0]), search)
   second_kinds = kinds_of_count(rules, range_rules, pairs.map(keys => keys[1]), search)
-  for first, first_count in kinds_of_count(rules, range_rules, pairs.map(keys => keys[0]), search) {
+  for first, first_count in first_kinds {
     for second, second_count in second_kinds {
       (a, b) = model_choice(pairs, first, second)
       expect translation.choose(parsed, [first_count, second_count]) == "{a.text} {b.text}"
-      if model_gap(pairs, first, second) is some(keys) { expected.add(keys) }
     }
   }
 
   found = plurals.missing_variants(translation, parsed, search)
+  expected = model_list(pairs, first_kinds, second_kinds)
   expect found.map(gap => gap.keys).sorted() == expected.keys().sorted()
 }
 
@@ -306,15 +355,9 @@ test "no example has a level or falling range that it could do without" (seed: u
   pairs = drawn_variants(seed, 2)
   search = Search { max_decimals: 1, include_negatives: each(false, true), include_ranges: true }
 
-  var fewest = Map<Text, Int>()
+  first_kinds = kinds_of_count(rules, range_rules, pairs.map(keys => keys[0]), search)
   second_kinds = kinds_of_count(rules, range_rules, pairs.map(keys => keys[1]), search)
-  for first, first_count in kinds_of_count(rules, range_rules, pairs.map(keys => keys[0]), search) {
-    for second, second_count in second_kinds {
-      keys = model_gap(pairs, first, second) else continue
-      flaws = [first_count, second_count].count(is_level_or_falling)
-      fewest[keys] = min(flaws, fewest.get(keys) else flaws)
-    }
-  }
+  fewest = model_list(pairs, first_kinds, second_kinds)
 
   parsed = Rules(model.rules_text(rules) + model.range_rules_text(range_rules))
   found = plurals.missing_variants(message_of(pairs.map(keys => keys_text(keys))), parsed, search)
@@ -385,6 +428,28 @@ test "adding the missing variants doesn't turn off a wording for an exact number
   expect choice_once_mended(simple_french, tickets, "2 0") == "other =0"
   expect choice_once_mended(simple_french, tickets, "2 1") == "other one"
   expect choice_once_mended(english, "one * =0, * =1 *, * * *", "1 1 0") == "one =1 =0"
+}
+
+test "an entry that keeps an exact key comes last, and names the wording to copy" {
+  expect gaps(simple_french, tickets) == "other one (2 1), other =0 (2 0) from * =0"
+  expect gaps(simple_french, "one 0, *  +00, one one, one *, * *") == gaps(simple_french, tickets)
+}
+
+test "an exact key gets no entry unless the list would take counts from it" {
+  expect gaps(english, "* =1, * *") == "one other (1 0), one =1 (1 1)"
+  expect gaps(english, "* =1, * *", negatives)
+    == "one other (1 0), one =1 (1 1), one one (1 -1), other one (0 -1), other =1 (0 1) from * =1"
+
+  expect gaps(simple_french, "=0, *") == "one (1)"
+  expect gaps(simple_french, "=0 *, * *")
+    == "one one (1 0), one other (1 2), other one (2 0), =0 one (0 0)"
+}
+
+test "an entry has the exact keys of both the old variant and the new one" {
+  found = gaps(english, "one * =0, * =1 *, * * *").split_text(", ").map(gap => "{gap}")
+  expect found.size == 9 and not found[..7].any(gap => gap.contains("from"))
+  expect found[7] == "one other =0 (1 0 0) from one * =0"
+  expect found[8] == "one =1 =0 (1 1 0) from one * =0"
 }
 
 // A message with so few different keys that its variants often compete for the same counts.

@@ -5,7 +5,14 @@ import ./number { Count }
 import ./ranges { fails_to_rise }
 
 // A variant to add, with keys as Message.new reads them, and counts that need it.
-pub data MissingVariant { keys: Text, example: List<Count> }
+pub data MissingVariant {
+  keys: Text,
+  example: List<Count>,
+
+  // For an entry that keeps an exact key, these are the keys of the variant that the example gets
+  // today. An entry for uncovered counts has none.
+  copy_from: Text? = none,
+}
 
 internal type Listing { internal readonly entries: List<MissingVariant>, seen: Map<Text, Listed> }
   claim every keys, listed in @seen {

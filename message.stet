@@ -80,7 +80,7 @@ fn is_catch_all(variant: Variant) -> Bool {
   variant.selectors.all(selector => selector == :anything)
 }
 
-fn parse_keys(keys: Str) -> List<Selector> fails InvalidMessage {
+internal fn parse_keys(keys: Str) -> List<Selector> fails InvalidMessage {
   claim succeeds == every key in keys.bytes.word_list() { is_key(key) }
   claim if succeeds { spells_keys(keys, result) }
 
@@ -153,25 +153,40 @@ internal fn Message.find_best(self, counts: [Count], categories: [Category]) -> 
   require counts.size == @argument_count, categories.size == @argument_count
   claim result < @variants.size and @is_best(@variants[result], counts, categories)
 
-  var best = @variants.find_where(is_catch_all) else panic("a Message has a catch-all")
-  for at, variant in @variants {
-    invariant best < @variants.size and fits(@variants[best], counts, categories)
+  find_best_among(@variants, counts, categories) else panic("a Message has a catch-all")
+}
+
+// Returns the position of the best of these variants that fits, or none if none does.
+internal fn find_best_among(variants: [Variant], counts: [Count], categories: [Category]) -> Size? {
+  require counts.size == categories.size
+  proved require every variant in variants { variant.selectors.size == counts.size }
+  claim if result is some(best) {
+    best < variants.size and fits(variants[best], counts, categories)
+  }
+
+  claim every other in variants {
+    if fits(other, counts, categories) {
+      result is some(best) and ties_or_beats(variants[best], other)
+    }
+  }
+
+  first = try variants.find_where(variant => variant.accepts(counts, categories))
+  var best = first
+  for at in first + 1..variants.size {
+    invariant best < variants.size and fits(variants[best], counts, categories)
 
     // No variant that fits, among those seen so far, is better.
     invariant every done in 0..at {
-      if fits(@variants[done], counts, categories) {
-        ties_or_beats(@variants[best], @variants[done])
-      }
+      if fits(variants[done], counts, categories) { ties_or_beats(variants[best], variants[done]) }
     }
 
+    variant = variants[at]
     if not variant.accepts(counts, categories) { continue }
-    if variant.outranks(@variants[best]) {
+    if variant.outranks(variants[best]) {
       prove every done in 0..at {
-        if ties_or_beats(@variants[best], @variants[done]) {
-          ties_or_beats(variant, @variants[done])
-        }
+        if ties_or_beats(variants[best], variants[done]) { ties_or_beats(variant, variants[done]) }
       } by {
-        beats_in_turn(variant, @variants[best], @variants[done])
+        beats_in_turn(variant, variants[best], variants[done])
       }
 
       best = at
@@ -199,7 +214,7 @@ fn Variant.accepts(self, counts: [Count], categories: [Category]) -> Bool {
 }
 
 // Compares two variants that fit the same counts, so keys of the same kind are the same key.
-fn Variant.outranks(self, other: Variant) -> Bool {
+internal fn Variant.outranks(self, other: Variant) -> Bool {
   require @selectors.size == other.selectors.size
   proved require every at, mine in @selectors {
     if specificity(mine) == specificity(other.selectors[at]) { mine == other.selectors[at] }

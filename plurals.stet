@@ -67,6 +67,9 @@ pub fn samples(rules: Rules, count: SampleCount = 5, search: Search = Search {})
 // is taken to be worded for `other`, so counts are uncovered if the variant that they get has "*"
 // for one in any other category. Once all of these are added, the same search finds nothing.
 //
+// A new variant can take counts from one that has an exact key for them. So the list ends with the
+// entries that give those keys back, and only they have a `copy_from`.
+//
 // It covers negative numbers and ranges only if `search` asks for them.
 pub fn missing_variants(
   message: Message,
