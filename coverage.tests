@@ -452,6 +452,40 @@ test "an entry has the exact keys of both the old variant and the new one" {
   expect found[8] == "one =1 =0 (1 1 0) from one * =0"
 }
 
+test "an entry that keeps one exact key may call for another" {
+  // The counts 2, 0 and 1 keep their variant until "other =0 one" is listed for 2, 0 and 0.
+  found = gaps(simple_french, "other one =1, * =0 one, * * *")
+  expect found.count("from") == 2
+  expect found.ends_with(
+    "other =0 one (2 0 0) from * =0 one, other =0 =1 (2 0 1) from other one =1"
+  )
+}
+
+test "a further entry's example has a rising range where it can" {
+  found = gaps("few: v = 1; other..other: few", "few * =0, * =1 *, * * *", Search {
+    ..with_ranges,
+    max_decimals: 0,
+  })
+
+  expect found.ends_with("few =1 =0 (0–1 1 0) from few * =0")
+}
+
+test "looking for lost exact keys counts against max_steps" {
+  search = Search { max_decimals: 0, max_steps: 500_000 }
+  first = List.filled_by(300, at => "={at} *, ").join("") + "* *"
+  last = List.filled_by(300, at => "* ={at}, ").join("") + "* *"
+  expect gaps(english, first, search) succeeds
+  expect gaps(english, last, search) fails TooComplex { .. }
+
+  // With nothing to add, there's nothing to look for.
+  expect gaps("", last, search) == ""
+}
+
+test "a long list isn't compared with all the counts that have an exact key" {
+  search = Search { max_decimals: 1, max_steps: 500_000 }
+  expect gaps(arabic, "* * * =0, * * * *", search).count("from") == 1
+}
+
 // A message with so few different keys that its variants often compete for the same counts.
 data Crowded { keys: List<Text>, rules: Rules, search: Search, all_counts: List<List<Count>> }
 
@@ -500,4 +534,40 @@ test "once the whole list is added, no counts have lost an exact key or are unco
       expect after[at] != "*" or rules.category(counts[at]) == :other
     }
   }
+}
+
+// Returns the keys that the counts get from `longer`, with their lost exact keys put back, or none
+// if they lose none.
+fn put_back(draft: Message, longer: Message, rules: Rules, counts: [Count]) -> Text? {
+  after = chosen_keys(longer, rules, counts)
+  var keys = copy after
+  for at, key in chosen_keys(draft, rules, counts) {
+    if key.starts_with("=") { keys[at] = key }
+  }
+
+  if keys == after { none } else { keys.join(" ") }
+}
+
+test "the further entries are those that adding the list again and again calls for" (seed: u64) {
+  Crowded { keys, rules, search, all_counts } = drawn_crowded(seed)
+  draft = message_of(keys)
+  found = plurals.missing_variants(draft, rules, search)
+
+  var done = found.count(gap => gap.copy_from is none)
+  loop {
+    longer = message_of(keys + found[..done].map(gap => gap.keys))
+    needed = Set.of(all_counts.filter_map(counts => put_back(draft, longer, rules, counts)))
+    if needed.is_empty() { break }
+
+    next = found[done..].first_items(needed.size)
+    expect Set.of(next.map(gap => gap.keys)) == needed
+    for gap in next {
+      expect put_back(draft, longer, rules, gap.example) == gap.keys
+      expect gap.copy_from == "{draft.choose(rules, gap.example)}"
+    }
+
+    done += needed.size
+  }
+
+  expect done == found.size
 }
