@@ -7,7 +7,10 @@
 part proofs/coverage
 
 import ./budget { Budget, steps_to_keep }
-import ./exact_keys { keep_exact_keys, may_lose_exact_key }
+import ./exact_keys {
+  are_at_risk, keep_every_exact_key, keep_exact_keys, may_lose_exact_key, picks_at, puts_keys_back,
+  stand_for_all_at_risk,
+}
 import ./listing { Listing, MissingVariant }
 import ./message { Message, Selector, Variant, fits, spells_keys, ties_or_beats, write_keys }
 import ./number { Count, Number }
@@ -22,15 +25,43 @@ internal fn missing_variants(
 ) -> List<MissingVariant> {
   claim if succeeds { are_all_needed(result, message, rules, search) }
   claim if succeeds { leave_nothing_out(result, message, rules, search) }
+  claim if succeeds { keep_every_exact_key(result, message, rules, search) }
 
   var budget = Budget(search.max_steps)
   choices = counts_to_try(message, rules, search, edit budget)
+  (uncovered, at_risk) = try_combinations(choices, message, rules, search, edit budget)
+  proof uncovered_are_needed(uncovered, message, rules, search)
+  keep_exact_keys(uncovered, at_risk, choices, message, rules, search, edit budget)
+}
+
+// Returns the entries for uncovered counts, and the positions of those that may lose an exact key.
+fn try_combinations(
+  choices: [List<Count>],
+  message: Message,
+  rules: Rules,
+  search: Search,
+  edit budget: Budget,
+) -> (List<MissingVariant>, List<List<Size>>) {
+  require choices.size == message.argument_count
+  proved require every at, counts in choices { stand_for_all(counts, message, at, rules, search) }
+  claim if succeeds { are_all_uncovered(result.0, message, rules, search) }
+  claim if succeeds { leave_nothing_out(result.0, message, rules, search) }
+  claim if succeeds {
+    stand_for_all_at_risk(result.1, choices, message, rules, search)
+  }
 
   var found = Listing(), at_risk = List<List<Size>>()
   var positions = List.filled(choices.size, Size(0))
   loop {
     decreases budget.left
-    invariant are_all_needed(found.entries, message, rules, search)
+    invariant are_all_uncovered(found.entries, message, rules, search)
+    invariant every noted in at_risk { noted.size == choices.size }
+    invariant every picks: Picks {
+      if picks.are_in(choices) and is_before(picks.list, positions.map(at => Int(at))) {
+        picks.are_noted(choices, at_risk, message, rules)
+      }
+    }
+
     invariant every picks: Picks {
       if picks.are_in(choices) and is_before(picks.list, positions.map(at => Int(at))) {
         picks.are_done(choices, found.entries, message, rules)
@@ -58,13 +89,18 @@ internal fn missing_variants(
       found.offer(MissingVariant { keys: write_keys(needed), example }, edit budget)
     }
 
+    spec noted_before = at_risk
+
     // Positions are so much smaller than counts that the steps above pay for keeping them.
     if may_lose_exact_key(chosen) { at_risk.push(positions) }
 
+    proof one_more_is_noted(
+      positions, tried, chosen, choices, noted_before, at_risk, message, rules,
+    )
     proof one_more_is_done(current, tried, choices, before, found.entries, message, rules)
     if not advance(edit positions, choices) {
-      proof picks_stand_for_all(choices, found.entries, message, rules, search)
-      return keep_exact_keys(found.into_entries(), at_risk, choices, message, rules, edit budget)
+      proof picks_stand_for_all(choices, found.entries, at_risk, message, rules, search)
+      return (found.into_entries(), at_risk)
     }
   }
 }
@@ -72,6 +108,7 @@ internal fn missing_variants(
 // Returns the count that's at its position in each argument's choices.
 internal fn counts_at(positions: [Size], choices: [List<Count>]) -> List<Count> {
   require positions.size == choices.size
+  claim picks_at(positions).give(result, choices)
 
   List.filled_by(choices.size, at => {
     choices[at].get(positions[at]) else panic("0 is named, or its category has a sample")
@@ -208,16 +245,42 @@ internal fn advance(edit positions: [Size], choices: [List<Count>]) -> Bool {
 
 // What has to be listed. Only claims use these.
 
-// Each example is among the counts that are tried, and needs the keys that it's listed with.
+// Each example is among the counts that are tried, and needs the keys that it's listed with. It's
+// uncovered, or else it loses an exact key to a part of the list that comes before it.
 internal spec fn are_all_needed(
   list: [MissingVariant],
   message: Message,
   rules: Rules,
   search: Search,
 ) -> Bool {
-  every missing in list {
+  every at, missing in list {
     are_tried(missing.example, message, search)
-      and need_keys(message, rules, missing.example, missing.keys)
+      and spells_out_example(missing, message, rules)
+      and if missing.copy_from is none {
+        need_keys(message, rules, missing.example, missing.keys)
+      } else {
+        any size in 1..=at { puts_keys_back(missing, list[..size], message, rules) }
+      }
+  }
+}
+
+// Its keys are spelled out, and fit its example.
+internal spec fn spells_out_example(
+  missing: MissingVariant,
+  message: Message,
+  rules: Rules,
+) -> Bool {
+  any variant: Variant {
+    spells_keys(missing.keys, variant.selectors)
+      and is_spelled_out(variant.selectors, message)
+      and fits(variant, missing.example, missing.example.map(count => rules.category(count)))
+  }
+}
+
+// There's a key for each argument. None is "*", or names a number that the message doesn't.
+internal spec fn is_spelled_out(selectors: [Selector], message: Message) -> Bool {
+  selectors.size == message.argument_count and every at, selector in selectors {
+    selector != :anything and if selector is :exact(number) { is_named(number, message, at) }
   }
 }
 

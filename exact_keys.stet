@@ -3,16 +3,28 @@
 // Earlier arguments decide first, so a new "other one" takes the counts 2 and 0 from "* =0" if 0 is
 // in `one`. Listing "other =0" too gives them their exact key back.
 
+part proofs/exact_keys
+
 import ./budget { Budget }
-import ./coverage { counts_at }
+import ./coverage {
+  Picks, are_all_needed, are_tried, counts_at, is_spelled_out, is_tried, look_alike,
+  spells_out_example,
+}
 import ./listing { Listing, MissingVariant }
-import ./message { Message, Selector, Variant, find_best_among, parse_keys, write_keys }
+import ./message {
+  Message, Selector, Variant, find_best_among, fits, parse_keys, spells_keys, ties_or_beats,
+  write_keys,
+}
 import ./number { Count }
 import ./rules { Category, Rules }
+import ./sampling { Search }
 
 // A listed variant has no "*", so all the counts that it fits have the same categories. Looking it
 // up by those saves comparing all counts with the whole of a long list.
-type Added = Map<List<Category>, List<Variant>>
+type Added {
+  by_categories: Map<List<Category>, List<Variant>> = Map(),
+  entries: ProofOnly<List<MissingVariant>> = proof_only([]),
+}
 
 // Only a variant that wins on an earlier argument can take counts from an exact key.
 internal fn may_lose_exact_key(variant: Variant) -> Bool {
@@ -28,28 +40,58 @@ internal fn keep_exact_keys(
   choices: [List<Count>],
   message: Message,
   rules: Rules,
+  search: Search,
   edit budget: Budget,
 ) -> List<MissingVariant> {
-  if at_risk.is_empty() { return uncovered }
-
-  var list = List<MissingVariant>(), added = Added(), newest = uncovered
-  while not newest.is_empty() {
-    decreases budget.left
-
-    budget.spend(newest.size)
-    add_variants(edit added, newest, rules)
-    list.append(newest)
-    newest = further_entries(added, at_risk, choices, message, rules, edit budget)
+  proved require are_all_needed(uncovered, message, rules, search)
+  proved require stand_for_all_at_risk(at_risk, choices, message, rules, search)
+  claim if succeeds {
+    every missing in old uncovered { result.has(missing) }
   }
 
+  claim if succeeds { are_all_needed(result, message, rules, search) }
+  claim if succeeds { keep_every_exact_key(result, message, rules, search) }
+
+  proof safe_positions_stand_for_all(at_risk, choices, uncovered, message, rules, search)
+  if at_risk.is_empty() { return uncovered }
+
+  var list = List<MissingVariant>(), added = Added {}, newest = uncovered
+  while not newest.is_empty() {
+    decreases budget.left
+    invariant every missing in old uncovered { (list + newest).has(missing) }
+    invariant are_all_needed(list + newest, message, rules, search)
+    invariant added.entries == list and added.is_right(message, rules)
+    invariant if newest.is_empty() {
+      every positions in at_risk { are_safe(positions, choices, list, message, rules) }
+    }
+
+    budget.spend(newest.size)
+    prove every at, missing in newest { missing == (list + newest)[list.size + at] }
+    added.extend(newest, message, rules)
+    list.append(newest)
+    newest = further_entries(added, at_risk, choices, message, rules, search, edit budget)
+    proof further_entries_are_needed(newest, list, message, rules, search)
+  }
+
+  prove list + newest == list
+  proof safe_positions_stand_for_all(at_risk, choices, list, message, rules, search)
   list
 }
 
-fn add_variants(edit added: Added, entries: [MissingVariant], rules: Rules) {
-  for missing in entries {
+fn Added.extend(edit self, entries: [MissingVariant], message: Message, rules: Rules) {
+  proved require @is_right(message, rules)
+  proved require every missing in entries { spells_out_example(missing, message, rules) }
+  claim @entries == old @entries + entries and @is_right(message, rules)
+
+  for at, missing in entries {
+    invariant @entries == old @entries + entries[..at] and @is_right(message, rules)
+
     selectors = parse_keys(missing.keys) catch _ { panic("listed keys are valid") }
     categories = missing.example.map(count => rules.category(count))
-    added.get_or_insert(categories, []).push(Variant { selectors, wording: "" })
+    variant = Variant { selectors, wording: "" }
+    prove is_spelled_out(variant.selectors, message) and fits(variant, missing.example, categories)
+    @by_categories.get_or_insert(categories, []).push(variant)
+    @entries = proof_only(@entries + [missing])
   }
 }
 
@@ -60,11 +102,31 @@ fn further_entries(
   choices: [List<Count>],
   message: Message,
   rules: Rules,
+  search: Search,
   edit budget: Budget,
 ) -> List<MissingVariant> {
+  proved require added.is_right(message, rules)
+  proved require stand_for_all_at_risk(at_risk, choices, message, rules, search)
+  claim budget.left <= old budget.left
+  claim if succeeds {
+    are_further_entries(result, added.entries, message, rules, search)
+  }
+
+  claim if succeeds and result.is_empty() {
+    every positions in at_risk { are_safe(positions, choices, added.entries, message, rules) }
+  }
+
   var found = Listing()
-  for positions in at_risk {
+  for at, positions in at_risk {
+    invariant budget.left <= old budget.left
+    invariant are_further_entries(found.entries, added.entries, message, rules, search)
+    invariant if found.entries.is_empty() {
+      every done in at_risk[..at] { are_safe(done, choices, added.entries, message, rules) }
+    }
+
     counts = counts_at(positions, choices)
+    prove are_tried(counts, message, search)
+    proof alike_counts_are_safe(counts, positions, choices, added.entries, message, rules)
     missing = further_entry(counts, added, message, rules, edit budget) else continue
     found.offer(missing, edit budget)
   }
@@ -80,25 +142,122 @@ fn further_entry(
   rules: Rules,
   edit budget: Budget,
 ) -> MissingVariant? {
+  require counts.size == message.argument_count
+  proved require added.is_right(message, rules)
+  claim budget.left <= old budget.left
+  claim if succeeds and result is none { not lose_exact_key(counts, added.entries, message, rules) }
+  claim if succeeds and result is some(missing) {
+    missing.example == counts
+      and spells_out_example(missing, message, rules)
+      and puts_keys_back(missing, added.entries, message, rules)
+  }
+
+  proof every_rival_is_found(counts, added, message, rules)
   for count in counts { budget.spend_on_category(rules, count) }
   categories = counts.map(count => rules.category(count))
-  rivals = try added.get(categories)
+  rivals = try added.by_categories.get(categories)
 
   for count in counts { budget.spend_on_count(count, rivals.size) }
   rival = rivals[try find_best_among(rivals, counts, categories)]
 
   for count in counts { budget.spend_on_count(count, message.variants.size) }
   today = message.variants[message.find_best(counts, categories)]
+  proof only_the_best_matter(counts, today, rival, added.entries, message, rules)
   if not rival.outranks(today) { return none }
 
   restored = List.filled_by(counts.size, at => {
     if today.selectors[at] is :exact(_) { today.selectors[at] } else { rival.selectors[at] }
   })
 
+  prove are_restored(restored, today, rival)
   if restored == rival.selectors { return none }
+  prove lose_to(counts, today, rival, added.entries, message, rules)
+  prove is_spelled_out(restored, message)
+  prove fits(Variant { selectors: restored, wording: "" }, counts, categories)
   MissingVariant {
     keys: write_keys(restored),
     example: counts,
     copy_from: write_keys(today.selectors),
   }
+}
+
+// What has to be listed. Only claims use these.
+
+internal spec fn keep_every_exact_key(
+  list: [MissingVariant],
+  message: Message,
+  rules: Rules,
+  search: Search,
+) -> Bool {
+  every counts: List<Count> {
+    if are_tried(counts, message, search) { not lose_exact_key(counts, list, message, rules) }
+  }
+}
+
+spec fn lose_exact_key(
+  counts: [Count],
+  list: [MissingVariant],
+  message: Message,
+  rules: Rules,
+) -> Bool {
+  any today in message.variants {
+    any rival: Variant { lose_to(counts, today, rival, list, message, rules) }
+  }
+}
+
+// The counts get `today`, and once the list is added they get `rival`, which lacks one of its exact
+// keys.
+spec fn lose_to(
+  counts: [Count],
+  today: Variant,
+  rival: Variant,
+  list: [MissingVariant],
+  message: Message,
+  rules: Rules,
+) -> Bool {
+  categories = counts.map(count => rules.category(count))
+  message.is_best(today, counts, categories)
+    and is_listed(rival, list)
+    and fits(rival, counts, categories)
+    and ties_or_beats(rival, today)
+    and not has_exact_keys_of(rival, today)
+    and every other: Variant {
+      if is_listed(other, list) and fits(other, counts, categories) { ties_or_beats(rival, other) }
+    }
+}
+
+spec fn is_listed(variant: Variant, list: [MissingVariant]) -> Bool {
+  any missing in list { spells_keys(missing.keys, variant.selectors) }
+}
+
+internal spec fn has_exact_keys_of(variant: Variant, other: Variant) -> Bool {
+  every at, selector in other.selectors {
+    if selector is :exact(_) { variant.selectors.get(at) == some(selector) }
+  }
+}
+
+// Its example loses an exact key to the list. Its keys are those that the example would get, with
+// the lost ones put back, and it names the variant that the example gets today.
+internal spec fn puts_keys_back(
+  missing: MissingVariant,
+  list: [MissingVariant],
+  message: Message,
+  rules: Rules,
+) -> Bool {
+  missing.copy_from is some(source) and any today in message.variants {
+    spells_keys(source, today.selectors) and any rival: Variant {
+      lose_to(missing.example, today, rival, list, message, rules)
+        and any selectors: List<Selector> {
+          spells_keys(missing.keys, selectors) and are_restored(selectors, today, rival)
+        }
+    }
+  }
+}
+
+spec fn are_restored(selectors: [Selector], today: Variant, rival: Variant) -> Bool {
+  selectors.size == today.selectors.size == rival.selectors.size
+    and every at, selector in selectors {
+      is_lost = today.selectors[at] is :exact(_) and rival.selectors[at] is not :exact(_)
+      selector == if is_lost { today.selectors[at] } else { rival.selectors[at] }
+    }
 }

@@ -192,13 +192,13 @@ proof fn nothing_is_skipped(from: [Int], to: [Int], at: Int, choices: [List<Coun
 
 // The combinations
 
-spec fn Picks.give(self, counts: [Count], choices: [List<Count>]) -> Bool {
+internal spec fn Picks.give(self, counts: [Count], choices: [List<Count>]) -> Bool {
   @are_in(choices)
     and counts.size == choices.size
     and every at, count in counts { count == choices[at][@list[at]] }
 }
 
-spec fn Picks.stand_for(
+internal spec fn Picks.stand_for(
   self,
   counts: [Count],
   choices: [List<Count>],
@@ -272,9 +272,98 @@ proof fn one_more_is_done(
   }
 }
 
+spec fn Picks.are_noted(
+  self,
+  choices: [List<Count>],
+  at_risk: [List<Size>],
+  message: Message,
+  rules: Rules,
+) -> Bool {
+  (any positions in at_risk { picks_at(positions) == self }) or every counts: List<Count> {
+    if @stand_for(counts, choices, message, rules) { not are_at_risk(counts, message, rules) }
+  }
+}
+
+proof fn one_more_is_noted(
+  positions: List<Size>,
+  tried: [Count],
+  chosen: Variant,
+  choices: [List<Count>],
+  before: [List<Size>],
+  at_risk: [List<Size>],
+  message: Message,
+  rules: Rules,
+) {
+  spec categories = tried.map(count => rules.category(count))
+
+  require picks_at(positions).give(tried, choices)
+  require message.variants.has(chosen), message.is_best(chosen, tried, categories)
+  require at_risk == if may_lose_exact_key(chosen) { before + [positions] } else { before }
+
+  claim picks_at(positions).are_noted(choices, at_risk, message, rules)
+  claim every picks: Picks {
+    if picks.are_noted(choices, before, message, rules) {
+      picks.are_noted(choices, at_risk, message, rules)
+    }
+  }
+
+  prove every counts: List<Count> {
+    if picks_at(positions).stand_for(counts, choices, message, rules)
+        and are_at_risk(counts, message, rules) {
+      may_lose_exact_key(chosen)
+    }
+  } by {
+    prove categories == counts.map(count => rules.category(count))
+    prove every variant in message.variants {
+      fits(variant, tried, categories) == fits(variant, counts, categories)
+    }
+
+    prove every variant in message.variants {
+      if message.is_best(variant, counts, categories) { variant.selectors == chosen.selectors }
+    }
+  }
+}
+
+spec fn are_all_uncovered(
+  list: [MissingVariant],
+  message: Message,
+  rules: Rules,
+  search: Search,
+) -> Bool {
+  every missing in list {
+    missing.copy_from is none
+      and are_tried(missing.example, message, search)
+      and need_keys(message, rules, missing.example, missing.keys)
+  }
+}
+
+proof fn uncovered_are_needed(
+  list: [MissingVariant],
+  message: Message,
+  rules: Rules,
+  search: Search,
+) {
+  require are_all_uncovered(list, message, rules, search)
+  claim are_all_needed(list, message, rules, search)
+
+  prove every missing in list {
+    every selectors: List<Selector> {
+      if spells_keys(missing.keys, selectors)
+          and need_selectors(message, rules, missing.example, selectors) {
+        spells_out_example(missing, message, rules)
+      }
+    }
+  } by {
+    categories = missing.example.map(count => rules.category(count))
+    prove is_spelled_out(selectors, message)
+    prove fits(Variant { selectors, wording: "" }, missing.example, categories)
+  }
+}
+
 proof fn picks_stand_for_all(
   choices: [List<Count>],
   found: [MissingVariant],
+  at_risk: [List<Size>],
   message: Message,
   rules: Rules,
   search: Search,
@@ -285,10 +374,18 @@ proof fn picks_stand_for_all(
     if picks.are_in(choices) { picks.are_done(choices, found, message, rules) }
   }
 
+  require every positions in at_risk { positions.size == choices.size }
+  require every picks: Picks {
+    if picks.are_in(choices) { picks.are_noted(choices, at_risk, message, rules) }
+  }
+
   claim leave_nothing_out(found, message, rules, search)
+  claim stand_for_all_at_risk(at_risk, choices, message, rules, search)
 
   prove every counts: List<Count> {
-    if are_tried(counts, message, search) { is_dealt_with(counts, found, message, rules) }
+    if are_tried(counts, message, search) {
+      any picks: Picks { picks.stand_for(counts, choices, message, rules) }
+    }
   } by {
     picks = Picks {
       list: range_list(0, counts.size).map(at => {
@@ -322,8 +419,8 @@ internal proof fn mending_leaves_none_missing(
 
   prove every at, variant in draft.variants { mended.variants[at].selectors == variant.selectors }
 
-  prove every at, gap in missing {
-    need_selectors(draft, rules, gap.example, mended.variants[draft.variants.size + at].selectors)
+  prove every at in 0..missing.size {
+    is_spelled_out(mended.variants[draft.variants.size + at].selectors, draft)
   }
 
   prove every variant in mended.variants { is_old_or_spelled_out(variant, draft) }
@@ -352,12 +449,9 @@ internal proof fn mending_leaves_none_missing(
   }
 }
 
-// An added variant has no "*", and names no number that the draft didn't.
 spec fn is_old_or_spelled_out(variant: Variant, draft: Message) -> Bool {
   (any earlier in draft.variants { earlier.selectors == variant.selectors })
-    or every at, selector in variant.selectors {
-      selector != :anything and if selector is :exact(number) { is_named(number, draft, at) }
-    }
+    or is_spelled_out(variant.selectors, draft)
 }
 
 spec fn has_wrong_star(variant: Variant, categories: [Category]) -> Bool {

@@ -1,0 +1,246 @@
+// Why looking up a few counts by their categories finds every exact key that would be lost.
+
+part of exact_keys
+
+// The variants that are added
+
+// It holds just the listed variants, each under the categories of any counts that it fits.
+spec fn Added.is_right(self, message: Message, rules: Rules) -> Bool {
+  (every _, variants in @by_categories {
+    every variant in variants {
+      is_listed(variant, @entries) and is_spelled_out(variant.selectors, message)
+    }
+  })
+    and every missing in @entries {
+      spells_out_example(missing, message, rules) and @holds(missing, rules)
+    }
+}
+
+spec fn Added.holds(self, missing: MissingVariant, rules: Rules) -> Bool {
+  categories = missing.example.map(count => rules.category(count))
+  @by_categories.get(categories) is some(variants) and any variant in variants {
+    spells_keys(missing.keys, variant.selectors) and fits(variant, missing.example, categories)
+  }
+}
+
+proof fn every_rival_is_found(counts: [Count], added: Added, message: Message, rules: Rules) {
+  spec categories = counts.map(count => rules.category(count))
+
+  require added.is_right(message, rules)
+
+  claim every other: Variant {
+    if is_listed(other, added.entries) and fits(other, counts, categories) {
+      added.by_categories.get(categories) is some(rivals)
+        and any rival in rivals { rival.selectors == other.selectors }
+    }
+  } by {
+    if added.entries.first_where(missing => spells_keys(missing.keys, other.selectors))
+        is some(missing) {
+      theirs = missing.example.map(count => rules.category(count))
+      prove added.holds(missing, rules)
+      prove fits(other, missing.example, theirs) and is_spelled_out(other.selectors, message)
+      prove every at in 0..counts.size { theirs[at] == categories[at] }
+      prove theirs == categories
+    }
+  }
+}
+
+proof fn only_the_best_matter(
+  counts: [Count],
+  today: Variant,
+  rival: Variant,
+  list: [MissingVariant],
+  message: Message,
+  rules: Rules,
+) {
+  spec categories = counts.map(count => rules.category(count))
+
+  require message.variants.has(today), message.is_best(today, counts, categories)
+  require is_listed(rival, list), fits(rival, counts, categories)
+  require every other: Variant {
+    if is_listed(other, list) and fits(other, counts, categories) { ties_or_beats(rival, other) }
+  }
+
+  claim lose_exact_key(counts, list, message, rules)
+    == (ties_or_beats(rival, today) and not has_exact_keys_of(rival, today))
+
+  prove every loser in message.variants {
+    every winner: Variant {
+      if lose_to(counts, loser, winner, list, message, rules) {
+        loser.selectors == today.selectors and winner.selectors == rival.selectors
+      }
+    }
+  }
+}
+
+// The counts that are at risk
+
+internal spec fn picks_at(positions: [Size]) -> Picks {
+  Picks { list: positions.map(at => Int(at)) }
+}
+
+internal spec fn are_at_risk(counts: [Count], message: Message, rules: Rules) -> Bool {
+  any variant in message.variants {
+    message.is_best(variant, counts, counts.map(count => rules.category(count)))
+      and may_lose_exact_key(variant)
+  }
+}
+
+// The positions give counts that are tried, and stand for all of those that are at risk.
+internal spec fn stand_for_all_at_risk(
+  at_risk: [List<Size>],
+  choices: [List<Count>],
+  message: Message,
+  rules: Rules,
+  search: Search,
+) -> Bool {
+  choices.size == message.argument_count
+    and (every positions in at_risk { positions.size == choices.size })
+    and (every at, counts in choices {
+      every count in counts { is_tried(count, message, at, search) }
+    })
+    and every counts: List<Count> {
+      if are_tried(counts, message, search) and are_at_risk(counts, message, rules) {
+        any positions in at_risk {
+          picks_at(positions).stand_for(counts, choices, message, rules)
+        }
+      }
+    }
+}
+
+spec fn are_safe(
+  positions: [Size],
+  choices: [List<Count>],
+  list: [MissingVariant],
+  message: Message,
+  rules: Rules,
+) -> Bool {
+  every counts: List<Count> {
+    if picks_at(positions).stand_for(counts, choices, message, rules) {
+      not lose_exact_key(counts, list, message, rules)
+    }
+  }
+}
+
+proof fn alike_counts_are_safe(
+  tried: [Count],
+  positions: [Size],
+  choices: [List<Count>],
+  list: [MissingVariant],
+  message: Message,
+  rules: Rules,
+) {
+  require picks_at(positions).give(tried, choices)
+  require every missing in list { spells_out_example(missing, message, rules) }
+  claim lose_exact_key(tried, list, message, rules)
+    or are_safe(positions, choices, list, message, rules)
+
+  if lose_exact_key(tried, list, message, rules) { return }
+  prove every counts: List<Count> {
+    if picks_at(positions).stand_for(counts, choices, message, rules) {
+      not lose_exact_key(counts, list, message, rules)
+    }
+  } by {
+    prove every today in message.variants {
+      every rival: Variant { not lose_to(counts, today, rival, list, message, rules) }
+    } by {
+      alike_counts_lose_the_same(tried, counts, today, rival, list, message, rules)
+    }
+  }
+}
+
+proof fn alike_counts_lose_the_same(
+  a: [Count],
+  b: [Count],
+  today: Variant,
+  rival: Variant,
+  list: [MissingVariant],
+  message: Message,
+  rules: Rules,
+) {
+  require a.size == b.size, message.variants.has(today)
+  require every at in 0..a.size { look_alike(a[at], b[at], message, at, rules) }
+  require every missing in list { spells_out_example(missing, message, rules) }
+  claim if lose_to(b, today, rival, list, message, rules) {
+    lose_to(a, today, rival, list, message, rules)
+  }
+
+  categories = a.map(count => rules.category(count))
+  prove categories == b.map(count => rules.category(count))
+  prove every variant in message.variants {
+    fits(variant, a, categories) == fits(variant, b, categories)
+  }
+
+  prove every variant: Variant {
+    if is_listed(variant, list) { fits(variant, a, categories) == fits(variant, b, categories) }
+  } by {
+    prove is_spelled_out(variant.selectors, message)
+  }
+}
+
+proof fn only_counts_at_risk_lose(
+  counts: [Count],
+  list: [MissingVariant],
+  message: Message,
+  rules: Rules,
+) {
+  claim if lose_exact_key(counts, list, message, rules) { are_at_risk(counts, message, rules) }
+
+  prove every today in message.variants {
+    every rival: Variant {
+      if lose_to(counts, today, rival, list, message, rules) { may_lose_exact_key(today) }
+    }
+  }
+}
+
+proof fn safe_positions_stand_for_all(
+  at_risk: [List<Size>],
+  choices: [List<Count>],
+  list: [MissingVariant],
+  message: Message,
+  rules: Rules,
+  search: Search,
+) {
+  require stand_for_all_at_risk(at_risk, choices, message, rules, search)
+  claim if (every positions in at_risk { are_safe(positions, choices, list, message, rules) }) {
+    keep_every_exact_key(list, message, rules, search)
+  }
+
+  prove every counts: List<Count> {
+    if lose_exact_key(counts, list, message, rules) { are_at_risk(counts, message, rules) }
+  } by {
+    only_counts_at_risk_lose(counts, list, message, rules)
+  }
+}
+
+// The longer list
+
+spec fn are_further_entries(
+  entries: [MissingVariant],
+  list: [MissingVariant],
+  message: Message,
+  rules: Rules,
+  search: Search,
+) -> Bool {
+  every missing in entries {
+    are_tried(missing.example, message, search)
+      and spells_out_example(missing, message, rules)
+      and puts_keys_back(missing, list, message, rules)
+  }
+}
+
+proof fn further_entries_are_needed(
+  entries: [MissingVariant],
+  list: [MissingVariant],
+  message: Message,
+  rules: Rules,
+  search: Search,
+) {
+  require list.size > 0, are_all_needed(list, message, rules, search)
+  require are_further_entries(entries, list, message, rules, search)
+  claim are_all_needed(list + entries, message, rules, search)
+
+  longer = list + entries
+  prove every size in 0..=list.size { longer[..size] == list[..size] }
+  prove longer[..list.size] == list
+}
