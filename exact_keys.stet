@@ -7,7 +7,7 @@ part proofs/exact_keys
 
 import ./budget { Budget }
 import ./coverage {
-  Picks, are_all_needed, are_tried, counts_at, is_spelled_out, is_tried, look_alike,
+  Picks, are_all_needed, are_tried, counts_at, is_mended, is_spelled_out, is_tried, look_alike,
   spells_out_example,
 }
 import ./listing { Listing, MissingVariant }

@@ -1,6 +1,7 @@
 // Rules about several calls of the package.
 
-import ./coverage { mending_leaves_none_missing }
+import ./coverage { are_tried, is_uncovered, mending_covers, the_same_keys_mend }
+import ./exact_keys { has_exact_keys_of, mending_keeps_exact_keys }
 import ./plurals {
   Count, Message, MissingVariant, PreparedMessage, Rules, Search, Style, missing_variants,
 }
@@ -27,7 +28,48 @@ pub proof fn adding_the_missing_leaves_none(
       and Message(variants) returns mended
       and missing_variants(mended, rules, search) returns still_missing
       and are_keys_of(variants[added..], missing) {
-    mending_leaves_none_missing(variants, draft, missing, mended, still_missing, rules, search)
+    the_same_keys_mend(variants, draft, missing, mended)
+    if still_missing.first() is some(gap) {
+      mending_covers(gap.example, draft, missing, mended, rules, search)
+    }
+  }
+}
+
+// Once the missing variants are added, any counts that were asked about are covered, and get a
+// variant with all the exact keys of the one that they got before.
+pub proof fn adding_the_missing_loses_no_exact_key(
+  variants: [(Str, Str)],
+  added: Size,
+  rules: Rules,
+  search: Search,
+  counts: [Count],
+) {
+  spec categories = counts.map(count => rules.category(count))
+
+  require added <= variants.size
+
+  claim if Message(variants[..added]) returns draft
+      and missing_variants(draft, rules, search) returns missing
+      and Message(variants) returns mended
+      and are_keys_of(variants[added..], missing)
+      and are_tried(counts, draft, search) {
+    not is_uncovered(mended, rules, counts) and every today in draft.variants {
+      every later in mended.variants {
+        if draft.is_best(today, counts, categories) and mended.is_best(later, counts, categories) {
+          has_exact_keys_of(later, today)
+        }
+      }
+    }
+  }
+
+  if Message(variants[..added]) returns draft
+      and missing_variants(draft, rules, search) returns missing
+      and Message(variants) returns mended
+      and are_keys_of(variants[added..], missing)
+      and are_tried(counts, draft, search) {
+    the_same_keys_mend(variants, draft, missing, mended)
+    mending_covers(counts, draft, missing, mended, rules, search)
+    mending_keeps_exact_keys(counts, draft, missing, mended, rules)
   }
 }
 

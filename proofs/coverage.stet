@@ -399,25 +399,41 @@ proof fn picks_stand_for_all(
 
 // Adding the missing variants
 
-internal proof fn mending_leaves_none_missing(
+// Its variants have the draft's keys, and then those of the list.
+internal spec fn is_mended(mended: Message, draft: Message, missing: [MissingVariant]) -> Bool {
+  mended.variants.size == draft.variants.size + missing.size
+    and (every at, variant in draft.variants { mended.variants[at].selectors == variant.selectors })
+    and every at, gap in missing {
+      spells_keys(gap.keys, mended.variants[draft.variants.size + at].selectors)
+    }
+}
+
+internal proof fn the_same_keys_mend(
   given: [(Str, Str)],
   draft: Message,
   missing: [MissingVariant],
   mended: Message,
-  still_missing: [MissingVariant],
-  rules: Rules,
-  search: Search,
 ) {
   require given.size == mended.variants.size == draft.variants.size + missing.size
   require every at, variant in draft.variants { spells_keys(given[at].0, variant.selectors) }
   require every at, variant in mended.variants { spells_keys(given[at].0, variant.selectors) }
   require every at, gap in missing { given[draft.variants.size + at].0 == gap.keys }
+  claim is_mended(mended, draft, missing)
+}
+
+internal proof fn mending_covers(
+  counts: [Count],
+  draft: Message,
+  missing: [MissingVariant],
+  mended: Message,
+  rules: Rules,
+  search: Search,
+) {
+  require is_mended(mended, draft, missing)
   require are_all_needed(missing, draft, rules, search),
     leave_nothing_out(missing, draft, rules, search)
-  require are_all_needed(still_missing, mended, rules, search)
-  claim still_missing.is_empty()
-
-  prove every at, variant in draft.variants { mended.variants[at].selectors == variant.selectors }
+  require are_tried(counts, draft, search) or are_tried(counts, mended, search)
+  claim not is_uncovered(mended, rules, counts)
 
   prove every at in 0..missing.size {
     is_spelled_out(mended.variants[draft.variants.size + at].selectors, draft)
@@ -425,25 +441,22 @@ internal proof fn mending_leaves_none_missing(
 
   prove every variant in mended.variants { is_old_or_spelled_out(variant, draft) }
 
-  if still_missing.first() is some(gap) {
-    counts = gap.example
-    categories = counts.map(count => rules.category(count))
-    prove are_tried(counts, draft, search)
-    prove every chosen in mended.variants {
-      if mended.is_best(chosen, counts, categories) { not has_wrong_star(chosen, categories) }
-    } by {
-      if has_wrong_star(chosen, categories) {
-        prove every variant in draft.variants {
-          if variant.selectors == chosen.selectors { draft.is_best(variant, counts, categories) }
-        }
+  categories = counts.map(count => rules.category(count))
+  prove are_tried(counts, draft, search)
+  prove every chosen in mended.variants {
+    if mended.is_best(chosen, counts, categories) { not has_wrong_star(chosen, categories) }
+  } by {
+    if has_wrong_star(chosen, categories) {
+      prove every variant in draft.variants {
+        if variant.selectors == chosen.selectors { draft.is_best(variant, counts, categories) }
+      }
 
-        // The draft gave these counts the same keys, so better ones were listed, and added.
-        prove is_uncovered(draft, rules, counts)
-        if missing.find_where(listed => need_keys(draft, rules, counts, listed.keys)) is some(at) {
-          added = mended.variants[draft.variants.size + at]
-          keys_give_needed_selectors(draft, rules, counts, missing[at].keys, added.selectors)
-          needed_keys_win(added, chosen, draft, rules, counts)
-        }
+      // The draft gave these counts the same keys, so better ones were listed, and added.
+      prove is_uncovered(draft, rules, counts)
+      if missing.find_where(listed => need_keys(draft, rules, counts, listed.keys)) is some(at) {
+        added = mended.variants[draft.variants.size + at]
+        keys_give_needed_selectors(draft, rules, counts, missing[at].keys, added.selectors)
+        needed_keys_win(added, chosen, draft, rules, counts)
       }
     }
   }

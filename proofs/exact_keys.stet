@@ -244,3 +244,34 @@ proof fn further_entries_are_needed(
   prove every size in 0..=list.size { longer[..size] == list[..size] }
   prove longer[..list.size] == list
 }
+
+internal proof fn mending_keeps_exact_keys(
+  counts: [Count],
+  draft: Message,
+  missing: [MissingVariant],
+  mended: Message,
+  rules: Rules,
+) {
+  spec categories = counts.map(count => rules.category(count))
+
+  require is_mended(mended, draft, missing), not lose_exact_key(counts, missing, draft, rules)
+
+  claim every today in draft.variants {
+    every later in mended.variants {
+      if draft.is_best(today, counts, categories) and mended.is_best(later, counts, categories) {
+        has_exact_keys_of(later, today)
+      }
+    }
+  } by {
+    prove ties_or_beats(later, today)
+    prove every other: Variant {
+      if is_listed(other, missing) and fits(other, counts, categories) {
+        ties_or_beats(later, other)
+      }
+    }
+
+    prove not lose_to(counts, today, later, missing, draft, rules)
+    prove is_listed(later, missing)
+      or any earlier in draft.variants { earlier.selectors == later.selectors }
+  }
+}
