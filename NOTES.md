@@ -56,8 +56,8 @@ None.
 - Counts from several variants may need the same entry to keep an exact key. Its `copy_from` names only
   the variant that its example gets.
 - A message is accepted whatever its wordings hold. Placeholders are only read when it's prepared.
-- A bad placeholder or a hidden number gives its variant's keys in their standard spelling, so the
-  keys "01  few" are given as "=1 few".
+- A bad placeholder, a hidden number or a `copy_from` gives its variant's keys in their standard
+  spelling, so the keys "01  few" are given as "=1 few".
 - A style with several faults is refused for just one of them.
 - A style's minus sign may be the same as its group mark or its range mark.
 - A style is accepted even if its decimal or group mark is its range mark followed by its minus sign.

@@ -242,7 +242,8 @@ argument's keys name ten or more numbers. So where a range rule's ends only rise
 example may not: `one: n = 10; few: v = 1; one..other: few` with whole counts gives 10–0, and not 10–11.
 
 A search that needs more than `max_steps` fails, and never returns part of a list. The default allows
-some seconds of work, and up to about a gigabyte of memory.
+some seconds of work, and up to about a gigabyte of memory. Looking for lost exact keys takes steps too, but
+only if a variant is missing, and some variant has an exact key after a category or a `*`.
 
 ## What's proved
 Reading the text of your rules and wordings is only tested. So the proofs below are about the rules and
@@ -271,10 +272,15 @@ wordings as the package read them.
 - **Samples.** Every sample is in its category and within `max_decimals`, and a list has no repeats and
   no more than `count`. Every number that the search covers is among its category's samples, unless
   that list is full. So no category that has such a number is left out.
-- **Missing variants.** Each example really is uncovered, and holds only counts that you asked about or
-  that the argument's keys name. Its keys are those of the variant that it gets, with a category in
-  place of each `*`. Any such counts that are uncovered, including negative numbers and ranges if you
-  asked for them, have their keys in the list. Once you add the list, the same search finds nothing.
+- **Missing variants.** Each example holds only counts that you asked about or that the argument's keys
+  name. Without a `copy_from`, it really is uncovered, and its keys are those of the variant that it gets,
+  with a category in place of each `*`. Any such counts that are uncovered, including negative numbers and
+  ranges if you asked for them, have their keys in the list. Once you add the list, none of them is
+  uncovered, and the same search finds nothing, unless it runs out of steps.
+- **Keeping exact keys.** Once you add the whole list, none of those counts has lost an exact key. An
+  entry with a `copy_from` has an example that really would lose one to entries that come before it. Its
+  keys are those that the example would then get, with the lost ones put back, and `copy_from` names the
+  variant that the example gets today.
 - **Hidden numbers.** Each listed variant has no placeholder for the listed argument. Both lists in its
   example get that variant, differ in that argument's value, and hold only counts that
   `missing_variants` covers. Among those counts, no hidden number is left out.
@@ -283,7 +289,7 @@ wordings as the package read them.
 It isn't proved that a search returns a list, since it may fail with `TooComplex`. Adding the missing
 variants makes a message larger, so a search that fitted in `max_steps` may then fail. The proofs rely
 on the claims of Stet's own libraries, and say nothing of a call that panics at one of the package's
-nine checks of its own assumptions.
+ten checks of its own assumptions.
 
 ## What's checked on every call
 - The searches use a greatest common divisor from a library that doesn't prove it. One that was wrong
@@ -305,6 +311,9 @@ nine checks of its own assumptions.
   variant is listed twice. These run on generated rules and messages, and those two searches are compared
   with a slow model that tries every small number.
 - The order of the missing variants, which example each gets, and that its ranges rise where they can.
+- That each round of keeping exact keys starts from the whole list so far, and lists an entry for all the
+  counts that lose one, and that `copy_from` has the standard spelling. The rounds are compared with really
+  adding the list, again and again.
 - That asking for negative numbers or ranges doesn't change the samples.
 - That real languages' searches fit in `max_steps`, and that it bounds the time and memory of others.
 - The defaults for `count`, `max_decimals` and `max_steps`, and that both options are off.
