@@ -52,28 +52,27 @@ internal fn keep_exact_keys(
   claim if succeeds { are_all_needed(result, message, rules, search) }
   claim if succeeds { keep_every_exact_key(result, message, rules, search) }
 
-  proof safe_positions_stand_for_all(at_risk, choices, uncovered, message, rules, search)
   if at_risk.is_empty() { return uncovered }
 
   var list = List<MissingVariant>(), added = Added {}, newest = uncovered
   while not newest.is_empty() {
     decreases budget.left
     invariant every missing in old uncovered { (list + newest).has(missing) }
-    invariant are_all_needed(list + newest, message, rules, search)
     invariant added.entries == list and added.is_right(message, rules)
+
+    // A later round never undoes the reason for an earlier entry.
+    invariant are_all_needed(list + newest, message, rules, search)
     invariant if newest.is_empty() {
       every positions in at_risk { are_safe(positions, choices, list, message, rules) }
     }
 
     budget.spend(newest.size)
-    prove every at, missing in newest { missing == (list + newest)[list.size + at] }
     added.extend(newest, message, rules)
     list.append(newest)
     newest = further_entries(added, at_risk, choices, message, rules, search, edit budget)
     proof further_entries_are_needed(newest, list, message, rules, search)
   }
 
-  prove list + newest == list
   proof safe_positions_stand_for_all(at_risk, choices, list, message, rules, search)
   list
 }
@@ -118,8 +117,9 @@ fn further_entries(
 
   var found = Listing()
   for at, positions in at_risk {
-    invariant budget.left <= old budget.left
     invariant are_further_entries(found.entries, added.entries, message, rules, search)
+
+    // Until something is listed, none of the counts so far loses an exact key.
     invariant if found.entries.is_empty() {
       every done in at_risk[..at] { are_safe(done, choices, added.entries, message, rules) }
     }

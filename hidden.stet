@@ -131,8 +131,6 @@ fn Reached.add_examples(
   }
 
   for at, group in picked {
-    invariant budget.left <= old budget.left
-
     if prepared.shows(chosen, at) or @examples.has(at) { continue }
     budget.spend_on_count(@first_counts[at], 1)
     example = find_example(counts, at, group.second, @first_counts) else continue

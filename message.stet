@@ -103,7 +103,6 @@ internal fn write_keys(selectors: [Selector]) -> Text {
   claim spells_keys(result, selectors)
 
   keys = selectors.map(write_key)
-  prove every at, key in keys { is_word(key) } by { a_key_is_a_word(key, selectors[at]) }
   keys.join(" ")
 }
 

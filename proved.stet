@@ -67,6 +67,7 @@ pub proof fn adding_the_missing_loses_no_exact_key(
       and Message(variants) returns mended
       and are_keys_of(variants[added..], missing)
       and are_tried(counts, draft, search) {
+    // The mended message has the draft's keys, and then the listed ones.
     the_same_keys_mend(variants, draft, missing, mended)
     mending_covers(counts, draft, missing, mended, rules, search)
     mending_keeps_exact_keys(counts, draft, missing, mended, rules)

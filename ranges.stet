@@ -29,7 +29,6 @@ internal fn first_ranges(kept: Kept, rules: Rules, edit budget: Budget) -> Map<C
     invariant every done in starts[..row] { have_ranges_from(ranges, done, ends, rules) }
 
     for column, end in ends {
-      invariant join_these(ranges, starts, ends, rules)
       invariant every done in starts[..row] { have_ranges_from(ranges, done, ends, rules) }
       invariant have_ranges_from(ranges, start, ends[..column], rules)
 

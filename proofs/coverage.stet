@@ -71,7 +71,7 @@ proof fn each_category_is_reached(
 
   if count is :number(number) {
     unsigned = if number.is_negative { number.negated() else number } else { number }
-    sign_is_ignored(number, unsigned, rules)
+    sign_is_ignored(number, unsigned, rules)  // So they're in the same category.
 
     // More numbers were kept than are named, unless that kind has no more.
     others = kept.of(sampling.kind_of(rules, unsigned))
@@ -123,7 +123,6 @@ proof fn these_stand_for_all(
     }
   }
 
-  prove every number in unnamed { is_searched(number, search.max_decimals) }
   prove every at, tried in counts { is_tried(tried, message, argument, search) } by {
     if at < unnamed.size {
       prove tried == :number(unnamed[at])
@@ -317,10 +316,6 @@ proof fn one_more_is_noted(
     prove every variant in message.variants {
       fits(variant, tried, categories) == fits(variant, counts, categories)
     }
-
-    prove every variant in message.variants {
-      if message.is_best(variant, counts, categories) { variant.selectors == chosen.selectors }
-    }
   }
 }
 
@@ -355,7 +350,6 @@ proof fn uncovered_are_needed(
     }
   } by {
     categories = missing.example.map(count => rules.category(count))
-    prove is_spelled_out(selectors, message)
     prove fits(Variant { selectors, wording: "" }, missing.example, categories)
   }
 }
@@ -434,10 +428,6 @@ internal proof fn mending_covers(
     leave_nothing_out(missing, draft, rules, search)
   require are_tried(counts, draft, search) or are_tried(counts, mended, search)
   claim not is_uncovered(mended, rules, counts)
-
-  prove every at in 0..missing.size {
-    is_spelled_out(mended.variants[draft.variants.size + at].selectors, draft)
-  }
 
   prove every variant in mended.variants { is_old_or_spelled_out(variant, draft) }
 

@@ -37,9 +37,9 @@ proof fn every_rival_is_found(counts: [Count], added: Added, message: Message, r
     if added.entries.first_where(missing => spells_keys(missing.keys, other.selectors))
         is some(missing) {
       theirs = missing.example.map(count => rules.category(count))
-      prove added.holds(missing, rules)
-      prove fits(other, missing.example, theirs) and is_spelled_out(other.selectors, message)
       prove every at in 0..counts.size { theirs[at] == categories[at] }
+
+      // It has no "*", and fits both these counts and its example.
       prove theirs == categories
     }
   }
@@ -173,23 +173,6 @@ proof fn alike_counts_lose_the_same(
 
   prove every variant: Variant {
     if is_listed(variant, list) { fits(variant, a, categories) == fits(variant, b, categories) }
-  } by {
-    prove is_spelled_out(variant.selectors, message)
-  }
-}
-
-proof fn only_counts_at_risk_lose(
-  counts: [Count],
-  list: [MissingVariant],
-  message: Message,
-  rules: Rules,
-) {
-  claim if lose_exact_key(counts, list, message, rules) { are_at_risk(counts, message, rules) }
-
-  prove every today in message.variants {
-    every rival: Variant {
-      if lose_to(counts, today, rival, list, message, rules) { may_lose_exact_key(today) }
-    }
   }
 }
 
@@ -206,10 +189,9 @@ proof fn safe_positions_stand_for_all(
     keep_every_exact_key(list, message, rules, search)
   }
 
+  // No other counts can lose one.
   prove every counts: List<Count> {
     if lose_exact_key(counts, list, message, rules) { are_at_risk(counts, message, rules) }
-  } by {
-    only_counts_at_risk_lose(counts, list, message, rules)
   }
 }
 
@@ -241,7 +223,6 @@ proof fn further_entries_are_needed(
   claim are_all_needed(list + entries, message, rules, search)
 
   longer = list + entries
-  prove every size in 0..=list.size { longer[..size] == list[..size] }
   prove longer[..list.size] == list
 }
 

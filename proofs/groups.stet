@@ -256,22 +256,6 @@ proof fn an_end_is_represented(
   require is_represented(:number(number), numbers, Set(), rules)
   require every count in numbers { count is :number(_) }
   claim is_represented_end(number, ends, rules)
-
-  prove every group in groups {
-    if rules.category(group.first) == rules.category(:number(number))
-        and group.has_value_for(:number(number)) {
-      is_represented_end(number, ends, rules)
-    }
-  } by {
-    prove group.is_from(numbers, Set(), rules)
-    if group.first is :number(a) {
-      if group.second is some(:number(b)) {
-        prove ends.has(a) and ends.has(b) and represent_end(a, b, number, rules)
-      } else {
-        prove ends.has(a) and represent_end(a, a, number, rules)
-      }
-    }
-  }
 }
 
 proof fn a_range_is_represented(
@@ -365,20 +349,7 @@ proof fn these_are_enough(
       :range(start, end) => {
         a_number_is_represented(start, start, unsigned, kept, Set(), rules, max_decimals)
         a_number_is_represented(end, end, unsigned, kept, Set(), rules, max_decimals)
-        ranges_are_never_named(count, ranges, counts, named, rules)
       }
     }
   }
-}
-
-proof fn ranges_are_never_named(
-  count: Count,
-  ranges: [Count],
-  counts: [Count],
-  named: Set<Number>,
-  rules: Rules,
-) {
-  require is_represented(count, ranges, Set(), rules)
-  require every range in ranges { range is :range(_, _) and counts.has(range) }
-  claim is_represented(count, counts, named, rules)
 }

@@ -36,12 +36,3 @@ proof fn read_variants_are_well_formed(given: [(Str, Str)], parsed: [Variant], c
 
   claim is_well_formed(given)
 }
-
-spec fn is_word(text: [u8]) -> Bool {
-  text.size > 0 and every byte in text { byte > ' ' }
-}
-
-proof fn a_key_is_a_word(key: [u8], selector: Selector) {
-  require spells_key(key, selector)
-  claim is_word(key)
-}

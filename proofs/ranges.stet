@@ -44,8 +44,10 @@ proof fn kept_ends_stand_for_all(
     if is_searched_range(range, max_decimals) { ranges.has(rules.category(range)) }
   } by {
     if range is :range(start, end) {
-      // Some range that was tried has its ends in the same two categories.
+      // Some range that was tried starts in the same category.
       prove any tried in starts { rules.number_category(tried) == rules.number_category(start) }
+
+      // And one of those ends in the same category too.
       prove any tried in ends { rules.number_category(tried) == rules.number_category(end) }
     }
   }

@@ -130,7 +130,6 @@ proof fn answers_make_fraction_class(
   claim is_fraction_class(class, relations)
 
   first = Whole { value: class.first.value() }
-  prove ends_in_zeros(first.value, zeros)
   prove every relation in relations {
     every n: Whole {
       if class.has(n.value) { relation.agrees_on_fractions(n.value, first.value) }
@@ -149,7 +148,7 @@ proof fn answers_make_fraction_class(
       }
 
       scaling_keeps_answers(question, relation, scale, asked.0)
-      scaling_keeps_answers(question, relation, scale, asked.1)
+      scaling_keeps_answers(question, relation, scale, asked.1)  // The same goes for the other.
     }
   }
 }
@@ -223,9 +222,11 @@ proof fn written_parts_read_back(
 
   claim is_at_level(number, decimals) and has_parts(number, whole, fraction)
 
+  // Each part prints as digits that have its value.
   prints_as_digits(whole, 0)
   prints_as_digits(fraction, decimals)
   if decimals == 0 {
+    // The text is just the whole part.
     parts_are_read_apart(text, decimal(whole), [], number)
   } else {
     each_digit_is_a_char(decimal(fraction))

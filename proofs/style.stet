@@ -13,8 +13,6 @@ proof fn texts_are_read_in_turn(style: Style, a: [u8], in_a: [Int], b: [u8], in_
 
   // No character spans the join, so each text is read by itself.
   utf8_join(a, b)
-  utf8_chars_join(a, b)
-  flat_map_join(utf8_chars(a), utf8_chars(b), point => style.digit_for(point))
 }
 
 proof fn reader_sees_no_marks(style: Style) {
@@ -56,6 +54,8 @@ proof fn reader_sees_grouped(style: Style, digits: [Digit], size: Int) {
     reader_sees_grouped(style, earlier, size)
     reader_sees_digit(style, last)
     reader_sees_no_marks(style)
+
+    // The last digit is read after the earlier ones.
     texts_are_read_in_turn(style, before, as_ints(earlier), digit, [Int(last)])
 
     // A group mark after the digit adds none.
@@ -76,13 +76,14 @@ proof fn reader_sees_number(style: Style, number: Number) {
   point = if number.fraction.is_empty() { [] } else { style.decimal_mark.bytes }
   in_whole = if number.whole.is_empty() { [0] } else { as_ints(number.whole) }
   reader_sees_no_marks(style)
-  reader_sees_ungrouped(style, [0])
   reader_sees_grouped(style, number.whole, number.whole.size)
   reader_sees_ungrouped(style, number.fraction)
 
-  // The reader goes through the sign, the whole part, the point and the fraction.
+  // The reader goes through the sign, the whole part and the point.
   texts_are_read_in_turn(style, sign, [], whole, in_whole)
   texts_are_read_in_turn(style, sign + whole, in_whole, point, [])
+
+  // Then comes the fraction.
   texts_are_read_in_turn(
     style,
     sign + whole + point,
@@ -100,11 +101,13 @@ proof fn reader_sees_count(style: Style, count: Count) {
     :range(start, end) => {
       (first, in_first) = (style.number_spelling(start), digits_of_number(start))
 
-      // The reader goes through the start, the range mark and the end.
+      // The reader goes through the start and the range mark.
       reader_sees_number(style, start)
       reader_sees_number(style, end)
       reader_sees_no_marks(style)
       texts_are_read_in_turn(style, first, in_first, style.range_mark, [])
+
+      // Then comes the end.
       texts_are_read_in_turn(
         style,
         first + style.range_mark.bytes,
