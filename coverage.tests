@@ -1,15 +1,12 @@
 import random
 import ./budget { TooComplex }
+import ./helpers { both_options, counts_of, counts_text, message_of, negatives, with_ranges }
 import ./languages { arabic, czech, english, french, russian }
 import ./model {
   Form, Key, ModelRule, RangeRules, Seen, Written, any_of, drawn_variants, keys_text, model_choice,
   seen_as,
 }
 import ./plurals
-
-fn message_of(keys: [Text]) -> Message {
-  Message(keys.map(each_keys => (each_keys[..], each_keys[..])))
-}
 
 // The variants' keys are separated by commas.
 fn gaps(rules: Str, keys: Str, search: Search = Search {}) -> Text {
@@ -20,7 +17,7 @@ fn gaps(rules: Str, keys: Str, search: Search = Search {}) -> Text {
 
 fn gap_text(gap: MissingVariant) -> Text {
   source = gap.copy_from.map(keys => " from {keys}") else ""
-  "{gap.keys} ({gap.example.map(count => "{count}").join(" ")}){source}"
+  "{gap.keys} ({counts_text(gap.example)}){source}"
 }
 
 test "a category with no variant is missing, apart from other" {
@@ -63,8 +60,6 @@ test "a variant that hides a better one is caught" {
   expect gaps(english, "=0 *, one one, one *, * one, * *") == "=0 one (0 1)"
 }
 
-const negatives = Search { include_negatives: true }
-
 test "a negative number is uncovered only if those are asked for" {
   expect gaps(english, "=1, *") == ""
   expect gaps(english, "=1, *", negatives) == "one (-1)"
@@ -94,17 +89,14 @@ test "each argument may be negative, whatever the others' keys name" {
     == "other one (0 -1), other =1 (0 1) from * =1"
 }
 
-const with_ranges = Search { include_ranges: true }
-const both = Search { include_negatives: true, include_ranges: true }
-
 test "a range is uncovered only if those are asked for, and no exact key takes it" {
   expect gaps(english, "=1, *", with_ranges) == "one (0–1)"
-  expect gaps(english, "=1, =-1, *", both) == "one (0–1)"
+  expect gaps(english, "=1, =-1, *", both_options) == "one (0–1)"
 
   keys = "=1, =2, =3, =4, many, *"
   expect gaps(czech, keys) == ""
   expect gaps(czech, keys, with_ranges) == "one (0–1), few (0–2)"
-  expect gaps(czech, "{keys}, one, few", both) == ""
+  expect gaps(czech, "{keys}, one, few", both_options) == ""
 }
 
 test "a range that can't rise is still an example" {
@@ -119,7 +111,7 @@ test "a range that can't rise is still an example" {
 test "range rules can leave a category with no ranges" {
   rules = "{english}; one..one: other; other..one: other"
   expect gaps(rules, "=1, *", with_ranges) == ""
-  expect gaps(rules, "=1, *", both) == "one (-1)"
+  expect gaps(rules, "=1, *", both_options) == "one (-1)"
 }
 
 test "a category that only a range reaches is missing, if covered numbers can be its ends" {
@@ -157,8 +149,8 @@ test "one argument may be a range while another is a single number" {
     == "other one (0 0–1), =1 one (1 0–1), one other (0–1 0), one =1 (0–1 1), one one (0–1 0–1)"
       + ", other =1 (0 1) from * =1"
 
-  expect gaps(english, keys, both) == gaps(english, keys, negatives)
-  expect gaps(english, "=1 =1, =-1 one, =1 one, * =1, other one, one other, * *", both)
+  expect gaps(english, keys, both_options) == gaps(english, keys, negatives)
+  expect gaps(english, "=1 =1, =-1 one, =1 one, * =1, other one, one other, * *", both_options)
     == "one =1 (0–1 1), one one (0–1 -1)"
 }
 
@@ -170,7 +162,7 @@ test "an example has a rising range where it could have had a level one for anot
 
 test "the counts that are asked for count against max_steps" {
   keys = "{"=1 ".repeat(10)}, {"* ".repeat(10)}"
-  search = each(negatives, with_ranges, both)
+  search = each(negatives, with_ranges, both_options)
   _ = gaps(english, keys, Search { max_steps: 1_000_000 })
   expect gaps(english, keys, Search { ..search, max_steps: 1_000_000 }) fails TooComplex { .. }
 }
@@ -421,7 +413,7 @@ fn choice_once_mended(rules: Str, keys: Str, counts: Str) -> Text {
   found = plurals.missing_variants(message_of(draft), Rules(rules))
   mended = message_of(draft + found.map(gap => gap.keys))
   expect plurals.missing_variants(mended, Rules(rules)).is_empty()
-  "{mended.choose(Rules(rules), counts.words().map(word => Count(word)))}"
+  "{mended.choose(Rules(rules), counts_of(counts))}"
 }
 
 test "adding the missing variants doesn't turn off a wording for an exact number" {

@@ -1,3 +1,4 @@
+import ./helpers { both_options, negatives }
 import ./languages { english, russian }
 
 fn differ(a: Str, b: Str) -> Bool { values_differ(Count(a), Count(b)) }
@@ -37,9 +38,9 @@ test "a second value is found after every way of writing the first" {
 }
 
 test "a negative number or a range is used where there's no other" {
-  both = Search { max_decimals: 0, include_negatives: true, include_ranges: true }
+  both = Search { ..both_options, max_decimals: 0 }
   expect groups_for(english, "*", both) == "0 2, 1 -1"
   expect groups_for(english, "=1 *", both) == "0 2, -1 0–1, 1"
   expect groups_for(english, "=1 =-1 *", both) == "0 2, 0–1 2–1, 1, -1"
-  expect groups_for("zero: n = 0", "*", Search { include_negatives: true }) == "0, 1 2"
+  expect groups_for("zero: n = 0", "*", negatives) == "0, 1 2"
 }

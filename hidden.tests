@@ -1,22 +1,20 @@
 import random
 import ./budget { TooComplex }
+import ./helpers { both_options, counts_text, negatives, with_ranges }
 import ./languages { arabic, czech, english, french, icelandic, latvian, russian }
 import ./message { Message }
 import ./model { Form, Key, ModelRule, RangeRules, Seen, Written, keys_text, model_choice, seen_as }
 import ./plurals
 
-fn written(counts: [Count]) -> Text { counts.map(count => "{count}").join(" ") }
-
 fn hiding(rules: Str, variants: [(Str, Str)], search: Search = Search {}) -> Text {
-  plurals.hidden_numbers(PreparedMessage(Message(variants)), Rules(rules), search)
-    .map(
-      found => "{found.keys} #{found.argument} ({written(found.example.0)} / {written(found.example.1)})"
-    )
-    .join(", ")
+  list = plurals.hidden_numbers(PreparedMessage(Message(variants)), Rules(rules), search)
+  list.map(hidden_text).join(", ")
 }
 
-const negatives = Search { include_negatives: true }
-const with_ranges = Search { include_ranges: true }
+fn hidden_text(found: HiddenNumber) -> Text {
+  (first, second) = found.example
+  "{found.keys} #{found.argument} ({counts_text(first)} / {counts_text(second)})"
+}
 
 test "a Russian wording for one hides its number, since 21 gets it too" {
   rules = "one: v = 0 and i % 10 = 1 and i % 100 != 11; "
@@ -110,7 +108,7 @@ test "too many combinations fail, and don't give a part of the list" {
 
 test "real languages need few steps" {
   rules = each(arabic, czech, english, french, icelandic, latvian, russian)
-  search = Search { max_steps: 2_000_000, include_negatives: true, include_ranges: true }
+  search = Search { ..both_options, max_steps: 2_000_000 }
   expect hiding(rules, [("* * *", "")], search).count("#") == 3
 }
 

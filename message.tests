@@ -1,3 +1,4 @@
+import ./helpers { counts_of, message_of }
 import ./languages { english, russian }
 import ./rules
 
@@ -30,27 +31,26 @@ test "a misspelled key is refused" {
 }
 
 // Returns the keys of the variant that's chosen.
-fn chosen(rules_text: Str, keys: [Str], counts: Str) -> Text {
-  message = Message(keys.map(each_keys => (each_keys, each_keys)))
-  message.choose(Rules(rules_text), counts.words().map(word => Count(word)))
+fn chosen(rules_text: Str, keys: [Text], counts: Str) -> Text {
+  message_of(keys).choose(Rules(rules_text), counts_of(counts))
 }
 
 test "an exact number beats its category, which beats the catch-all" {
-  keys = each(["=1", "one", "few", "*"], ["*", "few", "one", "=1"])
+  keys: List<Text> = each(["=1", "one", "few", "*"], ["*", "few", "one", "=1"])
   expect chosen(russian, keys, "1") == "=1"
   expect chosen(russian, keys, "21") == "one"
   expect chosen(russian, keys, "5") == "*"
 }
 
 test "an exact key takes only the number that's written the same way" {
-  keys = ["=1", "=1.50", "one", "other", "*"]
+  keys: List<Text> = ["=1", "=1.50", "one", "other", "*"]
   expect chosen(english, keys, "1.0") == "other" and chosen(english, keys, "1.5") == "other"
   expect chosen(english, keys, "1.50") == "=1.50"
   expect chosen(english, keys, "-1") == "one"
 }
 
 test "a range is chosen by its category, and never by an exact key" {
-  keys = ["=1", "=2", "one", "few", "*"]
+  keys: List<Text> = ["=1", "=2", "one", "few", "*"]
   expect chosen(russian, keys, "1–2") == "few" and chosen(russian, keys, "1–1") == "one"
 }
 

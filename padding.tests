@@ -1,22 +1,12 @@
 import random { Rng }
-import ./languages { english }
+import ./helpers { filled }
 import ./message { Message, WrongArgumentCount }
 import ./model {
   any_of, drawn_range_rules, drawn_rules, drawn_variants, keys_text, range_rules_text, rules_text,
 }
 import ./prepared { PreparedMessage }
 import ./rules { Rules }
-import ./style { Style, default_style }
-
-fn filled(
-  variants: [(Str, Str)],
-  counts: Str,
-  min_decimals: [Size]?,
-  style: Style = default_style,
-) -> Text {
-  PreparedMessage(Message(variants))
-    .fill(Rules(english), counts.words().map(word => Count(word)), style, min_decimals)
-}
+import ./style { Style }
 
 const dollars: [(Str, Str); 2] = [("one", "# dollar"), ("*", "# dollars")]
 
@@ -25,7 +15,7 @@ const tickets: [(Str, Str); 2] = [
   ("* *", "#1 tickets for #2 dollars"),
 ]
 
-fn price(count: Str) -> Text { filled(dollars, count, [2]) }
+fn price(count: Str) -> Text { filled(dollars, count, min_decimals: [2]) }
 
 test price {
   "1.5"      => "1.50 dollars"
@@ -41,30 +31,31 @@ test price {
 
 test "with 0 or no list, a count is shown as it was written" {
   (count, text) = each(("12", "12 dollars"), ("1.5", "1.5 dollars"), ("1", "1 dollar"))
-  expect filled(dollars, count, [0]) == text
-  expect filled(dollars, count, none) == text
+  expect filled(dollars, count, min_decimals: [0]) == text
+  expect filled(dollars, count) == text
 }
 
 test "each argument has its own fewest decimals" {
-  expect filled(tickets, "3 4.5", [0, 2]) == "3 tickets for 4.50 dollars"
-  expect filled(tickets, "1 7", [0, 2]) == "1 ticket for 7.00 dollars"
-  expect filled([("* *", "#2, #1, #2")], "1 7", [1, 3]) == "7.000, 1.0, 7.000"
+  expect filled(tickets, "3 4.5", min_decimals: [0, 2]) == "3 tickets for 4.50 dollars"
+  expect filled(tickets, "1 7", min_decimals: [0, 2]) == "1 ticket for 7.00 dollars"
+  expect filled([("* *", "#2, #1, #2")], "1 7", min_decimals: [1, 3]) == "7.000, 1.0, 7.000"
 }
 
 test "the decimal mark and the zeros are the style's, and don't count toward grouping" {
   style = Style(decimal_mark: ",", group_mark: ".", min_digits_to_group: 5)
-  expect filled(dollars, "1234", [2], style) == "1234,00 dollars"
-  expect filled(dollars, "123456789012345678901.5", [2], style)
+  expect filled(dollars, "1234", style, [2]) == "1234,00 dollars"
+  expect filled(dollars, "123456789012345678901.5", style, [2])
     == "123.456.789.012.345.678.901,50 dollars"
-  expect filled(dollars, "5", [2], Style(digits: "०१२३४५६७८९")) == "५.०० dollars"
+  expect filled(dollars, "5", Style(digits: "०१२३४५६७८९"), [2]) == "५.०० dollars"
 }
 
 test "the wording is chosen by the number that's shown, with its zeros" {
   expect price("1") == "1.00 dollars"
   expect price("0..1") == "0.00–1.00 dollars"
-  expect filled([("one", "a dollar"), ("*", "dollars")], "1", [2]) == "dollars"
-  expect filled([("=0", "free"), ("*", "# dollars")], "0", [2]) == "0.00 dollars"
-  expect filled([("=0.00", "free"), ("*", "# dollars")], each("0", "0.0", "0.00"), [2]) == "free"
+  expect filled([("one", "a dollar"), ("*", "dollars")], "1", min_decimals: [2]) == "dollars"
+  expect filled([("=0", "free"), ("*", "# dollars")], "0", min_decimals: [2]) == "0.00 dollars"
+  zero = each("0", "0.0", "0.00")
+  expect filled([("=0.00", "free"), ("*", "# dollars")], zero, min_decimals: [2]) == "free"
 
   // An added zero changes the fraction as a number too.
   cents = PreparedMessage(Message([("one", "# (five)"), ("few", "# (fifty)"), ("*", "#")]))
@@ -73,24 +64,24 @@ test "the wording is chosen by the number that's shown, with its zeros" {
 }
 
 test "an entry may be 20, and no more" {
-  expect filled(dollars, "7", [20]) == "7.00000000000000000000 dollars"
+  expect filled(dollars, "7", min_decimals: [20]) == "7.00000000000000000000 dollars"
   entry = each(21, 1 << 56)
-  expect filled(dollars, "7", [entry]) fails :entry_too_large(entry)
-  expect filled(dollars, "0." + "1".repeat(30), [entry]) fails :entry_too_large(entry)
-  expect filled([("* *", "#1")], "1 2", [0, entry]) fails :entry_too_large(entry)
+  expect filled(dollars, "7", min_decimals: [entry]) fails :entry_too_large(entry)
+  expect filled(dollars, "0." + "1".repeat(30), min_decimals: [entry]) fails :entry_too_large(entry)
+  expect filled([("* *", "#1")], "1 2", min_decimals: [0, entry]) fails :entry_too_large(entry)
 }
 
 test "the list needs one entry for each argument" {
-  expect filled(dollars, "7", [2, 2]) fails :wrong_entry_count(1, 2)
-  expect filled(tickets, "3 4.5", [2]) fails :wrong_entry_count(2, 1)
-  expect filled(dollars, "7", []) fails :wrong_entry_count(1, 0)
-  expect filled([("", "free")], "", []) == "free"
+  expect filled(dollars, "7", min_decimals: [2, 2]) fails :wrong_entry_count(1, 2)
+  expect filled(tickets, "3 4.5", min_decimals: [2]) fails :wrong_entry_count(2, 1)
+  expect filled(dollars, "7", min_decimals: []) fails :wrong_entry_count(1, 0)
+  expect filled([("", "free")], "", min_decimals: []) == "free"
 }
 
 test "the counts are checked first, then the list's size, and then its entries in order" {
-  expect filled(tickets, "3", [21]) fails WrongArgumentCount { expected: 2, given: 1 }
-  expect filled(tickets, "3 4", [21]) fails :wrong_entry_count(2, 1)
-  expect filled(tickets, "3 4", [21, 22]) fails :entry_too_large(21)
+  expect filled(tickets, "3", min_decimals: [21]) fails WrongArgumentCount { expected: 2, given: 1 }
+  expect filled(tickets, "3 4", min_decimals: [21]) fails :wrong_entry_count(2, 1)
+  expect filled(tickets, "3 4", min_decimals: [21, 22]) fails :entry_too_large(21)
 }
 
 // Adds zeros to a number's text, one at a time.

@@ -1,5 +1,6 @@
 import random { Rng }
 import tasks
+import ./helpers { counts_text }
 import ./languages { english }
 import ./model { any_of }
 
@@ -47,12 +48,10 @@ test "a bad list of the fewest decimals says what's wrong" {
     == "min_decimals can't hold 21, which is above 20"
 }
 
-fn shown(counts: [Count]) -> Text { counts.map(count => "{count}").join(" ") }
-
 test "samples gives five of each kind unless it's told otherwise" {
   other = samples(Rules(english))[1]
-  expect shown(other.integers) == "0 2 3 4 5"
-  expect shown(other.decimals) == "0.0 0.1 0.2 0.3 0.4"
+  expect counts_text(other.integers) == "0 2 3 4 5"
+  expect counts_text(other.decimals) == "0.0 0.1 0.2 0.3 0.4"
 }
 
 test "asking for negative numbers or ranges doesn't change the samples" {

@@ -1,9 +1,5 @@
+import ./helpers { filled }
 import ./languages { english, russian }
-
-fn filled(variants: [(Str, Str)], counts: Str, style: Style = default_style) -> Text {
-  PreparedMessage(Message(variants))
-    .fill(Rules(english), counts.words().map(word => Count(word)), style)
-}
 
 const files: [(Str, Str); 2] = [("one", "# file"), ("*", "# files")]
 

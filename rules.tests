@@ -1,10 +1,11 @@
 import random { Rng }
+import ./helpers { counts_of }
 import ./languages { arabic, english, english_ordinals, french, icelandic, latvian, russian }
 import ./model { Form, any_of, one_to_four }
 
 fn categories(rules: Str, counts: Str) -> Text {
   parsed = Rules(rules)
-  counts.words().map(word => parsed.category(Count(word)).name).join(" ")
+  counts_of(counts).map(count => parsed.category(count).name).join(" ")
 }
 
 test categories {

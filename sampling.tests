@@ -1,11 +1,12 @@
 import ./budget { TooComplex }
+import ./helpers { counts_text }
 import ./languages { arabic, english, french, latvian, russian }
 import ./model { Form }
 import ./plurals
 
 fn shown(rules: Str, count: SampleCount, search: Search = Search {}) -> Text {
   lines = plurals.samples(Rules(rules), count, search).map(found => {
-    "{found.category.name}: {(found.integers + found.decimals).map(sample => "{sample}").join(" ")}"
+    "{found.category.name}: {counts_text(found.integers + found.decimals)}"
   })
 
   lines.join("; ")

@@ -1,0 +1,34 @@
+// Short ways for the other tests to write their inputs and answers. These call the package, so the
+// slow model in model.tests uses none of them.
+
+import ./languages { english }
+import ./message { Message }
+import ./number { Count }
+import ./prepared { PreparedMessage }
+import ./rules { Rules }
+import ./sampling { Search }
+import ./style { Style, default_style }
+
+pub const negatives = Search { include_negatives: true }
+pub const with_ranges = Search { include_ranges: true }
+pub const both_options = Search { include_negatives: true, include_ranges: true }
+
+// Reads counts that are separated by spaces.
+pub fn counts_of(text: Str) -> List<Count> { text.words().map(word => Count(word)) }
+
+pub fn counts_text(counts: [Count]) -> Text { counts.map(count => "{count}").join(" ") }
+
+// Each variant is worded as its own keys, so a wording shows which variant was chosen.
+pub fn message_of(keys: [Text]) -> Message {
+  Message(keys.map(each_keys => (each_keys[..], each_keys[..])))
+}
+
+// Fills a message in English.
+pub fn filled(
+  variants: [(Str, Str)],
+  counts: Str,
+  style: Style = default_style,
+  min_decimals: [Size]? = none,
+) -> Text {
+  PreparedMessage(Message(variants)).fill(Rules(english), counts_of(counts), style, min_decimals)
+}
