@@ -3,7 +3,7 @@ import ./budget { TooComplex }
 import ./helpers { both_options, counts_of, counts_text, message_of, negatives, with_ranges }
 import ./languages { arabic, czech, english, french, russian }
 import ./model {
-  Form, Key, ModelRule, RangeRules, Seen, Written, any_of, drawn_variants, keys_text, model_choice,
+  Form, Key, Language, ModelRule, Seen, Written, any_of, drawn_variants, keys_text, model_choice,
   seen_as,
 }
 import ./plurals
@@ -222,12 +222,8 @@ fn key_to_add(key: Key, seen: Seen) -> Key {
 
 // Returns a count for each way that those in a search can look to one argument's keys. It's a
 // level or falling range only if it has to be.
-fn kinds_of_count(
-  rules: [ModelRule],
-  range_rules: RangeRules,
-  keys: [Key],
-  search: Search,
-) -> Map<Seen, Count> {
+fn kinds_of_count(language: Language, keys: [Key], search: Search) -> Map<Seen, Count> {
+  rules = language.rules
   var kinds = kinds_of_number(rules, keys), numbers = Map<Form, List<Written>>()
   for number in model.all_numbers(81, 1) {
     numbers.get_or_insert(model.form_of(rules, number), []).push(number)
@@ -243,7 +239,7 @@ fn kinds_of_count(
         // If any range between two forms rises, the widest does.
         start = starts.min_by(tenths) else panic("a form is listed with a number")
         end = ends.max_by(tenths) else panic("a form is listed with a number")
-        seen = Seen { exact: "", form: range_rules.get((first, last)) else last }
+        seen = Seen { exact: "", form: language.range_rules.get((first, last)) else last }
         if not kinds.has(seen) or is_level_or_falling(kinds[seen]) {
           kinds[seen] = Count("{start.show()}..{end.show()}")
         }
@@ -308,8 +304,7 @@ fn model_list(
 }
 
 test "choices and gaps are those that trying every count finds" (seed: u64) {
-  rules = if each(false, true) { model.drawn_narrow_rules(seed) } else { model.drawn_rules(seed) }
-  range_rules = model.drawn_range_rules(seed, rules)
+  language = model.drawn_language(seed, is_narrow: each(false, true))
   search = Search {
     max_decimals: 1,
     include_negatives: each(false, true),
@@ -318,10 +313,10 @@ test "choices and gaps are those that trying every count finds" (seed: u64) {
 
   pairs = drawn_variants(seed, 2)
   translation = message_of(pairs.map(keys => keys_text(keys)))
-  parsed = Rules(model.rules_text(rules) + model.range_rules_text(range_rules))
+  parsed = Rules(language.text())
 
-  first_kinds = kinds_of_count(rules, range_rules, pairs.map(keys => keys[0]), search)
-  second_kinds = kinds_of_count(rules, range_rules, pairs.map(keys => keys[1]), search)
+  first_kinds = kinds_of_count(language, pairs.map(keys => keys[0]), search)
+  second_kinds = kinds_of_count(language, pairs.map(keys => keys[1]), search)
   for first, first_count in first_kinds {
     for second, second_count in second_kinds {
       (a, b) = model_choice(pairs, first, second)
@@ -342,16 +337,15 @@ fn is_level_or_falling(count: Count) -> Bool {
 
 // These rules' categories all start below 5, so the limit on a range's ends plays no part.
 test "no example has a level or falling range that it could do without" (seed: u64) {
-  rules = model.drawn_narrow_rules(seed)
-  range_rules = model.drawn_range_rules(seed, rules)
+  language = model.drawn_language(seed, is_narrow: true)
   pairs = drawn_variants(seed, 2)
   search = Search { max_decimals: 1, include_negatives: each(false, true), include_ranges: true }
 
-  first_kinds = kinds_of_count(rules, range_rules, pairs.map(keys => keys[0]), search)
-  second_kinds = kinds_of_count(rules, range_rules, pairs.map(keys => keys[1]), search)
+  first_kinds = kinds_of_count(language, pairs.map(keys => keys[0]), search)
+  second_kinds = kinds_of_count(language, pairs.map(keys => keys[1]), search)
   fewest = model_list(pairs, first_kinds, second_kinds)
 
-  parsed = Rules(model.rules_text(rules) + model.range_rules_text(range_rules))
+  parsed = Rules(language.text())
   found = plurals.missing_variants(message_of(pairs.map(keys => keys_text(keys))), parsed, search)
   expect Map.of(found, gap => (gap.keys, Int(gap.example.count(is_level_or_falling)))) == fewest
 }
@@ -386,9 +380,8 @@ test "once the missing variants are added, their examples get them and none is m
   argument_count: ArgumentCount,
 ) {
   keys = drawn_variants(seed, argument_count).map(each_keys => keys_text(each_keys))
-  rules = if each(false, true) { model.drawn_narrow_rules(seed) } else { model.drawn_rules(seed) }
-  range_rules = model.drawn_range_rules(seed, rules)
-  parsed = Rules(model.rules_text(rules) + model.range_rules_text(range_rules))
+  language = model.drawn_language(seed, is_narrow: each(false, true))
+  parsed = Rules(language.text())
   search = Search {
     max_decimals: 2,
     include_negatives: each(false, true),

@@ -3,7 +3,7 @@ import ./budget { TooComplex }
 import ./helpers { both_options, counts_text, negatives, with_ranges }
 import ./languages { arabic, czech, english, french, icelandic, latvian, russian }
 import ./message { Message }
-import ./model { Form, Key, ModelRule, RangeRules, Seen, Written, keys_text, model_choice, seen_as }
+import ./model { Form, Key, Language, Seen, Written, keys_text, model_choice, seen_as }
 import ./plurals
 
 fn hiding(rules: Str, variants: [(Str, Str)], search: Search = Search {}) -> Text {
@@ -126,15 +126,10 @@ fn hundredths(number: Written) -> Int {
 type Value = List<Int>
 
 // Returns the values that a search covers, by how they look to one argument's keys.
-fn values_by_look(
-  rules: [ModelRule],
-  range_rules: RangeRules,
-  keys: [Key],
-  search: Search,
-) -> Map<Seen, Set<Value>> {
+fn values_by_look(language: Language, keys: [Key], search: Search) -> Map<Seen, Set<Value>> {
   var values = Map<Seen, Set<Value>>(), ends = Map<Form, Set<Int>>()
   for number in model.all_numbers(81, search.max_decimals) {
-    (form, value) = (model.form_of(rules, number), hundredths(number))
+    (form, value) = (model.form_of(language.rules, number), hundredths(number))
     ends.get_or_insert(form, Set()).add(value)
     values.get_or_insert(seen_as(number.show(), form, keys), Set()).add([value])
     if search.include_negatives and value != 0 {
@@ -143,14 +138,14 @@ fn values_by_look(
   }
 
   for key in keys {
-    (form, value) = judge(rules, range_rules, Count(key.text.strip_prefix("=") else continue))
+    (form, value) = judge(language, Count(key.text.strip_prefix("=") else continue))
     values.get_or_insert(Seen { exact: key.text, form }, Set()).add(value)
   }
 
   if not search.include_ranges { return values }
   for first, starts in ends {
     for last, stops in ends {
-      seen = Seen { exact: "", form: range_rules.get((first, last)) else last }
+      seen = Seen { exact: "", form: language.range_rules.get((first, last)) else last }
       for start in starts.keys().last_items(3) {
         for stop in stops.keys().last_items(3) {
           values.get_or_insert(seen, Set()).add([start, stop])
@@ -163,7 +158,7 @@ fn values_by_look(
 }
 
 // Returns the form and the value that the model gives a count, going by how it prints.
-fn judge(rules: [ModelRule], range_rules: RangeRules, count: Count) -> (Form, Value) {
+fn judge(language: Language, count: Count) -> (Form, Value) {
   var forms = List<Form>(), value = Value()
   for end in "{count}".split_text("–") {
     (whole, fraction) = end.trim_prefix("-").cut('.')
@@ -173,18 +168,17 @@ fn judge(rules: [ModelRule], range_rules: RangeRules, count: Count) -> (Form, Va
       fraction: (fraction else "0").parse_int(),
     }
 
-    forms.push(model.form_of(rules, number))
+    forms.push(model.form_of(language.rules, number))
     value.push(if end.starts_with("-") { -hundredths(number) } else { hundredths(number) })
   }
 
   [first, last] = forms else return (forms[0], value)
-  (range_rules.get((first, last)) else last, value)
+  (language.range_rules.get((first, last)) else last, value)
 }
 
 test "the hidden numbers are those that trying every count finds" (seed: u64) {
   var rng = random.stream(seed, 3)
-  rules = if each(false, true) { model.drawn_narrow_rules(seed) } else { model.drawn_rules(seed) }
-  range_rules = model.drawn_range_rules(seed, rules)
+  language = model.drawn_language(seed, is_narrow: each(false, true))
   search = Search {
     max_decimals: rng.between(0, 1),
     include_negatives: rng.chance(0.5),
@@ -195,7 +189,7 @@ test "the hidden numbers are those that trying every count finds" (seed: u64) {
   rng.shuffle(edit pairs)
   wordings = pairs.map(_ => model.any_of(edit rng, ["", "##1 ##2", "#1", "#2 #2", "#2 #1"]))
   keys = [pairs.map(pair => pair[0]), pairs.map(pair => pair[1])]
-  looks = keys.map(column => values_by_look(rules, range_rules, column, search))
+  looks = keys.map(column => values_by_look(language, column, search))
 
   // The values that each variant is used for, by its keys and the argument's position.
   var used_for = Map<(Key, Key, Int), Set<Value>>()
@@ -218,14 +212,14 @@ test "the hidden numbers are those that trying every count finds" (seed: u64) {
 
   texts = pairs.map(pair => keys_text(pair))
   message = Message(List.filled_by(pairs.size, at => (texts[at][..], wordings[at])))
-  parsed = Rules(model.rules_text(rules) + model.range_rules_text(range_rules))
+  parsed = Rules(language.text())
   list = plurals.hidden_numbers(PreparedMessage(message), parsed, search)
   expect list.map(found => (found.keys, found.argument)) == expected
 
   for found in list {
     var values = Set<Value>()
     for counts in [found.example.0, found.example.1] {
-      judged = counts.map(count => judge(rules, range_rules, count))
+      judged = counts.map(count => judge(language, count))
       seen = List.filled_by(2, at => seen_as("{counts[at]}", judged[at].0, keys[at]))
       (a, b) = model_choice(pairs, seen[0], seen[1])
       expect keys_text([a, b]) == found.keys and looks[0].has(seen[0]) and looks[1].has(seen[1])

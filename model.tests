@@ -25,7 +25,7 @@ pub fn drawn_rules(seed: u64) -> List<ModelRule> {
 }
 
 // Draws rules whose categories have only a number or two, which a message's keys can all name.
-pub fn drawn_narrow_rules(seed: u64) -> List<ModelRule> {
+fn drawn_narrow_rules(seed: u64) -> List<ModelRule> {
   var rng = random.new(seed)
   Form.all.filter(form => form != :other and rng.chance(0.7)).map(form => {
     whole = equals(:n, Item { low: rng.between(0, 2), length: any_of(edit rng, [0, 0, 1]) })
@@ -60,8 +60,17 @@ fn drawn_item(edit rng: Rng) -> Item {
 // The form of a range, by those of its start and its end.
 pub type RangeRules = Map<(Form, Form), Form>
 
+// Rules for numbers, and those for ranges that go with them.
+pub data Language { rules: List<ModelRule>, range_rules: RangeRules }
+
+pub fn drawn_language(seed: u64, is_narrow: Bool = false) -> Language {
+  rules = if is_narrow { drawn_narrow_rules(seed) } else { drawn_rules(seed) }
+  range_rules = drawn_range_rules(seed, rules)
+  Language { rules, range_rules }
+}
+
 // Draws a rule for about half of the pairs. Some name forms that no number has.
-pub fn drawn_range_rules(seed: u64, rules: [ModelRule]) -> RangeRules {
+fn drawn_range_rules(seed: u64, rules: [ModelRule]) -> RangeRules {
   var rng = random.stream(seed, 2), ranges = RangeRules()
   allowed = rules.map(rule => rule.form) + [Form.other]
   for first in Form.all {
@@ -142,8 +151,9 @@ pub fn rules_text(rules: [ModelRule]) -> Text {
   text
 }
 
-pub fn range_rules_text(ranges: RangeRules) -> Text {
-  ranges.map((ends, form) => "{ends.0.name}..{ends.1.name}: {form.name}\n").join("")
+pub fn Language.text(self) -> Text {
+  ranges = @range_rules.map((ends, form) => "{ends.0.name}..{ends.1.name}: {form.name}\n")
+  rules_text(@rules) + ranges.join("")
 }
 
 fn check_text(check: Check) -> Text {

@@ -1,9 +1,7 @@
 import random { Rng }
 import ./helpers { filled }
 import ./message { Message, WrongArgumentCount }
-import ./model {
-  any_of, drawn_range_rules, drawn_rules, drawn_variants, keys_text, range_rules_text, rules_text,
-}
+import ./model { any_of, drawn_language, drawn_variants, keys_text }
 import ./prepared { PreparedMessage }
 import ./rules { Rules }
 import ./style { Style }
@@ -103,8 +101,7 @@ fn drawn_number(edit rng: Rng) -> Text {
 
 test "filling is the same as it would be had I written the zeros myself" (seed: u64) {
   var rng = random.stream(seed, 3)
-  model = drawn_rules(seed)
-  rules = Rules(rules_text(model) + range_rules_text(drawn_range_rules(seed, model)))
+  rules = Rules(drawn_language(seed).text())
   variants = drawn_variants(seed, 2).map(keys => (keys_text(keys), "{keys_text(keys)}: #1, #2"))
   prepared = PreparedMessage(Message(variants.map(pair => (pair.0[..], pair.1[..]))))
   style = any_of(edit rng, [Style(), Style(",", "−", "~", ".", 3, 2, 5, "9876543210")])
