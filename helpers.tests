@@ -2,8 +2,10 @@
 // slow model in model.tests uses none of them.
 
 import ./languages { english }
+import ./listing { MissingVariant }
 import ./message { Message }
 import ./number { Count }
+import ./plurals
 import ./prepared { PreparedMessage }
 import ./rules { Rules }
 import ./sampling { Search }
@@ -31,4 +33,17 @@ pub fn filled(
   min_decimals: [Size]? = none,
 ) -> Text {
   PreparedMessage(Message(variants)).fill(Rules(english), counts_of(counts), style, min_decimals)
+}
+
+pub fn split_variants(text: Str) -> List<Text> { text.split_text(", ").map(part => "{part}") }
+
+// Lists the missing variants of a message, whose variants' keys are separated by commas.
+pub fn gaps(rules: Str, keys: Str, search: Search = Search {}) -> Text {
+  found = plurals.missing_variants(message_of(split_variants(keys)), Rules(rules), search)
+  found.map(gap_text).join(", ")
+}
+
+fn gap_text(gap: MissingVariant) -> Text {
+  source = gap.copy_from.map(keys => " from {keys}") else ""
+  "{gap.keys} ({counts_text(gap.example)}){source}"
 }

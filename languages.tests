@@ -14,6 +14,9 @@ pub const french = """
   many: e = 0 and i != 0 and i % 1000000 = 0 and v = 0 or e != 0..5
   """
 
+// French without its rule for millions.
+pub const simple_french = "one: i = 0,1"
+
 pub const russian = """
   one: v = 0 and i % 10 = 1 and i % 100 != 11
   few: v = 0 and i % 10 = 2..4 and i % 100 != 12..14
