@@ -15,6 +15,14 @@ pub const negatives = Search { include_negatives: true }
 pub const with_ranges = Search { include_ranges: true }
 pub const both_options = Search { include_negatives: true, include_ranges: true }
 
+// Says where and why the rules are refused.
+pub fn refusal(text: Str) -> Text {
+  _ = Rules(text) catch e { return "{e.line}:{e.column} {e.message}" }
+  "accepted"
+}
+
+pub fn inserted(text: Str, at: Size, extra: Str) -> Text { "{text[..at]}{extra}{text[at..]}" }
+
 // Reads counts that are separated by spaces.
 pub fn counts_of(text: Str) -> List<Count> { text.words().map(word => Count(word)) }
 
