@@ -1,6 +1,6 @@
 import ./budget { TooComplex }
-import ./helpers { both_options, gaps, message_of, negatives, with_ranges }
-import ./languages { arabic, czech, english, french, russian }
+import ./helpers { both_options, gaps, message_of, negatives, whole_counts, with_ranges }
+import ./languages { arabic, czech, english, french, long_english, russian }
 import ./model {
   Form, Key, Language, ModelRule, Seen, Written, drawn_variants, keys_text, model_choice, seen_as,
 }
@@ -18,7 +18,7 @@ test "exact numbers cover a category only if they're all that it has" {
   expect gaps(english, "=1, *") == ""
   expect gaps(russian, "=1, few, many, *") == "one (21)"
   expect gaps(french, "=0, =1, many, *") == "one (0.0)"
-  expect gaps(french, "=0, =1, many, *", Search { max_decimals: 0 }) == ""
+  expect gaps(french, "=0, =1, many, *", whole_counts) == ""
 }
 
 test "a category is still missing after its first numbers have been named" {
@@ -31,8 +31,7 @@ test "a category is still missing after its first numbers have been named" {
 test "a named number is tried even if it's negative, or has more decimals than the search" {
   expect gaps(english, "=-1 *, one one, one *, * one, * *") == "=-1 one (-1 1)"
   expect gaps(english, "* =-2, * one, one one, * *") == "one other (1 0), one =-2 (1 -2)"
-  expect gaps(english, "=0.50 *, one one, one *, * one, * *", Search { max_decimals: 0 })
-    == "=0.50 one (0.50 1)"
+  expect gaps(english, "=0.50 *, one one, one *, * one, * *", whole_counts) == "=0.50 one (0.50 1)"
 }
 
 test "each combination of categories needs a variant" {
@@ -151,6 +150,15 @@ test "the counts that are asked for count against max_steps" {
   search = each(negatives, with_ranges, both_options)
   _ = gaps(english, keys, Search { max_steps: 1_000_000 })
   expect gaps(english, keys, Search { ..search, max_steps: 1_000_000 }) fails TooComplex { .. }
+}
+
+test "finding the category of each range that's tried counts against max_steps" {
+  search = Search { ..whole_counts, max_steps: 30_000 }
+  expect gaps(long_english, "*", search) == "one (1)"
+
+  ranges = Search { ..search, include_ranges: true }
+  expect gaps(long_english, "*", ranges) fails TooComplex { max_steps: 30_000 }
+  expect gaps(long_english, "*", Search { ..ranges, max_steps: 100_000 }) == "one (1)"
 }
 
 test "too many combinations fail, and don't give a part of the list" {
@@ -355,8 +363,7 @@ test "a missing category's example is its first number that no key names" (
   }
 
   keys = numbers[..named_count].map(number => "={number.show()}") + ["*"]
-  expect gaps(model.rules_text(rules), keys.join(", "), Search { max_decimals: 0 })
-    == expected.join(", ")
+  expect gaps(model.rules_text(rules), keys.join(", "), whole_counts) == expected.join(", ")
 }
 
 type ArgumentCount = Size where 1 <= it <= 4

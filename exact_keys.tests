@@ -1,7 +1,9 @@
 import random
 import ./budget { TooComplex }
-import ./helpers { counts_of, gaps, message_of, negatives, split_variants, with_ranges }
-import ./languages { arabic, english, simple_french }
+import ./helpers {
+  counts_of, gaps, message_of, negatives, split_variants, whole_counts, with_ranges,
+}
+import ./languages { arabic, english, long_english, simple_french }
 import ./model { any_of }
 import ./plurals
 
@@ -44,6 +46,18 @@ test "an entry has the exact keys of both the old variant and the new one" {
   expect found[8] == "one =1 =0 (1 1 0) from one * =0"
 }
 
+test "an entry may put back two exact keys at once" {
+  found = split_variants(gaps(english, "* =1 =1, * * *", Search { ..with_ranges, max_decimals: 0 }))
+  expect found.size == 9 and not found[..8].any(gap => gap.contains("from"))
+  expect found[8] == "other =1 =1 (0 1 1) from * =1 =1"
+}
+
+test "an exact key is kept even if it has more decimals than the search" {
+  expect gaps(simple_french, "* =0.50, * *", whole_counts)
+    == "one one (0 0), one other (0 2), one =0.50 (0 0.50), other one (2 0)"
+      + ", other =0.50 (2 0.50) from * =0.50"
+}
+
 test "an entry that keeps one exact key may call for another" {
   // The counts 2, 0 and 1 keep their variant until "other =0 one" is listed for 2, 0 and 0.
   found = gaps(simple_french, "other one =1, * =0 one, * * *")
@@ -71,6 +85,14 @@ test "looking for lost exact keys counts against max_steps" {
 
   // With nothing to add, there's nothing to look for.
   expect gaps("", last, search) == ""
+}
+
+test "finding the categories of the counts that are at risk counts against max_steps" {
+  keys = List.filled_by(100, at => "* ={at}, ").join("") + "* *"
+  search = Search { ..negatives, max_decimals: 0, max_steps: 1_000_000 }
+  expect gaps(long_english, keys, search) fails TooComplex { max_steps: 1_000_000 }
+  expect gaps(long_english, keys, Search { ..search, max_steps: 2_000_000 })
+    .ends_with(", other =1 (0 1) from * =1")
 }
 
 test "a long list isn't compared with all the counts that have an exact key" {

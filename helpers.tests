@@ -11,6 +11,7 @@ import ./rules { Rules }
 import ./sampling { Search }
 import ./style { Style, default_style }
 
+pub const whole_counts = Search { max_decimals: 0 }
 pub const negatives = Search { include_negatives: true }
 pub const with_ranges = Search { include_ranges: true }
 pub const both_options = Search { include_negatives: true, include_ranges: true }

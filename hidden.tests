@@ -1,7 +1,7 @@
 import random
 import ./budget { TooComplex }
-import ./helpers { both_options, counts_text, negatives, with_ranges }
-import ./languages { arabic, czech, english, french, icelandic, latvian, russian }
+import ./helpers { both_options, counts_text, negatives, whole_counts, with_ranges }
+import ./languages { arabic, czech, english, french, icelandic, latvian, long_english, russian }
 import ./message { Message }
 import ./model { Form, Key, Language, Seen, Written, keys_text, model_choice, seen_as }
 import ./plurals
@@ -74,12 +74,11 @@ test "a category that only ranges reach hides a number if their ends can vary" {
 }
 
 test "a number that a key names is covered, for that argument alone" {
-  whole = Search { max_decimals: 0 }
-  expect hiding(english, [("=-1 =0", "a"), ("one *", "#2"), ("* *", "#1 #2")], whole)
+  expect hiding(english, [("=-1 =0", "a"), ("one *", "#2"), ("* *", "#1 #2")], whole_counts)
     == "one * #1 (1 2 / -1 2)"
 
-  expect hiding(english, [("=0 =-1", "a"), ("one *", "#2"), ("* *", "#1 #2")], whole) == ""
-  expect hiding(english, [("=0.5 *", "a half"), ("* *", "#1 #2")], whole)
+  expect hiding(english, [("=0 =-1", "a"), ("one *", "#2"), ("* *", "#1 #2")], whole_counts) == ""
+  expect hiding(english, [("=0.5 *", "a half"), ("* *", "#1 #2")], whole_counts)
     == "=0.5 * #2 (0.5 0 / 0.5 2)"
 }
 
@@ -99,6 +98,10 @@ test "the list is in the order of the variants, and then of the arguments" {
   expect hiding(english, [("", "no arguments")]) == ""
 }
 
+test "a variant's keys are given in their standard spelling" {
+  expect hiding(english, [("01  other", "a"), ("* *", "#1 #2")]) == "=1 other #2 (1 0 / 1 2)"
+}
+
 test "too many combinations fail, and don't give a part of the list" {
   expect hiding(english, folders, Search { max_steps: 1 }) fails TooComplex { max_steps: 1 }
   expect hiding(arabic, [("* ".repeat(30), "")], Search { max_steps: 1_000_000 }) fails TooComplex {
@@ -107,7 +110,7 @@ test "too many combinations fail, and don't give a part of the list" {
 }
 
 test "real languages need few steps" {
-  rules = each(arabic, czech, english, french, icelandic, latvian, russian)
+  rules = each(arabic, czech, english, french, icelandic, latvian, long_english, russian)
   search = Search { ..both_options, max_steps: 2_000_000 }
   expect hiding(rules, [("* * *", "")], search).count("#") == 3
 }
@@ -116,6 +119,17 @@ test "every example that's kept counts against max_steps" {
   search = Search { max_decimals: 0, max_steps: 1_000_000 }
   expect hiding("", [("* ".repeat(50), "")], search).count("#") == 50
   expect hiding("", [("* ".repeat(200), "")], search) fails TooComplex { .. }
+}
+
+test "finding the categories of each combination counts against max_steps" {
+  catch_all = "* ".repeat(8)
+  search = Search { ..whole_counts, max_steps: 1_000_000 }
+  expect hiding(long_english, [(catch_all, "")], search) fails TooComplex { max_steps: 1_000_000 }
+
+  prepared = PreparedMessage(Message([(catch_all, "")]))
+  enough = Search { ..search, max_steps: 3_000_000 }
+  list = plurals.hidden_numbers(prepared, Rules(long_english), enough)
+  expect list.map(found => found.argument) == [1, 2, 3, 4, 5, 6, 7, 8]
 }
 
 fn hundredths(number: Written) -> Int {

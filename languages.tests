@@ -34,3 +34,6 @@ pub const latvian = """
   """
 
 pub const icelandic = "one: t = 0 and i % 10 = 1 and i % 100 != 11 or t % 10 = 1 and t % 100 != 11"
+
+// English, with a rule that no searched number meets, but that makes each category cost many steps.
+pub const long_english: Text = "{english}; two: v = " + List.filled(1000, "30").join(",")

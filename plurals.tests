@@ -60,27 +60,34 @@ test "asking for negative numbers or ranges doesn't change the samples" {
   expect samples(rules, search: search) == samples(rules)
 }
 
-test "both searches go to 20 decimals unless they're told otherwise" {
+test "all three searches go to 20 decimals unless they're told otherwise" {
   rules = Rules("one: v = 20; two: v = 21")
   catch_all = Message([("*", "wording")])
+  silent = PreparedMessage(Message([("one", "wording"), ("two", "wording"), ("*", "#")]))
   expect samples(rules).map(found => found.category) == [:one, :other]
   expect missing_variants(catch_all, rules).map(missing => missing.keys) == ["one"]
+  expect hidden_numbers(silent, rules).map(hidden => hidden.keys) == ["one"]
 
   shorter = Search { max_decimals: 19 }
   expect samples(rules, search: shorter).map(found => found.category) == [:other]
   expect missing_variants(catch_all, rules, shorter).is_empty()
+  expect hidden_numbers(silent, rules, shorter).is_empty()
 
   longer = Search { max_decimals: 21 }
   expect samples(rules, search: longer).map(found => found.category) == [:one, :two, :other]
   expect missing_variants(catch_all, rules, longer).map(missing => missing.keys) == ["one", "two"]
+  expect hidden_numbers(silent, rules, longer).map(hidden => hidden.keys) == ["one", "two"]
 }
 
-test "both searches have a limit on their steps unless they're given another" {
+test "all three searches have a limit on their steps unless they're given another" {
   // Every number that's tried is charged for the whole list, so the steps soon run out.
   rules = Rules("one: n = " + List.filled(100_000, "1").join(","))
   catch_all = Message([("* * * * * * * * * * * *", "wording")])
   expect samples(rules, 1000) fails TooComplex { max_steps: 100_000_000 }
   expect missing_variants(catch_all, rules) fails TooComplex { max_steps: 100_000_000 }
+
+  prepared = PreparedMessage(catch_all)
+  expect hidden_numbers(prepared, rules) fails TooComplex { max_steps: 100_000_000 }
 }
 
 fn rules_of_any_size(edit rng: Rng) -> Rules {

@@ -20,6 +20,12 @@ test "what follows @integer or @decimal has to be a list of samples" {
   expect refusal("one: n = 1 @integer 1,") == "1:23 expected a sample"
 }
 
+test "a sample can't stop at its point or its exponent's letter, and nothing follows an ellipsis" {
+  expect refusal("one: n = 1 @integer 1.") == "1:23 expected a sample's decimals"
+  expect refusal("one: n = 1 @integer 1c") == "1:23 expected a sample's exponent"
+  expect refusal("one: n = 1 @integer 1, …, 2") == "1:25 expected the end of the rule"
+}
+
 test "a list of samples may have signs, spans and exponents, and go on after a line break" {
   samples = each(
     "@integer 0, 2~16, 1c6, … @decimal 0.0~1.5, 1.0000001c6, …",
