@@ -3,6 +3,7 @@
 part proofs/condition
 
 import ./number { Digit, Number, value_of }
+import ./values { trimmed_size, without_trailing_zeros }
 
 // What a rule can ask about a number. None of them depends on its sign.
 pub table Operand  | letter: Str {
@@ -59,15 +60,6 @@ fn compared_value(number: Number, operand: Operand, modulus: Modulus?) -> Int? {
     :trimmed_fraction => read_digits(trimmed, modulus)
     :exponent => 0  // A Number is always written out in full.
   }
-}
-
-internal fn without_trailing_zeros(digits: [Digit]) -> [Digit] {
-  claim result == digits[..trimmed_size(digits)]
-
-  var size = digits.size
-  while size > 0 and digits[size - 1] == 0 { size -= 1 }
-
-  digits[..size]
 }
 
 fn reduce(value: Size, modulus: Modulus?) -> Int {
@@ -131,13 +123,4 @@ spec fn operand_value(number: Number, operand: Operand) -> Int {
 
 spec fn reduced(value: Int, modulus: Modulus?) -> Int {
   if modulus is some(divisor) { value % divisor } else { value }
-}
-
-// How many digits are left once the zeros at the end are dropped.
-internal spec fn trimmed_size(digits: [Digit]) -> Int {
-  claim 0 <= result <= digits.size
-  claim result == 0 or digits[result - 1] != 0
-  claim every at in result..digits.size { digits[at] == 0 }
-
-  if digits.last() is some(0) { trimmed_size(digits[..digits.size - 1]) } else { digits.size }
 }

@@ -6,35 +6,15 @@
 part proofs/groups
 
 import ./budget { Budget, steps_to_keep }
-import ./condition { trimmed_size, without_trailing_zeros }
 import ./coverage { exact_numbers, is_asked_for, is_named, is_tried, look_alike, sign_is_ignored }
 import ./message { Message }
-import ./number { Count, Digit, Number }
-import ./ranges { fails_to_rise }
+import ./number { Count, Number }
 import ./rules { Category, Rules }
 import ./sampling { Kept, Kind, Search, is_searched, kind_of }
+import ./values { amount, fails_to_rise, value, values_differ }
 
 // `second` has another value than `first`, and is none if all of the group's counts have the same.
 internal data Group { first: Count, second: Count? }
-
-// 1 and 1.0 have the same value. A range never has that of a single number.
-internal fn values_differ(a: Count, b: Count) -> Bool {
-  claim result == (value(a) != value(b))
-
-  match (a, b) {
-    (:number(x), :number(y)) => numbers_differ(x, y)
-    (:range(a_start, a_end), :range(b_start, b_end)) => {
-      numbers_differ(a_start, b_start) or numbers_differ(a_end, b_end)
-    }
-    else => true
-  }
-}
-
-fn numbers_differ(a: Number, b: Number) -> Bool {
-  a.is_negative != b.is_negative
-    or a.whole != b.whole
-    or without_trailing_zeros(a.fraction) != without_trailing_zeros(b.fraction)
-}
 
 // Returns each argument's groups: one for each category, and then one for each number that's named.
 internal fn groups_to_try(
@@ -189,25 +169,6 @@ fn group_by_category(
 }
 
 // What has to be found. Only claims use these.
-
-// A number's value. Its whole part has no leading zeros, and its fraction has no trailing ones.
-internal spec data Amount { is_negative: Bool, whole: List<Digit>, fraction: List<Digit> }
-internal spec type Value = single(Amount) | span(Amount, Amount)
-
-internal spec fn value(count: Count) -> Value {
-  match count {
-    :number(number) => :single(amount(number))
-    :range(start, end) => :span(amount(start), amount(end))
-  }
-}
-
-spec fn amount(number: Number) -> Amount {
-  Amount {
-    is_negative: number.is_negative,
-    whole: number.whole,
-    fraction: number.fraction[..trimmed_size(number.fraction)],
-  }
-}
 
 // The groups hold only counts that are tried for this argument, and one of them stands for each.
 internal spec fn cover_argument(

@@ -1,17 +1,6 @@
 import ./helpers { both_options, negatives }
 import ./languages { english, russian }
 
-fn differ(a: Str, b: Str) -> Bool { values_differ(Count(a), Count(b)) }
-
-test "only a count's value matters, and not how it's written" {
-  expect not differ("1", "1.0") and not differ("-0.50", "-0.5") and not differ("0", "-0.00")
-  expect differ("1", "-1") and differ("1", "10") and differ("0.1", "0.01")
-  expect differ("1", "1.{"0".repeat(30)}1")
-  expect differ("1", "1..1") and differ("1..1", "1")
-  expect differ("1..2", "2..1") and differ("1..2", "1..3") and differ("0..2", "1..2")
-  expect not differ("1..2", "1.0..2.00")
-}
-
 // The groups for a message with one argument. Its keys are separated by spaces.
 fn groups_for(rules: Str, keys: Str, search: Search = Search {}) -> Text {
   message = Message(keys.words().map(key => (key, "")))

@@ -8,12 +8,13 @@ part proofs/hidden
 
 import ./budget { Budget, steps_to_keep }
 import ./coverage { Picks, advance, are_tried, is_before, look_alike }
-import ./groups { Group, cover_argument, groups_to_try, value, values_differ }
+import ./groups { Group, cover_argument, groups_to_try }
 import ./message { Message, fits, spells_keys, write_keys }
 import ./number { Count }
 import ./prepared { PreparedMessage, has_placeholder }
 import ./rules { Rules }
 import ./sampling { Search }
+import ./values { value, values_differ }
 
 // Two lists of counts that get the same variant.
 internal type Example = (List<Count>, List<Count>)

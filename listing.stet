@@ -2,7 +2,7 @@
 
 import ./budget { Budget, steps_to_keep }
 import ./number { Count }
-import ./ranges { fails_to_rise }
+import ./values { fails_to_rise }
 
 // A variant to add, with keys as Message.new reads them, and counts that need it.
 pub data MissingVariant {

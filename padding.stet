@@ -1,7 +1,7 @@
 // Adds zeros to counts, so that each has the fewest decimals that a caller asked for.
 
-import ./groups { value }
 import ./number { Count, is_padded }
+import ./values { value }
 
 const min_decimals_limit = 20
 

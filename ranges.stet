@@ -6,10 +6,10 @@
 part proofs/ranges
 
 import ./budget { Budget }
-import ./condition { without_trailing_zeros }
 import ./number { Count, Number }
 import ./rules { Category, Rules }
 import ./sampling { Kept, is_searched }
+import ./values { fails_to_rise }
 
 // How many of a category's integers, and of its decimals, should be kept to try as a range's end.
 internal const ends_to_try = 10
@@ -47,13 +47,6 @@ internal fn first_ranges(kept: Kept, rules: Rules, edit budget: Budget) -> Map<C
   }
 
   ranges
-}
-
-// Whether it's a range that's level or falls. Neither of its ends may be negative.
-internal fn fails_to_rise(count: Count) -> Bool {
-  :range(start, end) = count else return false
-  (start.whole.size, start.whole[..], without_trailing_zeros(start.fraction))
-    >= (end.whole.size, end.whole[..], without_trailing_zeros(end.fraction))
 }
 
 // What has to be found. Only claims use these.
