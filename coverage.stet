@@ -7,16 +7,21 @@
 part proofs/coverage
 
 import ./budget { Budget, steps_to_keep }
+import ./combinations { Picks, advance, counts_at, is_before, picks_at }
 import ./exact_keys {
-  are_at_risk, keep_every_exact_key, keep_exact_keys, may_lose_exact_key, picks_at, puts_keys_back,
+  are_at_risk, keep_every_exact_key, keep_exact_keys, may_lose_exact_key, puts_keys_back,
   stand_for_all_at_risk,
 }
 import ./listing { Listing, MissingVariant }
 import ./message { Message, Selector, Variant, fits, spells_keys, ties_or_beats, write_keys }
 import ./number { Count, Number }
-import ./ranges { ends_to_try, first_ranges, is_searched_range, stand_for_all_ranges }
+import ./ranges { ends_to_try, first_ranges, stand_for_all_ranges }
 import ./rules { Category, Rules }
-import ./sampling { Kept, Kind, Search, is_searched }
+import ./sampling { Kept, Kind, Search }
+import ./tried {
+  are_tried, has_exact_key, is_asked_for, is_named, is_tried, look_alike, named_numbers,
+  sign_is_ignored,
+}
 
 internal fn missing_variants(
   message: Message,
@@ -58,13 +63,13 @@ fn try_combinations(
     invariant every noted in at_risk { noted.size == choices.size }
     invariant every picks: Picks {
       if picks.are_in(choices) and is_before(picks.list, positions.map(at => Int(at))) {
-        picks.are_noted(choices, at_risk, message, rules)
+        are_noted(picks, choices, at_risk, message, rules)
       }
     }
 
     invariant every picks: Picks {
       if picks.are_in(choices) and is_before(picks.list, positions.map(at => Int(at))) {
-        picks.are_done(choices, found.entries, message, rules)
+        are_done(picks, choices, found.entries, message, rules)
       }
     }
 
@@ -105,16 +110,6 @@ fn try_combinations(
   }
 }
 
-// Returns the count that's at its position in each argument's choices.
-internal fn counts_at(positions: [Size], choices: [List<Count>]) -> List<Count> {
-  require positions.size == choices.size
-  claim picks_at(positions).give(result, choices)
-
-  List.filled_by(choices.size, at => {
-    choices[at].get(positions[at]) else panic("0 is named, or its category has a sample")
-  })
-}
-
 // Returns the keys that counts in these categories need, or none if their chosen variant will do.
 fn selectors_to_add(chosen: Variant, categories: [Category]) -> List<Selector>? {
   require chosen.selectors.size == categories.size
@@ -144,7 +139,7 @@ fn counts_to_try(
       and every at, counts in result { stand_for_all(counts, message, at, rules, search) }
   }
 
-  named = List.filled_by(message.argument_count, at => exact_numbers(message, at))
+  named = named_numbers(message)
   most_named = named.map(numbers => numbers.size).max() else return []
   room = if search.include_ranges { max(most_named + 1, ends_to_try) } else { most_named + 1 }
   kept = sampling.first_numbers(rules, room, search.max_decimals, edit budget)
@@ -203,44 +198,6 @@ fn stand_in(
   }
 
   ranges.get(category)
-}
-
-internal fn exact_numbers(message: Message, argument: Size) -> Set<Number> {
-  require argument < message.argument_count
-  claim every number: Number { result.has(number) == is_named(number, message, argument) }
-
-  var numbers = Set<Number>()
-  for variant in message.variants {
-    if variant.selectors[argument] is :exact(number) { numbers.add(number) }
-  }
-
-  numbers
-}
-
-// Moves to the next combination as an odometer does, and returns false after the last.
-internal fn advance(edit positions: [Size], choices: [List<Count>]) -> Bool {
-  require positions.size == choices.size
-  spec from = (old positions).map(at => Int(at))
-  claim if result { positions.size > 0 }
-  claim every picks: Picks {
-    if picks.are_in(choices)
-        and (not result or is_before(picks.list, positions.map(at => Int(at)))) {
-      picks.list == from or is_before(picks.list, from)
-    }
-  }
-
-  for at in reverse 0..positions.size {
-    if positions[at] + 1 < choices[at].size {
-      positions[at] += 1
-      proof nothing_is_skipped(from, positions.map(i => Int(i)), at, choices)
-      return true
-    }
-
-    positions[at] = 0
-  }
-
-  proof nothing_is_left(from, choices)
-  false
 }
 
 // What has to be listed. Only claims use these.
@@ -304,33 +261,6 @@ spec fn is_dealt_with(
 ) -> Bool {
   if is_uncovered(message, rules, counts) {
     any missing in list { need_keys(message, rules, counts, missing.keys) }
-  }
-}
-
-internal spec fn are_tried(counts: [Count], message: Message, search: Search) -> Bool {
-  counts.size == message.argument_count
-    and every at, count in counts { is_tried(count, message, at, search) }
-}
-
-// The search covers this count, or a key for this argument names it.
-internal spec fn is_tried(count: Count, message: Message, argument: Int, search: Search) -> Bool {
-  is_asked_for(count, search) or (count is :number(number) and is_named(number, message, argument))
-}
-
-// Zero has no sign, so a negative Number is the negative of one above 0.
-internal spec fn is_asked_for(count: Count, search: Search) -> Bool {
-  match count {
-    :number(number) => {
-      number.fraction.size <= search.max_decimals
-        and (search.include_negatives or not number.is_negative)
-    }
-    :range(_, _) => search.include_ranges and is_searched_range(count, search.max_decimals)
-  }
-}
-
-internal spec fn is_named(number: Number, message: Message, argument: Int) -> Bool {
-  any variant in message.variants {
-    variant.selectors.get(argument) == some(Selector.exact(number))
   }
 }
 

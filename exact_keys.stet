@@ -6,10 +6,8 @@
 part proofs/exact_keys
 
 import ./budget { Budget }
-import ./coverage {
-  Picks, are_all_needed, are_tried, counts_at, is_mended, is_spelled_out, is_tried, look_alike,
-  spells_out_example,
-}
+import ./combinations { counts_at, picks_at }
+import ./coverage { are_all_needed, is_mended, is_spelled_out, spells_out_example }
 import ./listing { Listing, MissingVariant }
 import ./message {
   Message, Selector, Variant, find_best_among, fits, parse_keys, spells_keys, ties_or_beats,
@@ -18,6 +16,7 @@ import ./message {
 import ./number { Count }
 import ./rules { Category, Rules }
 import ./sampling { Search }
+import ./tried { are_tried, is_tried, look_alike }
 
 // A listed variant has no "*", so all the counts that it fits have the same categories. Looking it
 // up by those saves comparing all counts with the whole of a long list.

@@ -6,11 +6,11 @@
 part proofs/groups
 
 import ./budget { Budget, steps_to_keep }
-import ./coverage { exact_numbers, is_asked_for, is_named, is_tried, look_alike, sign_is_ignored }
 import ./message { Message }
 import ./number { Count, Number }
 import ./rules { Category, Rules }
 import ./sampling { Kept, Kind, Search, is_searched, kind_of }
+import ./tried { is_asked_for, is_named, is_tried, look_alike, named_numbers, sign_is_ignored }
 import ./values { amount, fails_to_rise, value, values_differ }
 
 // `second` has another value than `first`, and is none if all of the group's counts have the same.
@@ -28,7 +28,7 @@ internal fn groups_to_try(
       and every at, groups in result { cover_argument(groups, message, at, rules, search) }
   }
 
-  named = List.filled_by(message.argument_count, at => exact_numbers(message, at))
+  named = named_numbers(message)
   most_named = named.map(numbers => numbers.size).max() else return []
   counts = enough_counts(most_named, rules, search, edit budget)
 

@@ -7,13 +7,14 @@
 part proofs/hidden
 
 import ./budget { Budget, steps_to_keep }
-import ./coverage { Picks, advance, are_tried, is_before, look_alike }
+import ./combinations { Picks, advance, is_before }
 import ./groups { Group, cover_argument, groups_to_try }
 import ./message { Message, fits, spells_keys, write_keys }
 import ./number { Count }
 import ./prepared { PreparedMessage, has_placeholder }
 import ./rules { Rules }
 import ./sampling { Search }
+import ./tried { are_tried, look_alike }
 import ./values { value, values_differ }
 
 // Two lists of counts that get the same variant.

@@ -1,10 +1,11 @@
 // Rules about several calls of the package.
 
-import ./coverage { are_tried, is_uncovered, mending_covers, the_same_keys_mend }
+import ./coverage { is_uncovered, mending_covers, the_same_keys_mend }
 import ./exact_keys { has_exact_keys_of, mending_keeps_exact_keys }
 import ./plurals {
   Count, Message, MissingVariant, PreparedMessage, Rules, Search, Style, missing_variants,
 }
+import ./tried { are_tried }
 
 // The variants from `added` on have the keys that the earlier ones were missing. With them,
 // nothing is missing.

@@ -4,22 +4,6 @@ part of coverage
 
 // The counts to try
 
-spec fn has_exact_key(count: Count, message: Message, argument: Int) -> Bool {
-  count is :number(number) and is_named(number, message, argument)
-}
-
-// No key for this argument can tell the two apart.
-internal spec fn look_alike(
-  a: Count,
-  b: Count,
-  message: Message,
-  argument: Int,
-  rules: Rules,
-) -> Bool {
-  rules.category(a) == rules.category(b)
-    and (a == b or not (has_exact_key(a, message, argument) or has_exact_key(b, message, argument)))
-}
-
 spec fn stand_for_all(
   counts: [Count],
   message: Message,
@@ -80,11 +64,6 @@ proof fn each_category_is_reached(
       prove others.has(unsigned)
     }
   }
-}
-
-internal proof fn sign_is_ignored(a: Number, b: Number, rules: Rules) {
-  require a.whole == b.whole, a.fraction == b.fraction
-  claim rules.number_category(a) == rules.number_category(b)
 }
 
 spec fn is_unnamed_and_asked_for(count: Count, named: Set<Number>, search: Search) -> Bool {
@@ -156,68 +135,19 @@ proof fn these_stand_for_all(
   }
 }
 
-// The odometer
-
-// A position in each argument's list of numbers to try.
-internal spec data Picks { list: List<Int> }
-
-internal spec fn Picks.are_in(self, choices: [List<Count>]) -> Bool {
-  @list.size == choices.size and every at, pick in @list { 0 <= pick < choices[at].size }
-}
-
-internal spec fn is_before(a: [Int], b: [Int]) -> Bool {
-  any at in 0..min(a.size, b.size) {
-    a[at] < b[at] and every earlier in 0..at { a[earlier] == b[earlier] }
-  }
-}
-
-proof fn nothing_is_left(last: [Int], choices: [List<Count>]) {
-  require last.size == choices.size, every i, pick in last { pick + 1 >= choices[i].size }
-  claim every picks: Picks {
-    if picks.are_in(choices) { picks.list == last or is_before(picks.list, last) }
-  }
-}
-
-proof fn nothing_is_skipped(from: [Int], to: [Int], at: Int, choices: [List<Count>]) {
-  require from.size == to.size == choices.size, 0 <= at < from.size, to[at] == from[at] + 1
-  require every i in 0..at { to[i] == from[i] }
-  require every i in at + 1..from.size { to[i] == 0 and from[i] + 1 >= choices[i].size }
-  claim every picks: Picks {
-    if picks.are_in(choices) and is_before(picks.list, to) {
-      picks.list == from or is_before(picks.list, from)
-    }
-  }
-}
-
 // The combinations
 
-internal spec fn Picks.give(self, counts: [Count], choices: [List<Count>]) -> Bool {
-  @are_in(choices)
-    and counts.size == choices.size
-    and every at, count in counts { count == choices[at][@list[at]] }
-}
-
-internal spec fn Picks.stand_for(
-  self,
-  counts: [Count],
-  choices: [List<Count>],
-  message: Message,
-  rules: Rules,
-) -> Bool {
-  @are_in(choices) and counts.size == choices.size and every at, count in counts {
-    look_alike(choices[at][@list[at]], count, message, at, rules)
-  }
-}
-
-spec fn Picks.are_done(
-  self,
+spec fn are_done(
+  picks: Picks,
   choices: [List<Count>],
   found: [MissingVariant],
   message: Message,
   rules: Rules,
 ) -> Bool {
   every counts: List<Count> {
-    if @stand_for(counts, choices, message, rules) { is_dealt_with(counts, found, message, rules) }
+    if picks.stand_for(counts, choices, message, rules) {
+      is_dealt_with(counts, found, message, rules)
+    }
   }
 }
 
@@ -255,10 +185,10 @@ proof fn one_more_is_done(
 ) {
   require current.give(tried, choices), is_dealt_with(tried, found, message, rules)
   require before.size <= found.size, every at, missing in before { found[at].keys == missing.keys }
-  claim current.are_done(choices, found, message, rules)
+  claim are_done(current, choices, found, message, rules)
   claim every picks: Picks {
-    if picks.are_done(choices, before, message, rules) {
-      picks.are_done(choices, found, message, rules)
+    if are_done(picks, choices, before, message, rules) {
+      are_done(picks, choices, found, message, rules)
     }
   }
 
@@ -271,15 +201,15 @@ proof fn one_more_is_done(
   }
 }
 
-spec fn Picks.are_noted(
-  self,
+spec fn are_noted(
+  picks: Picks,
   choices: [List<Count>],
   at_risk: [List<Size>],
   message: Message,
   rules: Rules,
 ) -> Bool {
-  (any positions in at_risk { picks_at(positions) == self }) or every counts: List<Count> {
-    if @stand_for(counts, choices, message, rules) { not are_at_risk(counts, message, rules) }
+  (any positions in at_risk { picks_at(positions) == picks }) or every counts: List<Count> {
+    if picks.stand_for(counts, choices, message, rules) { not are_at_risk(counts, message, rules) }
   }
 }
 
@@ -299,10 +229,10 @@ proof fn one_more_is_noted(
   require message.variants.has(chosen), message.is_best(chosen, tried, categories)
   require at_risk == if may_lose_exact_key(chosen) { before + [positions] } else { before }
 
-  claim picks_at(positions).are_noted(choices, at_risk, message, rules)
+  claim are_noted(picks_at(positions), choices, at_risk, message, rules)
   claim every picks: Picks {
-    if picks.are_noted(choices, before, message, rules) {
-      picks.are_noted(choices, at_risk, message, rules)
+    if are_noted(picks, choices, before, message, rules) {
+      are_noted(picks, choices, at_risk, message, rules)
     }
   }
 
@@ -365,12 +295,12 @@ proof fn picks_stand_for_all(
   require choices.size == message.argument_count
   require every at, counts in choices { stand_for_all(counts, message, at, rules, search) }
   require every picks: Picks {
-    if picks.are_in(choices) { picks.are_done(choices, found, message, rules) }
+    if picks.are_in(choices) { are_done(picks, choices, found, message, rules) }
   }
 
   require every positions in at_risk { positions.size == choices.size }
   require every picks: Picks {
-    if picks.are_in(choices) { picks.are_noted(choices, at_risk, message, rules) }
+    if picks.are_in(choices) { are_noted(picks, choices, at_risk, message, rules) }
   }
 
   claim leave_nothing_out(found, message, rules, search)

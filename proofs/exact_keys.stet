@@ -75,10 +75,6 @@ proof fn only_the_best_matter(
 
 // The counts that are at risk
 
-internal spec fn picks_at(positions: [Size]) -> Picks {
-  Picks { list: positions.map(at => Int(at)) }
-}
-
 internal spec fn are_at_risk(counts: [Count], message: Message, rules: Rules) -> Bool {
   any variant in message.variants {
     message.is_best(variant, counts, counts.map(count => rules.category(count)))
