@@ -6,7 +6,7 @@
 
 part proofs/coverage
 
-import ./budget { Budget, steps_to_keep }
+import ./budget { Budget }
 import ./combinations { Picks, advance, counts_at, is_before, picks_at }
 import ./exact_keys {
   are_at_risk, keep_every_exact_key, keep_exact_keys, may_lose_exact_key, puts_keys_back,
@@ -74,21 +74,13 @@ fn try_combinations(
     }
 
     example = counts_at(positions, choices)
-    spec left = budget.left
-    for paid, count in example {
-      invariant budget.left <= left - paid
-
-      budget.spend_on_category(rules, count)
-      budget.spend_on_count(count, message.variants.size)
-    }
-
     spec current = Picks { list: positions.map(at => Int(at)) }
     spec before = found.entries
     spec tried = example
     prove current.are_in(choices) and current.give(tried, choices)
     prove are_tried(tried, message, search)
-    categories = example.map(count => rules.category(count))
-    chosen = message.variants[message.find_best(example, categories)]
+    categories = budget.categories(rules, example)
+    chosen = message.variants[budget.find_best(message, example, categories)]
     if selectors_to_add(chosen, categories) is some(needed) {
       prove need_selectors(message, rules, tried, needed)
       found.offer(MissingVariant { keys: write_keys(needed), example }, edit budget)
@@ -153,7 +145,7 @@ fn counts_to_try(
     budget.spend(exact.size)
     unnamed = first_unnamed(kept, exact)
     stand_ins = Category.all.filter_map(category => stand_in(category, kept, exact, ranges, search))
-    for count in stand_ins { budget.spend_on_count(count, steps_to_keep) }
+    budget.spend_to_keep(stand_ins)
     proof these_stand_for_all(unnamed, exact, stand_ins, kept, ranges, message, at, rules, search)
     choices.push((unnamed + exact.keys()).map(number => Count.number(number)) + stand_ins)
   }

@@ -152,15 +152,13 @@ fn further_entry(
   }
 
   proof every_rival_is_found(counts, added, message, rules)
-  for count in counts { budget.spend_on_category(rules, count) }
-  categories = counts.map(count => rules.category(count))
+  categories = budget.categories(rules, counts)
   rivals = try added.by_categories.get(categories)
 
-  for count in counts { budget.spend_on_count(count, rivals.size) }
+  budget.spend_to_compare(counts, rivals.size)
   rival = rivals[try find_best_among(rivals, counts, categories)]
 
-  for count in counts { budget.spend_on_count(count, message.variants.size) }
-  today = message.variants[message.find_best(counts, categories)]
+  today = message.variants[budget.find_best(message, counts, categories)]
   proof only_the_best_matter(counts, today, rival, added.entries, message, rules)
   if not rival.outranks(today) { return none }
 

@@ -65,7 +65,7 @@ fn enough_counts(
   room = most_named + search.max_decimals + 2
   kept = sampling.first_numbers(rules, room, search.max_decimals, edit budget)
   numbers = kept.all()
-  for number in numbers { budget.spend_on(number, steps_to_keep) }
+  for number in numbers { budget.spend_on_number(number, steps_to_keep) }
 
   unsigned = numbers.map(number => Count.number(number))
   negatives = if search.include_negatives { negatives_of(numbers) } else { List<Count>() }
@@ -150,7 +150,8 @@ fn group_by_category(
       }
     }
 
-    budget.spend_on_category(rules, count)
+    // A named count is paid for too, though its category is never needed.
+    budget.spend_to_categorize_count(rules, count)
     if count is :number(number) and named.has(number) { continue }
     category = rules.category(count)
     if edit groups.get(category) is some(group) {

@@ -6,7 +6,7 @@
 
 part proofs/hidden
 
-import ./budget { Budget, steps_to_keep }
+import ./budget { Budget }
 import ./combinations { Picks, advance, is_before }
 import ./groups { Group, cover_argument, groups_to_try }
 import ./message { Message, fits, spells_keys, write_keys }
@@ -92,14 +92,10 @@ fn try_groups(
 
   message = prepared.message
   counts = picked.map(group => group.first)
-  for count in counts {
-    budget.spend_on_category(rules, count)
-    budget.spend_on_count(count, message.variants.size)
-  }
-
-  chosen = message.find_best(counts, counts.map(count => rules.category(count)))
+  categories = budget.categories(rules, counts)
+  chosen = budget.find_best(message, counts, categories)
   if not reached.has(chosen) {
-    spend_to_keep(counts, edit budget)
+    budget.spend_to_keep(counts)
     reached[chosen] = Reached { first_counts: counts, examples: Map() }
   }
 
@@ -139,8 +135,8 @@ fn Reached.add_examples(
     proof an_example_shows_it(
       example, counts, group, @first_counts, at, chosen, prepared, rules, search,
     )
-    spend_to_keep(example.0, edit budget)
-    spend_to_keep(example.1, edit budget)
+    budget.spend_to_keep(example.0)
+    budget.spend_to_keep(example.1)
     @examples[at] = example
   }
 }
@@ -158,12 +154,6 @@ fn find_example(counts: [Count], at: Size, second: Count?, first_counts: [Count]
   }
 
   if values_differ(first_counts[at], counts[at]) { (first_counts, counts) } else { none }
-}
-
-fn spend_to_keep(counts: [Count], edit budget: Budget) {
-  claim budget.left <= old budget.left
-
-  for count in counts { budget.spend_on_count(count, steps_to_keep) }
 }
 
 fn in_order(prepared: PreparedMessage, reached: Map<Size, Reached>) -> List<HiddenNumber> {

@@ -1,6 +1,6 @@
 // Collects missing variants, each once, with the best example that's offered for it.
 
-import ./budget { Budget, steps_to_keep }
+import ./budget { Budget }
 import ./number { Count }
 import ./values { fails_to_rise }
 
@@ -39,7 +39,7 @@ internal fn Listing.offer(edit self, take missing: MissingVariant, edit budget: 
   earlier = @seen.get(missing.keys)
   if earlier is some(listed) and listed.not_rising <= not_rising { return }
 
-  for count in missing.example { budget.spend_on_count(count, steps_to_keep) }
+  budget.spend_to_keep(missing.example)
   at = earlier?.at else @entries.size
   @seen[missing.keys] = Listed { at, not_rising }
   if at < @entries.size { @entries[at] = missing } else { @entries.push(missing) }

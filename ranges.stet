@@ -33,8 +33,7 @@ internal fn first_ranges(kept: Kept, rules: Rules, edit budget: Budget) -> Map<C
       invariant have_ranges_from(ranges, start, ends[..column], rules)
 
       range = Count.range(start, end)
-      budget.spend_on_category(rules, range)
-      category = rules.category(range)
+      category = budget.category(rules, range)
       is_first_to_rise = not fails_to_rise(range) and rising.add(category)
       if is_first_to_rise or not ranges.has(category) { ranges[category] = range }
     }

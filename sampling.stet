@@ -268,7 +268,7 @@ fn candidates(
 
       budget.spend(decimals)
       first = written(whole.first, fraction.first, decimals)
-      budget.spend_on_rules(rules, first)
+      budget.spend_to_categorize_number(rules, first)
       kind = kind_of(rules, first)
       prove every number: Number {
         if is_in_pair(number, whole, fraction, decimals) { kind_of(rules, number) == kind }
@@ -277,7 +277,7 @@ fn candidates(
       wanted = kept.room_for(kind)
       if wanted <= 0 { continue }
       numbers = first_pairs(whole, fraction, decimals, wanted, edit budget)
-      for number in numbers { budget.spend_on_rules(rules, number) }
+      for number in numbers { budget.spend_to_categorize_number(rules, number) }
       proof offers_grow(level, numbers, kept, rules, kind)
       level.append(numbers)
     }
