@@ -7,7 +7,7 @@
 part proofs/coverage
 
 import ./budget { Budget }
-import ./combinations { Picks, advance, counts_at, is_before, picks_at }
+import ./combinations { Combination, Picks, Walk, picks_at }
 import ./exact_keys {
   are_at_risk, keep_every_exact_key, keep_exact_keys, may_lose_exact_key, puts_keys_back,
   stand_for_all_at_risk,
@@ -21,6 +21,14 @@ import ./sampling { Kept, Kind, Search }
 import ./tried {
   are_tried, has_exact_key, is_asked_for, is_named, is_tried, look_alike, named_numbers,
   sign_is_ignored,
+}
+
+// What the combinations so far have shown.
+type Findings {
+  uncovered: Listing,
+
+  // The positions of the combinations that may lose an exact key once variants are added.
+  at_risk: List<List<Size>>,
 }
 
 internal fn missing_variants(
@@ -55,51 +63,64 @@ fn try_combinations(
     stand_for_all_at_risk(result.1, choices, message, rules, search)
   }
 
-  var found = Listing(), at_risk = List<List<Size>>()
-  var positions = List.filled(choices.size, Size(0))
-  loop {
-    decreases budget.left
-    invariant are_all_uncovered(found.entries, message, rules, search)
-    invariant every noted in at_risk { noted.size == choices.size }
+  var findings = Findings { uncovered: Listing(), at_risk: [] }, walk = Walk(choices)
+  while walk.next(message, rules, edit budget) is some(combination) {
+    decreases walk.most_left(budget)
+    invariant findings.are_right(message, rules, search)
     invariant every picks: Picks {
-      if picks.are_in(choices) and is_before(picks.list, positions.map(at => Int(at))) {
-        are_noted(picks, choices, at_risk, message, rules)
-      }
+      if walk.has_passed(picks) { findings.account_for(picks, choices, message, rules) }
     }
 
-    invariant every picks: Picks {
-      if picks.are_in(choices) and is_before(picks.list, positions.map(at => Int(at))) {
-        are_done(picks, choices, found.entries, message, rules)
-      }
-    }
+    findings.add(combination, walk, message, rules, search, edit budget)
+  }
 
-    example = counts_at(positions, choices)
-    spec current = Picks { list: positions.map(at => Int(at)) }
-    spec before = found.entries
-    spec tried = example
-    prove current.are_in(choices) and current.give(tried, choices)
-    prove are_tried(tried, message, search)
-    categories = budget.categories(rules, example)
-    chosen = message.variants[budget.find_best(message, example, categories)]
-    if selectors_to_add(chosen, categories) is some(needed) {
-      prove need_selectors(message, rules, tried, needed)
-      found.offer(MissingVariant { keys: write_keys(needed), example }, edit budget)
-    }
+  proof picks_stand_for_all(choices, findings, message, rules, search)
+  (findings.uncovered.into_entries(), findings.at_risk)
+}
 
-    spec noted_before = at_risk
+// Adds what the walk's latest combination shows.
+fn Findings.add(
+  edit self,
+  take combination: Combination,
+  walk: Walk,
+  message: Message,
+  rules: Rules,
+  search: Search,
+  edit budget: Budget,
+) {
+  spec latest = picks_at(walk.positions)
 
-    // Positions are so much smaller than counts that the steps above pay for keeping them.
-    if may_lose_exact_key(chosen) { at_risk.push(positions) }
-
-    proof one_more_is_noted(
-      positions, tried, chosen, choices, noted_before, at_risk, message, rules,
-    )
-    proof one_more_is_done(current, tried, choices, before, found.entries, message, rules)
-    if not advance(edit positions, choices) {
-      proof picks_stand_for_all(choices, found.entries, at_risk, message, rules, search)
-      return (found.into_entries(), at_risk)
+  proved require @are_right(message, rules, search)
+  proved require latest.give(combination.counts, walk.choices)
+  proved require are_tried(combination.counts, message, search),
+    combination.is_right(message, rules)
+  claim budget.left <= old budget.left
+  claim if succeeds { @are_right(message, rules, search) }
+  claim every picks: Picks {
+    if succeeds
+        and (picks == latest or (old self).account_for(picks, walk.choices, message, rules)) {
+      @account_for(picks, walk.choices, message, rules)
     }
   }
+
+  spec before = self
+  spec tried = combination.counts
+  chosen = message.variants[combination.chosen]
+  if selectors_to_add(chosen, combination.categories) is some(needed) {
+    prove need_selectors(message, rules, tried, needed)
+    example = take combination.counts
+    @uncovered.offer(MissingVariant { keys: write_keys(needed), example }, edit budget)
+  }
+
+  // Positions are so much smaller than counts that the walk's steps pay for keeping them.
+  if may_lose_exact_key(chosen) { @at_risk.push(walk.positions) }
+
+  proof one_more_is_noted(
+    walk.positions, tried, chosen, walk.choices, before.at_risk, @at_risk, message, rules,
+  )
+  proof one_more_is_done(
+    latest, tried, walk.choices, before.uncovered.entries, @uncovered.entries, message, rules,
+  )
 }
 
 // Returns the keys that counts in these categories need, or none if their chosen variant will do.

@@ -7,7 +7,7 @@
 part proofs/hidden
 
 import ./budget { Budget }
-import ./combinations { Picks, advance, is_before }
+import ./combinations { Combination, Picks, Walk, picks_at }
 import ./groups { Group, cover_argument, groups_to_try }
 import ./message { Message, fits, spells_keys, write_keys }
 import ./number { Count }
@@ -45,36 +45,39 @@ internal fn hidden_numbers(
   groups = groups_to_try(message, rules, search, edit budget)
   choices = groups.map(list => list.map(group => group.first))
 
-  var reached = Map<Size, Reached>(), positions = List.filled(choices.size, Size(0))
-  loop {
-    decreases budget.left
+  var reached = Map<Size, Reached>(), walk = Walk(choices)
+  while walk.next(message, rules, edit budget) is some(combination) {
+    decreases walk.most_left(budget)
     invariant every picks: Picks {
-      if picks.are_in(choices) and is_before(picks.list, positions.map(at => Int(at))) {
-        are_done(picks, groups, reached, prepared, rules)
-      }
+      if walk.has_passed(picks) { are_done(picks, groups, reached, prepared, rules) }
     }
 
-    picked = List.filled_by(message.argument_count, at => {
-      groups[at].get(positions[at]) else panic("0 is named, or its category has a group")
-    })
-
-    spec current = Picks { list: positions.map(at => Int(at)) }
+    picked = List.filled_by(groups.size, at => groups[at][walk.positions[at]])
     spec before = reached
-    try_groups(edit reached, picked, prepared, rules, search, edit budget)
-    proof one_more_is_done(current, picked, groups, before, reached, prepared, rules)
-    if not advance(edit positions, choices) {
-      list = in_order(prepared, reached)
-      proof picks_stand_for_all(groups, choices, reached, prepared, rules, search)
-      proof the_list_is_right(list, reached, prepared, rules, search)
-      return list
-    }
+    try_groups(edit reached, picked, combination, prepared, rules, search, edit budget)
+    proof one_more_is_done(
+      picks_at(walk.positions),
+      picked,
+      groups,
+      before,
+      reached,
+      prepared,
+      rules,
+    )
   }
+
+  list = in_order(prepared, reached)
+  proof picks_stand_for_all(groups, choices, reached, prepared, rules, search)
+  proof the_list_is_right(list, reached, prepared, rules, search)
+  list
 }
 
-// Adds what one group for each argument shows about the variant that they get.
+// Adds what one group for each argument shows about the variant that they get. The combination has
+// the first count of each.
 fn try_groups(
   edit reached: Map<Size, Reached>,
   picked: [Group],
+  combination: Combination,
   prepared: PreparedMessage,
   rules: Rules,
   search: Search,
@@ -83,17 +86,17 @@ fn try_groups(
   require picked.size == prepared.message.argument_count
   proved require are_right(reached, prepared, rules, search)
   proved require every at, group in picked { group.is_right(prepared.message, at, rules, search) }
-  claim if succeeds { budget.left <= old budget.left - picked.size }
+  proved require combination.counts == picked.map(group => group.first)
+  proved require combination.is_right(prepared.message, rules)
+  claim budget.left <= old budget.left
   claim if succeeds {
     are_right(reached, prepared, rules, search) and adds_to(reached, old reached)
   }
 
   claim if succeeds { are_dealt_with(picked, reached, prepared, rules) }
 
-  message = prepared.message
-  counts = picked.map(group => group.first)
-  categories = budget.categories(rules, counts)
-  chosen = budget.find_best(message, counts, categories)
+  counts = combination.counts
+  chosen = combination.chosen
   if not reached.has(chosen) {
     budget.spend_to_keep(counts)
     reached[chosen] = Reached { first_counts: counts, examples: Map() }

@@ -137,6 +137,22 @@ proof fn these_stand_for_all(
 
 // The combinations
 
+spec fn Findings.are_right(self, message: Message, rules: Rules, search: Search) -> Bool {
+  are_all_uncovered(@uncovered.entries, message, rules, search)
+    and every positions in @at_risk { positions.size == message.argument_count }
+}
+
+spec fn Findings.account_for(
+  self,
+  picks: Picks,
+  choices: [List<Count>],
+  message: Message,
+  rules: Rules,
+) -> Bool {
+  are_done(picks, choices, @uncovered.entries, message, rules)
+    and are_noted(picks, choices, @at_risk, message, rules)
+}
+
 spec fn are_done(
   picks: Picks,
   choices: [List<Count>],
@@ -286,25 +302,20 @@ proof fn uncovered_are_needed(
 
 proof fn picks_stand_for_all(
   choices: [List<Count>],
-  found: [MissingVariant],
-  at_risk: [List<Size>],
+  findings: Findings,
   message: Message,
   rules: Rules,
   search: Search,
 ) {
   require choices.size == message.argument_count
   require every at, counts in choices { stand_for_all(counts, message, at, rules, search) }
+  require findings.are_right(message, rules, search)
   require every picks: Picks {
-    if picks.are_in(choices) { are_done(picks, choices, found, message, rules) }
+    if picks.are_in(choices) { findings.account_for(picks, choices, message, rules) }
   }
 
-  require every positions in at_risk { positions.size == choices.size }
-  require every picks: Picks {
-    if picks.are_in(choices) { are_noted(picks, choices, at_risk, message, rules) }
-  }
-
-  claim leave_nothing_out(found, message, rules, search)
-  claim stand_for_all_at_risk(at_risk, choices, message, rules, search)
+  claim leave_nothing_out(findings.uncovered.entries, message, rules, search)
+  claim stand_for_all_at_risk(findings.at_risk, choices, message, rules, search)
 
   prove every counts: List<Count> {
     if are_tried(counts, message, search) {
