@@ -12,7 +12,7 @@ import ./exact_keys {
   are_at_risk, keep_every_exact_key, keep_exact_keys, may_lose_exact_key, puts_keys_back,
   stand_for_all_at_risk,
 }
-import ./listing { Listing, MissingVariant }
+import ./listing { Listing, MissingVariant, is_mended, is_spelled_out, spells_out_example }
 import ./message { Message, Selector, Variant, fits, spells_keys, ties_or_beats, write_keys }
 import ./number { Count, Number }
 import ./ranges { ends_to_try, first_ranges, stand_for_all_ranges }
@@ -231,26 +231,6 @@ internal spec fn are_all_needed(
       } else {
         any size in 1..=at { puts_keys_back(missing, list[..size], message, rules) }
       }
-  }
-}
-
-// Its keys are spelled out, and fit its example.
-internal spec fn spells_out_example(
-  missing: MissingVariant,
-  message: Message,
-  rules: Rules,
-) -> Bool {
-  any variant: Variant {
-    spells_keys(missing.keys, variant.selectors)
-      and is_spelled_out(variant.selectors, message)
-      and fits(variant, missing.example, missing.example.map(count => rules.category(count)))
-  }
-}
-
-// There's a key for each argument. None is "*", or names a number that the message doesn't.
-internal spec fn is_spelled_out(selectors: [Selector], message: Message) -> Bool {
-  selectors.size == message.argument_count and every at, selector in selectors {
-    selector != :anything and if selector is :exact(number) { is_named(number, message, at) }
   }
 }
 

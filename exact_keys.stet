@@ -7,8 +7,7 @@ part proofs/exact_keys
 
 import ./budget { Budget }
 import ./combinations { counts_at, picks_at }
-import ./coverage { are_all_needed, is_mended, is_spelled_out, spells_out_example }
-import ./listing { Listing, MissingVariant }
+import ./listing { Listing, MissingVariant, is_mended, is_spelled_out, spells_out_example }
 import ./message {
   Message, Selector, Variant, find_best_among, fits, parse_keys, spells_keys, ties_or_beats,
   write_keys,
@@ -42,13 +41,12 @@ internal fn keep_exact_keys(
   search: Search,
   edit budget: Budget,
 ) -> List<MissingVariant> {
-  proved require are_all_needed(uncovered, message, rules, search)
+  proved require every missing in uncovered { spells_out_example(missing, message, rules) }
   proved require stand_for_all_at_risk(at_risk, choices, message, rules, search)
   claim if succeeds {
-    every missing in old uncovered { result.has(missing) }
+    only_restores_after(result, old uncovered, message, rules, search)
   }
 
-  claim if succeeds { are_all_needed(result, message, rules, search) }
   claim if succeeds { keep_every_exact_key(result, message, rules, search) }
 
   if at_risk.is_empty() { return uncovered }
@@ -56,11 +54,10 @@ internal fn keep_exact_keys(
   var list = List<MissingVariant>(), added = Added {}, newest = uncovered
   while not newest.is_empty() {
     decreases budget.left
-    invariant every missing in old uncovered { (list + newest).has(missing) }
     invariant added.entries == list and added.is_right(message, rules)
 
     // A later round never undoes the reason for an earlier entry.
-    invariant are_all_needed(list + newest, message, rules, search)
+    invariant only_restores_after(list + newest, old uncovered, message, rules, search)
     invariant if newest.is_empty() {
       every positions in at_risk { are_safe(positions, choices, list, message, rules) }
     }
@@ -69,7 +66,7 @@ internal fn keep_exact_keys(
     added.extend(newest, message, rules)
     list.append(newest)
     newest = further_entries(added, at_risk, choices, message, rules, search, edit budget)
-    proof further_entries_are_needed(newest, list, message, rules, search)
+    proof further_entries_are_needed(newest, list, old uncovered, message, rules, search)
   }
 
   proof safe_positions_stand_for_all(at_risk, choices, list, message, rules, search)
@@ -179,6 +176,26 @@ fn further_entry(
 }
 
 // What has to be listed. Only claims use these.
+
+// The list begins with these entries. Each later one puts back exact keys that its example loses to
+// a part of the list that comes before it.
+internal spec fn only_restores_after(
+  list: [MissingVariant],
+  uncovered: [MissingVariant],
+  message: Message,
+  rules: Rules,
+  search: Search,
+) -> Bool {
+  uncovered.size <= list.size and every at, missing in list {
+    spells_out_example(missing, message, rules)
+      and if at < uncovered.size {
+        missing == uncovered[at]
+      } else {
+        are_tried(missing.example, message, search)
+          and any size in 1..=at { puts_keys_back(missing, list[..size], message, rules) }
+      }
+  }
+}
 
 internal spec fn keep_every_exact_key(
   list: [MissingVariant],

@@ -1,7 +1,10 @@
 // Collects missing variants, each once, with the best example that's offered for it.
 
 import ./budget { Budget }
+import ./message { Message, Selector, Variant, fits, spells_keys }
 import ./number { Count }
+import ./rules { Rules }
+import ./tried { is_named }
 import ./values { fails_to_rise }
 
 // A variant to add, with keys as Message.new reads them, and counts that need it.
@@ -46,3 +49,34 @@ internal fn Listing.offer(edit self, take missing: MissingVariant, edit budget: 
 }
 
 internal fn Listing.into_entries(take self) -> List<MissingVariant> { @entries }
+
+// What holds of any list of missing variants. Only claims use these.
+
+// Its keys are spelled out, and fit its example.
+internal spec fn spells_out_example(
+  missing: MissingVariant,
+  message: Message,
+  rules: Rules,
+) -> Bool {
+  any variant: Variant {
+    spells_keys(missing.keys, variant.selectors)
+      and is_spelled_out(variant.selectors, message)
+      and fits(variant, missing.example, missing.example.map(count => rules.category(count)))
+  }
+}
+
+// There's a key for each argument. None is "*", or names a number that the message doesn't.
+internal spec fn is_spelled_out(selectors: [Selector], message: Message) -> Bool {
+  selectors.size == message.argument_count and every at, selector in selectors {
+    selector != :anything and if selector is :exact(number) { is_named(number, message, at) }
+  }
+}
+
+// Its variants have the draft's keys, and then those of the list.
+internal spec fn is_mended(mended: Message, draft: Message, missing: [MissingVariant]) -> Bool {
+  mended.variants.size == draft.variants.size + missing.size
+    and (every at, variant in draft.variants { mended.variants[at].selectors == variant.selectors })
+    and every at, gap in missing {
+      spells_keys(gap.keys, mended.variants[draft.variants.size + at].selectors)
+    }
+}

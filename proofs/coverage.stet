@@ -334,15 +334,6 @@ proof fn picks_stand_for_all(
 
 // Adding the missing variants
 
-// Its variants have the draft's keys, and then those of the list.
-internal spec fn is_mended(mended: Message, draft: Message, missing: [MissingVariant]) -> Bool {
-  mended.variants.size == draft.variants.size + missing.size
-    and (every at, variant in draft.variants { mended.variants[at].selectors == variant.selectors })
-    and every at, gap in missing {
-      spells_keys(gap.keys, mended.variants[draft.variants.size + at].selectors)
-    }
-}
-
 internal proof fn the_same_keys_mend(
   given: [(Str, Str)],
   draft: Message,

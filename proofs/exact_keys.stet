@@ -210,13 +210,14 @@ spec fn are_further_entries(
 proof fn further_entries_are_needed(
   entries: [MissingVariant],
   list: [MissingVariant],
+  uncovered: [MissingVariant],
   message: Message,
   rules: Rules,
   search: Search,
 ) {
-  require list.size > 0, are_all_needed(list, message, rules, search)
+  require list.size > 0, only_restores_after(list, uncovered, message, rules, search)
   require are_further_entries(entries, list, message, rules, search)
-  claim are_all_needed(list + entries, message, rules, search)
+  claim only_restores_after(list + entries, uncovered, message, rules, search)
 
   longer = list + entries
   prove longer[..list.size] == list
