@@ -9,7 +9,7 @@ part proofs/coverage
 import ./budget { Budget }
 import ./combinations { Combination, Picks, Walk, picks_at }
 import ./exact_keys {
-  are_at_risk, keep_every_exact_key, keep_exact_keys, may_lose_exact_key, puts_keys_back,
+  are_at_risk, no_counts_lose_exact_key, restore_exact_keys, may_lose_exact_key, puts_keys_back,
   stand_for_all_at_risk,
 }
 import ./listing { Listing, MissingVariant, is_mended, is_spelled_out, spells_out_example }
@@ -38,13 +38,13 @@ internal fn missing_variants(
 ) -> List<MissingVariant> {
   claim if succeeds { are_all_needed(result, message, rules, search) }
   claim if succeeds { leave_nothing_out(result, message, rules, search) }
-  claim if succeeds { keep_every_exact_key(result, message, rules, search) }
+  claim if succeeds { no_counts_lose_exact_key(result, message, rules, search) }
 
   var budget = Budget(search.max_steps)
   choices = counts_to_try(message, rules, search, edit budget)
   (uncovered, at_risk) = try_combinations(choices, message, rules, search, edit budget)
   proof uncovered_are_needed(uncovered, message, rules, search)
-  keep_exact_keys(uncovered, at_risk, choices, message, rules, search, edit budget)
+  restore_exact_keys(uncovered, at_risk, choices, message, rules, search, edit budget)
 }
 
 // Returns the entries for uncovered counts, and the positions of those that may lose an exact key.

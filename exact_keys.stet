@@ -1,4 +1,4 @@
-// Finds the further variants that keep counts from losing an exact key.
+// Finds the variants that keep counts from losing an exact key.
 //
 // Earlier arguments decide first, so a new "other one" takes the counts 2 and 0 from "* =0" if 0 is
 // in `one`. Listing "other =0" too gives them their exact key back.
@@ -32,7 +32,7 @@ internal fn may_lose_exact_key(variant: Variant) -> Bool {
 
 // Extends the list until no counts lose an exact key to it. `at_risk` has the positions in
 // `choices` of the counts that might.
-internal fn keep_exact_keys(
+internal fn restore_exact_keys(
   take uncovered: List<MissingVariant>,
   at_risk: [List<Size>],
   choices: [List<Count>],
@@ -47,7 +47,7 @@ internal fn keep_exact_keys(
     only_restores_after(result, old uncovered, message, rules, search)
   }
 
-  claim if succeeds { keep_every_exact_key(result, message, rules, search) }
+  claim if succeeds { no_counts_lose_exact_key(result, message, rules, search) }
 
   if at_risk.is_empty() { return uncovered }
 
@@ -65,8 +65,8 @@ internal fn keep_exact_keys(
     budget.spend(newest.size)
     added.extend(newest, message, rules)
     list.append(newest)
-    newest = further_entries(added, at_risk, choices, message, rules, search, edit budget)
-    proof further_entries_are_needed(newest, list, old uncovered, message, rules, search)
+    newest = next_round(added, at_risk, choices, message, rules, search, edit budget)
+    proof a_round_only_restores(newest, list, old uncovered, message, rules, search)
   }
 
   proof safe_positions_stand_for_all(at_risk, choices, list, message, rules, search)
@@ -91,7 +91,7 @@ fn Added.extend(edit self, entries: [MissingVariant], message: Message, rules: R
 }
 
 // Returns the entries for the counts that lose an exact key to the variants that are added so far.
-fn further_entries(
+fn next_round(
   added: Added,
   at_risk: [List<Size>],
   choices: [List<Count>],
@@ -104,7 +104,7 @@ fn further_entries(
   proved require stand_for_all_at_risk(at_risk, choices, message, rules, search)
   claim budget.left <= old budget.left
   claim if succeeds {
-    are_further_entries(result, added.entries, message, rules, search)
+    all_put_keys_back(result, added.entries, message, rules, search)
   }
 
   claim if succeeds and result.is_empty() {
@@ -113,7 +113,7 @@ fn further_entries(
 
   var found = Listing()
   for at, positions in at_risk {
-    invariant are_further_entries(found.entries, added.entries, message, rules, search)
+    invariant all_put_keys_back(found.entries, added.entries, message, rules, search)
 
     // Until something is listed, none of the counts so far loses an exact key.
     invariant if found.entries.is_empty() {
@@ -123,7 +123,7 @@ fn further_entries(
     counts = counts_at(positions, choices)
     prove are_tried(counts, message, search)
     proof alike_counts_are_safe(counts, positions, choices, added.entries, message, rules)
-    missing = further_entry(counts, added, message, rules, edit budget) else continue
+    missing = restoring_entry(counts, added, message, rules, edit budget) else continue
     found.offer(missing, edit budget)
   }
 
@@ -131,7 +131,7 @@ fn further_entries(
 }
 
 // Returns the entry that puts back the exact keys that these counts lose, if they lose any.
-fn further_entry(
+fn restoring_entry(
   counts: [Count],
   added: Added,
   message: Message,
@@ -155,23 +155,23 @@ fn further_entry(
   budget.spend_to_compare(counts, rivals.size)
   rival = rivals[try find_best_among(rivals, counts, categories)]
 
-  today = message.variants[budget.find_best(message, counts, categories)]
-  proof only_the_best_matter(counts, today, rival, added.entries, message, rules)
-  if not rival.outranks(today) { return none }
+  original = message.variants[budget.find_best(message, counts, categories)]
+  proof only_the_best_matter(counts, original, rival, added.entries, message, rules)
+  if not rival.outranks(original) { return none }
 
   restored = List.filled_by(counts.size, at => {
-    if today.selectors[at] is :exact(_) { today.selectors[at] } else { rival.selectors[at] }
+    if original.selectors[at] is :exact(_) { original.selectors[at] } else { rival.selectors[at] }
   })
 
-  prove are_restored(restored, today, rival)
+  prove are_restored(restored, original, rival)
   if restored == rival.selectors { return none }
-  prove lose_to(counts, today, rival, added.entries, message, rules)
+  prove lose_to(counts, original, rival, added.entries, message, rules)
   prove is_spelled_out(restored, message)
   prove fits(Variant { selectors: restored, wording: "" }, counts, categories)
   MissingVariant {
     keys: write_keys(restored),
     example: counts,
-    copy_from: write_keys(today.selectors),
+    copy_from: write_keys(original.selectors),
   }
 }
 
@@ -197,7 +197,7 @@ internal spec fn only_restores_after(
   }
 }
 
-internal spec fn keep_every_exact_key(
+internal spec fn no_counts_lose_exact_key(
   list: [MissingVariant],
   message: Message,
   rules: Rules,
@@ -214,27 +214,27 @@ spec fn lose_exact_key(
   message: Message,
   rules: Rules,
 ) -> Bool {
-  any today in message.variants {
-    any rival: Variant { lose_to(counts, today, rival, list, message, rules) }
+  any original in message.variants {
+    any rival: Variant { lose_to(counts, original, rival, list, message, rules) }
   }
 }
 
-// The counts get `today`, and once the list is added they get `rival`, which lacks one of its exact
-// keys.
+// The counts get `original`, and once the list is added they get `rival`, which lacks one of its
+// exact keys.
 spec fn lose_to(
   counts: [Count],
-  today: Variant,
+  original: Variant,
   rival: Variant,
   list: [MissingVariant],
   message: Message,
   rules: Rules,
 ) -> Bool {
   categories = counts.map(count => rules.category(count))
-  message.is_best(today, counts, categories)
+  message.is_best(original, counts, categories)
     and is_listed(rival, list)
     and fits(rival, counts, categories)
-    and ties_or_beats(rival, today)
-    and not has_exact_keys_of(rival, today)
+    and ties_or_beats(rival, original)
+    and not has_exact_keys_of(rival, original)
     and every other: Variant {
       if is_listed(other, list) and fits(other, counts, categories) { ties_or_beats(rival, other) }
     }
@@ -251,27 +251,27 @@ internal spec fn has_exact_keys_of(variant: Variant, other: Variant) -> Bool {
 }
 
 // Its example loses an exact key to the list. Its keys are those that the example would get, with
-// the lost ones put back, and it names the variant that the example gets today.
+// the lost ones put back, and it names the variant that the example gets without the list.
 internal spec fn puts_keys_back(
   missing: MissingVariant,
   list: [MissingVariant],
   message: Message,
   rules: Rules,
 ) -> Bool {
-  missing.copy_from is some(source) and any today in message.variants {
-    spells_keys(source, today.selectors) and any rival: Variant {
-      lose_to(missing.example, today, rival, list, message, rules)
+  missing.copy_from is some(source) and any original in message.variants {
+    spells_keys(source, original.selectors) and any rival: Variant {
+      lose_to(missing.example, original, rival, list, message, rules)
         and any selectors: List<Selector> {
-          spells_keys(missing.keys, selectors) and are_restored(selectors, today, rival)
+          spells_keys(missing.keys, selectors) and are_restored(selectors, original, rival)
         }
     }
   }
 }
 
-spec fn are_restored(selectors: [Selector], today: Variant, rival: Variant) -> Bool {
-  selectors.size == today.selectors.size == rival.selectors.size
+spec fn are_restored(selectors: [Selector], original: Variant, rival: Variant) -> Bool {
+  selectors.size == original.selectors.size == rival.selectors.size
     and every at, selector in selectors {
-      is_lost = today.selectors[at] is :exact(_) and rival.selectors[at] is not :exact(_)
-      selector == if is_lost { today.selectors[at] } else { rival.selectors[at] }
+      is_lost = original.selectors[at] is :exact(_) and rival.selectors[at] is not :exact(_)
+      selector == if is_lost { original.selectors[at] } else { rival.selectors[at] }
     }
 }

@@ -67,7 +67,7 @@ test "an entry that keeps one exact key may call for another" {
   )
 }
 
-test "a further entry's example has a rising range where it can" {
+test "the example of an entry that keeps an exact key has a rising range where it can" {
   found = gaps("few: v = 1; other..other: few", "few * =0, * =1 *, * * *", Search {
     ..with_ranges,
     max_decimals: 0,
@@ -162,7 +162,7 @@ fn put_back(draft: Message, longer: Message, rules: Rules, counts: [Count]) -> T
   if keys == after { none } else { keys.join(" ") }
 }
 
-test "the further entries are those that adding the list again and again calls for" (seed: u64) {
+test "the last entries are those that adding the list again and again calls for" (seed: u64) {
   Crowded { keys, rules, search, all_counts } = drawn_crowded(seed)
   draft = message_of(keys)
   found = plurals.missing_variants(draft, rules, search)

@@ -25,7 +25,7 @@ internal fn groups_to_try(
 ) -> List<List<Group>> {
   claim if succeeds {
     result.size == message.argument_count
-      and every at, groups in result { cover_argument(groups, message, at, rules, search) }
+      and every at, groups in result { groups_stand_for_all(groups, message, at, rules, search) }
   }
 
   named = named_numbers(message)
@@ -35,12 +35,12 @@ internal fn groups_to_try(
   var all = List<List<Group>>()
   for at, exact in named {
     invariant all.size == at
-      and every done, earlier in all { cover_argument(earlier, message, done, rules, search) }
+      and every done, earlier in all { groups_stand_for_all(earlier, message, done, rules, search) }
 
     budget.spend(exact.size)
     singles = exact.keys().map(number => Group { first: :number(number), second: none })
     unnamed = group_by_category(counts, exact, rules, edit budget)
-    proof these_cover_argument(unnamed, singles, counts, exact, message, at, rules, search)
+    proof these_stand_for_all(unnamed, singles, counts, exact, message, at, rules, search)
     all.push(unnamed + singles)
   }
 
@@ -172,7 +172,7 @@ fn group_by_category(
 // What has to be found. Only claims use these.
 
 // The groups hold only counts that are tried for this argument, and one of them stands for each.
-internal spec fn cover_argument(
+internal spec fn groups_stand_for_all(
   groups: [Group],
   message: Message,
   argument: Int,

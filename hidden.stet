@@ -8,7 +8,7 @@ part proofs/hidden
 
 import ./budget { Budget }
 import ./combinations { Combination, Picks, Walk, picks_at }
-import ./groups { Group, cover_argument, groups_to_try }
+import ./groups { Group, groups_stand_for_all, groups_to_try }
 import ./message { Message, fits, spells_keys, write_keys }
 import ./number { Count }
 import ./prepared { PreparedMessage, has_placeholder }

@@ -13,7 +13,7 @@ pub data MissingVariant {
   example: List<Count>,
 
   // For an entry that keeps an exact key, these are the keys of the variant that the example gets
-  // today. An entry for uncovered counts has none.
+  // before any are added. An entry for uncovered counts has none.
   copy_from: Text? = none,
 }
 

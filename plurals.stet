@@ -5,7 +5,7 @@ pub module
 import scan
 import ./budget
 import ./coverage { are_all_needed, leave_nothing_out }
-import ./exact_keys { keep_every_exact_key }
+import ./exact_keys { no_counts_lose_exact_key }
 import ./hidden { are_all_hidden, leave_none_hidden }
 import ./listing
 import ./message as variants
@@ -80,7 +80,7 @@ pub fn missing_variants(
   claim terminates
   claim if succeeds { are_all_needed(result, message, rules, search) }
   claim if succeeds { leave_nothing_out(result, message, rules, search) }
-  claim if succeeds { keep_every_exact_key(result, message, rules, search) }
+  claim if succeeds { no_counts_lose_exact_key(result, message, rules, search) }
 
   coverage.missing_variants(message, rules, search)
 }

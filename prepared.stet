@@ -74,10 +74,11 @@ internal fn PreparedMessage.shows(self, variant: Size, argument: Size) -> Bool {
   @shown.has((variant, argument))
 }
 
-// Returns the wording that Message.choose gives, with the counts in place of its placeholders.
+// Chooses a wording for the counts as they'll be shown, and puts them in place of its placeholders.
 //
 // `min_decimals` has the fewest decimals to show for each argument, from 0 to 20. Zeros are added
-// before the wording is chosen, so with two decimals 1 gets the wording for 1.00.
+// before the wording is chosen, so with two decimals 1 gets the wording for 1.00, which may not be
+// the one that Message.choose gives for 1.
 pub fn PreparedMessage.fill(
   self,
   rules: Rules,

@@ -38,7 +38,7 @@ pub proof fn adding_the_missing_leaves_none(
 
 // Once the missing variants are added, any counts that were asked about are covered, and get a
 // variant with all the exact keys of the one that they got before.
-pub proof fn adding_the_missing_loses_no_exact_key(
+pub proof fn adding_the_missing_covers_counts_and_keeps_exact_keys(
   variants: [(Str, Str)],
   added: Size,
   rules: Rules,
@@ -54,10 +54,11 @@ pub proof fn adding_the_missing_loses_no_exact_key(
       and Message(variants) returns mended
       and are_keys_of(variants[added..], missing)
       and are_tried(counts, draft, search) {
-    not is_uncovered(mended, rules, counts) and every today in draft.variants {
+    not is_uncovered(mended, rules, counts) and every original in draft.variants {
       every later in mended.variants {
-        if draft.is_best(today, counts, categories) and mended.is_best(later, counts, categories) {
-          has_exact_keys_of(later, today)
+        if draft.is_best(original, counts, categories)
+            and mended.is_best(later, counts, categories) {
+          has_exact_keys_of(later, original)
         }
       }
     }

@@ -47,7 +47,7 @@ proof fn every_rival_is_found(counts: [Count], added: Added, message: Message, r
 
 proof fn only_the_best_matter(
   counts: [Count],
-  today: Variant,
+  original: Variant,
   rival: Variant,
   list: [MissingVariant],
   message: Message,
@@ -55,19 +55,19 @@ proof fn only_the_best_matter(
 ) {
   spec categories = counts.map(count => rules.category(count))
 
-  require message.variants.has(today), message.is_best(today, counts, categories)
+  require message.variants.has(original), message.is_best(original, counts, categories)
   require is_listed(rival, list), fits(rival, counts, categories)
   require every other: Variant {
     if is_listed(other, list) and fits(other, counts, categories) { ties_or_beats(rival, other) }
   }
 
   claim lose_exact_key(counts, list, message, rules)
-    == (ties_or_beats(rival, today) and not has_exact_keys_of(rival, today))
+    == (ties_or_beats(rival, original) and not has_exact_keys_of(rival, original))
 
   prove every loser in message.variants {
     every winner: Variant {
       if lose_to(counts, loser, winner, list, message, rules) {
-        loser.selectors == today.selectors and winner.selectors == rival.selectors
+        loser.selectors == original.selectors and winner.selectors == rival.selectors
       }
     }
   }
@@ -137,10 +137,10 @@ proof fn alike_counts_are_safe(
       not lose_exact_key(counts, list, message, rules)
     }
   } by {
-    prove every today in message.variants {
-      every rival: Variant { not lose_to(counts, today, rival, list, message, rules) }
+    prove every original in message.variants {
+      every rival: Variant { not lose_to(counts, original, rival, list, message, rules) }
     } by {
-      alike_counts_lose_the_same(tried, counts, today, rival, list, message, rules)
+      alike_counts_lose_the_same(tried, counts, original, rival, list, message, rules)
     }
   }
 }
@@ -148,17 +148,17 @@ proof fn alike_counts_are_safe(
 proof fn alike_counts_lose_the_same(
   a: [Count],
   b: [Count],
-  today: Variant,
+  original: Variant,
   rival: Variant,
   list: [MissingVariant],
   message: Message,
   rules: Rules,
 ) {
-  require a.size == b.size, message.variants.has(today)
+  require a.size == b.size, message.variants.has(original)
   require every at in 0..a.size { look_alike(a[at], b[at], message, at, rules) }
   require every missing in list { spells_out_example(missing, message, rules) }
-  claim if lose_to(b, today, rival, list, message, rules) {
-    lose_to(a, today, rival, list, message, rules)
+  claim if lose_to(b, original, rival, list, message, rules) {
+    lose_to(a, original, rival, list, message, rules)
   }
 
   categories = a.map(count => rules.category(count))
@@ -182,7 +182,7 @@ proof fn safe_positions_stand_for_all(
 ) {
   require stand_for_all_at_risk(at_risk, choices, message, rules, search)
   claim if (every positions in at_risk { are_safe(positions, choices, list, message, rules) }) {
-    keep_every_exact_key(list, message, rules, search)
+    no_counts_lose_exact_key(list, message, rules, search)
   }
 
   // No other counts can lose one.
@@ -193,7 +193,7 @@ proof fn safe_positions_stand_for_all(
 
 // The longer list
 
-spec fn are_further_entries(
+spec fn all_put_keys_back(
   entries: [MissingVariant],
   list: [MissingVariant],
   message: Message,
@@ -207,7 +207,7 @@ spec fn are_further_entries(
   }
 }
 
-proof fn further_entries_are_needed(
+proof fn a_round_only_restores(
   entries: [MissingVariant],
   list: [MissingVariant],
   uncovered: [MissingVariant],
@@ -216,7 +216,7 @@ proof fn further_entries_are_needed(
   search: Search,
 ) {
   require list.size > 0, only_restores_after(list, uncovered, message, rules, search)
-  require are_further_entries(entries, list, message, rules, search)
+  require all_put_keys_back(entries, list, message, rules, search)
   claim only_restores_after(list + entries, uncovered, message, rules, search)
 
   longer = list + entries
@@ -234,21 +234,21 @@ internal proof fn mending_keeps_exact_keys(
 
   require is_mended(mended, draft, missing), not lose_exact_key(counts, missing, draft, rules)
 
-  claim every today in draft.variants {
+  claim every original in draft.variants {
     every later in mended.variants {
-      if draft.is_best(today, counts, categories) and mended.is_best(later, counts, categories) {
-        has_exact_keys_of(later, today)
+      if draft.is_best(original, counts, categories) and mended.is_best(later, counts, categories) {
+        has_exact_keys_of(later, original)
       }
     }
   } by {
-    prove ties_or_beats(later, today)
+    prove ties_or_beats(later, original)
     prove every other: Variant {
       if is_listed(other, missing) and fits(other, counts, categories) {
         ties_or_beats(later, other)
       }
     }
 
-    prove not lose_to(counts, today, later, missing, draft, rules)
+    prove not lose_to(counts, original, later, missing, draft, rules)
     prove is_listed(later, missing)
       or any earlier in draft.variants { earlier.selectors == later.selectors }
   }

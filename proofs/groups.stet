@@ -78,7 +78,7 @@ proof fn a_represented_count_has_a_group(
   }
 }
 
-proof fn these_cover_argument(
+proof fn these_stand_for_all(
   unnamed: [Group],
   singles: [Group],
   counts: [Count],
@@ -91,7 +91,7 @@ proof fn these_cover_argument(
   require every number: Number { named.has(number) == is_named(number, message, argument) }
   require are_enough(counts, named, rules, search), are_groups_of(unnamed, counts, named, rules)
   require singles == named.keys().map(number => Group { first: :number(number), second: none })
-  claim cover_argument(unnamed + singles, message, argument, rules, search)
+  claim groups_stand_for_all(unnamed + singles, message, argument, rules, search)
 
   prove every count: Count {
     if is_tried(count, message, argument, search) {

@@ -258,7 +258,7 @@ proof fn picks_stand_for_all(
 
   require groups.size == choices.size == message.argument_count
   require every at, list in groups {
-    choices[at].size == list.size and cover_argument(list, message, at, rules, search)
+    choices[at].size == list.size and groups_stand_for_all(list, message, at, rules, search)
   }
 
   require every picks: Picks {
