@@ -2,7 +2,7 @@
 // arguments, can have more cases than could ever be tried, and a list that was cut short would look
 // complete.
 
-import ./message { Message }
+import ./message { Message, Selector, find_best_among, fits, ties_or_beats }
 import ./number { Count, Number }
 import ./rules { Category, Rules }
 
@@ -56,8 +56,7 @@ internal fn Budget.spend_to_keep(edit self, counts: [Count]) fails TooComplex {
 }
 
 // Pays for comparing the counts with the keys of this many variants.
-internal fn Budget.spend_to_compare(edit self, counts: [Count], variant_count: Size)
-    fails TooComplex {
+fn Budget.spend_to_compare(edit self, counts: [Count], variant_count: Size) fails TooComplex {
   claim @left <= old @left
 
   for count in counts { @spend_on_count(count, variant_count) }
@@ -128,4 +127,28 @@ internal fn Budget.find_best(
 
   @spend_to_compare(counts, message.variants.size)
   message.find_best(counts, categories)
+}
+
+// Does the same for variants that are only selectors, and returns none if none of them fits.
+internal fn Budget.find_best_among(
+  edit self,
+  variants: [List<Selector>],
+  counts: [Count],
+  categories: [Category],
+) -> Size? fails TooComplex {
+  require counts.size == categories.size
+  proved require every selectors in variants { selectors.size == counts.size }
+  claim @left <= old @left
+  claim if succeeds and result is some(best) {
+    best < variants.size and fits(variants[best], counts, categories)
+  }
+
+  claim every other in variants {
+    if succeeds and fits(other, counts, categories) {
+      result is some(best) and ties_or_beats(variants[best], other)
+    }
+  }
+
+  @spend_to_compare(counts, variants.size)
+  find_best_among(variants, selectors => selectors[..], counts, categories)
 }

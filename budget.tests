@@ -28,4 +28,9 @@ test "choosing a variant costs steps for each number and each variant" {
   message = message_of(["* * *", "one * *", "=2 * *", "* one *"])
   expect budget.find_best(message, counts_of(mixed), [:one, :other, :other]) == 1
   expect budget.spent() == 5 * 4
+
+  budget = Budget(1000)
+  selectors = message.variants.map(variant => variant.selectors)
+  expect budget.find_best_among(selectors, counts_of(mixed), [:one, :other, :other]) == 1
+  expect budget.spent() == 5 * 4
 }

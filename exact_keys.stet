@@ -9,8 +9,7 @@ import ./budget { Budget }
 import ./combinations { counts_at, picks_at }
 import ./listing { Listing, MissingVariant, is_mended, is_spelled_out, spells_out_example }
 import ./message {
-  Message, Selector, Variant, find_best_among, fits, parse_keys, spells_keys, ties_or_beats,
-  write_keys,
+  Message, Selector, Variant, fits, outranks, parse_keys, spells_keys, ties_or_beats, write_keys,
 }
 import ./number { Count }
 import ./rules { Category, Rules }
@@ -20,7 +19,7 @@ import ./tried { are_tried, is_tried, look_alike }
 // A listed variant has no "*", so all the counts that it fits have the same categories. Looking it
 // up by those saves comparing all counts with the whole of a long list.
 type Added {
-  by_categories: Map<List<Category>, List<Variant>> = Map(),
+  by_categories: Map<List<Category>, List<List<Selector>>> = Map(),
   entries: ProofOnly<List<MissingVariant>> = proof_only([]),
 }
 
@@ -83,9 +82,8 @@ fn Added.extend(edit self, entries: [MissingVariant], message: Message, rules: R
 
     selectors = parse_keys(missing.keys) catch _ { panic("listed keys are valid") }
     categories = missing.example.map(count => rules.category(count))
-    variant = Variant { selectors, wording: "" }
-    prove is_spelled_out(variant.selectors, message) and fits(variant, missing.example, categories)
-    @by_categories.get_or_insert(categories, []).push(variant)
+    prove is_spelled_out(selectors, message) and fits(selectors, missing.example, categories)
+    @by_categories.get_or_insert(categories, []).push(selectors)
     @entries = proof_only(@entries + [missing])
   }
 }
@@ -151,23 +149,20 @@ fn restoring_entry(
   proof every_rival_is_found(counts, added, message, rules)
   categories = budget.categories(rules, counts)
   rivals = try added.by_categories.get(categories)
-
-  budget.spend_to_compare(counts, rivals.size)
-  rival = rivals[try find_best_among(rivals, counts, categories)]
-
+  rival = rivals[try budget.find_best_among(rivals, counts, categories)]
   original = message.variants[budget.find_best(message, counts, categories)]
   proof only_the_best_matter(counts, original, rival, added.entries, message, rules)
-  if not rival.outranks(original) { return none }
+  if not outranks(rival, original.selectors) { return none }
 
   restored = List.filled_by(counts.size, at => {
-    if original.selectors[at] is :exact(_) { original.selectors[at] } else { rival.selectors[at] }
+    if original.selectors[at] is :exact(_) { original.selectors[at] } else { rival[at] }
   })
 
   prove are_restored(restored, original, rival)
-  if restored == rival.selectors { return none }
+  if restored == rival { return none }
   prove lose_to(counts, original, rival, added.entries, message, rules)
   prove is_spelled_out(restored, message)
-  prove fits(Variant { selectors: restored, wording: "" }, counts, categories)
+  prove fits(restored, counts, categories)
   MissingVariant {
     keys: write_keys(restored),
     example: counts,
@@ -215,7 +210,7 @@ spec fn lose_exact_key(
   rules: Rules,
 ) -> Bool {
   any original in message.variants {
-    any rival: Variant { lose_to(counts, original, rival, list, message, rules) }
+    any rival: List<Selector> { lose_to(counts, original, rival, list, message, rules) }
   }
 }
 
@@ -224,7 +219,7 @@ spec fn lose_exact_key(
 spec fn lose_to(
   counts: [Count],
   original: Variant,
-  rival: Variant,
+  rival: [Selector],
   list: [MissingVariant],
   message: Message,
   rules: Rules,
@@ -233,20 +228,20 @@ spec fn lose_to(
   message.is_best(original, counts, categories)
     and is_listed(rival, list)
     and fits(rival, counts, categories)
-    and ties_or_beats(rival, original)
-    and not has_exact_keys_of(rival, original)
-    and every other: Variant {
+    and ties_or_beats(rival, original.selectors)
+    and not has_exact_keys_of(rival, original.selectors)
+    and every other: List<Selector> {
       if is_listed(other, list) and fits(other, counts, categories) { ties_or_beats(rival, other) }
     }
 }
 
-spec fn is_listed(variant: Variant, list: [MissingVariant]) -> Bool {
-  any missing in list { spells_keys(missing.keys, variant.selectors) }
+spec fn is_listed(selectors: [Selector], list: [MissingVariant]) -> Bool {
+  any missing in list { spells_keys(missing.keys, selectors) }
 }
 
-internal spec fn has_exact_keys_of(variant: Variant, other: Variant) -> Bool {
-  every at, selector in other.selectors {
-    if selector is :exact(_) { variant.selectors.get(at) == some(selector) }
+internal spec fn has_exact_keys_of(selectors: [Selector], other: [Selector]) -> Bool {
+  every at, selector in other {
+    if selector is :exact(_) { selectors.get(at) == some(selector) }
   }
 }
 
@@ -259,7 +254,7 @@ internal spec fn puts_keys_back(
   rules: Rules,
 ) -> Bool {
   missing.copy_from is some(source) and any original in message.variants {
-    spells_keys(source, original.selectors) and any rival: Variant {
+    spells_keys(source, original.selectors) and any rival: List<Selector> {
       lose_to(missing.example, original, rival, list, message, rules)
         and any selectors: List<Selector> {
           spells_keys(missing.keys, selectors) and are_restored(selectors, original, rival)
@@ -268,10 +263,9 @@ internal spec fn puts_keys_back(
   }
 }
 
-spec fn are_restored(selectors: [Selector], original: Variant, rival: Variant) -> Bool {
-  selectors.size == original.selectors.size == rival.selectors.size
-    and every at, selector in selectors {
-      is_lost = original.selectors[at] is :exact(_) and rival.selectors[at] is not :exact(_)
-      selector == if is_lost { original.selectors[at] } else { rival.selectors[at] }
-    }
+spec fn are_restored(selectors: [Selector], original: Variant, rival: [Selector]) -> Bool {
+  selectors.size == original.selectors.size == rival.size and every at, selector in selectors {
+    is_lost = original.selectors[at] is :exact(_) and rival[at] is not :exact(_)
+    selector == if is_lost { original.selectors[at] } else { rival[at] }
+  }
 }

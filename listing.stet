@@ -1,7 +1,7 @@
 // Collects missing variants, each once, with the best example that's offered for it.
 
 import ./budget { Budget }
-import ./message { Message, Selector, Variant, fits, spells_keys }
+import ./message { Message, Selector, fits, spells_keys }
 import ./number { Count }
 import ./rules { Rules }
 import ./tried { is_named }
@@ -58,10 +58,10 @@ internal spec fn spells_out_example(
   message: Message,
   rules: Rules,
 ) -> Bool {
-  any variant: Variant {
-    spells_keys(missing.keys, variant.selectors)
-      and is_spelled_out(variant.selectors, message)
-      and fits(variant, missing.example, missing.example.map(count => rules.category(count)))
+  any selectors: List<Selector> {
+    spells_keys(missing.keys, selectors)
+      and is_spelled_out(selectors, message)
+      and fits(selectors, missing.example, missing.example.map(count => rules.category(count)))
   }
 }
 

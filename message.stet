@@ -152,40 +152,50 @@ internal fn Message.find_best(self, counts: [Count], categories: [Category]) -> 
   require counts.size == @argument_count, categories.size == @argument_count
   claim result < @variants.size and @is_best(@variants[result], counts, categories)
 
-  find_best_among(@variants, counts, categories) else panic("a Message has a catch-all")
+  find_best_among(@variants, variant => variant.selectors[..], counts, categories)
+    else panic("a Message has a catch-all")
 }
 
-// Returns the position of the best of these variants that fits, or none if none does.
-internal fn find_best_among(variants: [Variant], counts: [Count], categories: [Category]) -> Size? {
+// Returns the position of the best of these variants that fits, or none if none does. Only their
+// selectors matter, so they needn't have wordings.
+internal fn find_best_among<T>(
+  variants: [T],
+  selectors_of: pure fn(T) -> [Selector],
+  counts: [Count],
+  categories: [Category],
+) -> Size? {
   require counts.size == categories.size
-  proved require every variant in variants { variant.selectors.size == counts.size }
+  proved require every variant in variants { selectors_of(variant).size == counts.size }
   claim if result is some(best) {
-    best < variants.size and fits(variants[best], counts, categories)
+    best < variants.size and fits(selectors_of(variants[best]), counts, categories)
   }
 
   claim every other in variants {
-    if fits(other, counts, categories) {
-      result is some(best) and ties_or_beats(variants[best], other)
+    if fits(selectors_of(other), counts, categories) {
+      result is some(best) and ties_or_beats(selectors_of(variants[best]), selectors_of(other))
     }
   }
 
-  first = try variants.find_where(variant => variant.accepts(counts, categories))
+  first = try variants.find_where(variant => accepts(selectors_of(variant), counts, categories))
   var best = first
   for at in first + 1..variants.size {
-    invariant best < variants.size and fits(variants[best], counts, categories)
+    invariant best < variants.size and fits(selectors_of(variants[best]), counts, categories)
 
     // No variant that fits, among those seen so far, is better.
     invariant every done in 0..at {
-      if fits(variants[done], counts, categories) { ties_or_beats(variants[best], variants[done]) }
+      seen = selectors_of(variants[done])
+      if fits(seen, counts, categories) { ties_or_beats(selectors_of(variants[best]), seen) }
     }
 
-    variant = variants[at]
-    if not variant.accepts(counts, categories) { continue }
-    if variant.outranks(variants[best]) {
+    selectors = selectors_of(variants[at])
+    if not accepts(selectors, counts, categories) { continue }
+    leader = selectors_of(variants[best])
+    if outranks(selectors, leader) {
       prove every done in 0..at {
-        if ties_or_beats(variants[best], variants[done]) { ties_or_beats(variant, variants[done]) }
+        seen = selectors_of(variants[done])
+        if ties_or_beats(leader, seen) { ties_or_beats(selectors, seen) }
       } by {
-        beats_in_turn(variant, variants[best], variants[done])
+        beats_in_turn(selectors, leader, selectors_of(variants[done]))
       }
 
       best = at
@@ -195,11 +205,11 @@ internal fn find_best_among(variants: [Variant], counts: [Count], categories: [C
   best
 }
 
-fn Variant.accepts(self, counts: [Count], categories: [Category]) -> Bool {
-  require counts.size == @selectors.size, categories.size == @selectors.size
-  claim result == fits(self, counts, categories)
+fn accepts(selectors: [Selector], counts: [Count], categories: [Category]) -> Bool {
+  require counts.size == selectors.size, categories.size == selectors.size
+  claim result == fits(selectors, counts, categories)
 
-  for at, selector in @selectors {
+  for at, selector in selectors {
     is_accepted = match selector {
       :exact(exact) => counts[at] is :number(number) and number == exact
       :category(category) => categories[at] == category
@@ -212,18 +222,18 @@ fn Variant.accepts(self, counts: [Count], categories: [Category]) -> Bool {
   true
 }
 
-// Compares two variants that fit the same counts, so keys of the same kind are the same key.
-internal fn Variant.outranks(self, other: Variant) -> Bool {
-  require @selectors.size == other.selectors.size
-  proved require every at, mine in @selectors {
-    if specificity(mine) == specificity(other.selectors[at]) { mine == other.selectors[at] }
+// Compares the keys of two variants that fit the same counts, so those of one kind are the same.
+internal fn outranks(selectors: [Selector], other: [Selector]) -> Bool {
+  require selectors.size == other.size
+  proved require every at, mine in selectors {
+    if specificity(mine) == specificity(other[at]) { mine == other[at] }
   }
 
-  claim if result { beats(self, other) } else { ties_or_beats(other, self) }
+  claim if result { beats(selectors, other) } else { ties_or_beats(other, selectors) }
 
-  for at, selector in @selectors {
+  for at, selector in selectors {
     mine = specificity(selector)
-    theirs = specificity(other.selectors[at])
+    theirs = specificity(other[at])
     if mine != theirs { return mine > theirs }
   }
 
@@ -289,29 +299,30 @@ internal spec fn Message.is_best(
   counts: [Count],
   categories: [Category],
 ) -> Bool {
-  fits(variant, counts, categories) and every other in @variants {
-    if fits(other, counts, categories) { ties_or_beats(variant, other) }
+  fits(variant.selectors, counts, categories) and every other in @variants {
+    if fits(other.selectors, counts, categories) {
+      ties_or_beats(variant.selectors, other.selectors)
+    }
   }
 }
 
-internal spec fn fits(variant: Variant, counts: [Count], categories: [Category]) -> Bool {
-  variant.selectors.size == counts.size == categories.size
-    and every at, selector in variant.selectors {
-      selector == :anything
-        or selector == :category(categories[at])
-        or (counts[at] is :number(number) and selector == :exact(number))
-    }
+internal spec fn fits(selectors: [Selector], counts: [Count], categories: [Category]) -> Bool {
+  selectors.size == counts.size == categories.size and every at, selector in selectors {
+    selector == :anything
+      or selector == :category(categories[at])
+      or (counts[at] is :number(number) and selector == :exact(number))
+  }
 }
 
-internal spec fn ties_or_beats(winner: Variant, loser: Variant) -> Bool {
-  winner.selectors == loser.selectors or beats(winner, loser)
+internal spec fn ties_or_beats(winner: [Selector], loser: [Selector]) -> Bool {
+  winner == loser or beats(winner, loser)
 }
 
 // The winner has the better key for the first argument where their keys differ.
-spec fn beats(winner: Variant, loser: Variant) -> Bool {
-  any at in 0..min(winner.selectors.size, loser.selectors.size) {
-    (every earlier in 0..at { winner.selectors[earlier] == loser.selectors[earlier] })
-      and is_better_key(winner.selectors[at], loser.selectors[at])
+spec fn beats(winner: [Selector], loser: [Selector]) -> Bool {
+  any at in 0..min(winner.size, loser.size) {
+    (every earlier in 0..at { winner[earlier] == loser[earlier] })
+      and is_better_key(winner[at], loser[at])
   }
 }
 

@@ -58,7 +58,7 @@ pub proof fn adding_the_missing_covers_counts_and_keeps_exact_keys(
       every later in mended.variants {
         if draft.is_best(original, counts, categories)
             and mended.is_best(later, counts, categories) {
-          has_exact_keys_of(later, original)
+          has_exact_keys_of(later.selectors, original.selectors)
         }
       }
     }

@@ -182,7 +182,7 @@ proof fn alike_counts_need_the_same(
   categories = a.map(count => rules.category(count))
   prove categories == b.map(count => rules.category(count))
   prove every variant in message.variants {
-    fits(variant, a, categories) == fits(variant, b, categories)
+    fits(variant.selectors, a, categories) == fits(variant.selectors, b, categories)
   }
 
   prove every selectors: List<Selector> {
@@ -260,7 +260,7 @@ proof fn one_more_is_noted(
   } by {
     prove categories == counts.map(count => rules.category(count))
     prove every variant in message.variants {
-      fits(variant, tried, categories) == fits(variant, counts, categories)
+      fits(variant.selectors, tried, categories) == fits(variant.selectors, counts, categories)
     }
   }
 }
@@ -296,7 +296,7 @@ proof fn uncovered_are_needed(
     }
   } by {
     categories = missing.example.map(count => rules.category(count))
-    prove fits(Variant { selectors, wording: "" }, missing.example, categories)
+    prove fits(selectors, missing.example, categories)
   }
 }
 
@@ -420,5 +420,6 @@ proof fn needed_keys_win(
     variant.selectors == chosen.selectors and draft.is_best(variant, counts, categories)
   }
 
-  claim fits(added, counts, categories) and not ties_or_beats(chosen, added)
+  claim fits(added.selectors, counts, categories)
+    and not ties_or_beats(chosen.selectors, added.selectors)
 }

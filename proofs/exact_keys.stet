@@ -7,8 +7,8 @@ part of exact_keys
 // It holds just the listed variants, each under the categories of any counts that it fits.
 spec fn Added.is_right(self, message: Message, rules: Rules) -> Bool {
   (every _, variants in @by_categories {
-    every variant in variants {
-      is_listed(variant, @entries) and is_spelled_out(variant.selectors, message)
+    every selectors in variants {
+      is_listed(selectors, @entries) and is_spelled_out(selectors, message)
     }
   })
     and every missing in @entries {
@@ -18,8 +18,8 @@ spec fn Added.is_right(self, message: Message, rules: Rules) -> Bool {
 
 spec fn Added.holds(self, missing: MissingVariant, rules: Rules) -> Bool {
   categories = missing.example.map(count => rules.category(count))
-  @by_categories.get(categories) is some(variants) and any variant in variants {
-    spells_keys(missing.keys, variant.selectors) and fits(variant, missing.example, categories)
+  @by_categories.get(categories) is some(variants) and any selectors in variants {
+    spells_keys(missing.keys, selectors) and fits(selectors, missing.example, categories)
   }
 }
 
@@ -28,14 +28,12 @@ proof fn every_rival_is_found(counts: [Count], added: Added, message: Message, r
 
   require added.is_right(message, rules)
 
-  claim every other: Variant {
+  claim every other: List<Selector> {
     if is_listed(other, added.entries) and fits(other, counts, categories) {
-      added.by_categories.get(categories) is some(rivals)
-        and any rival in rivals { rival.selectors == other.selectors }
+      added.by_categories.get(categories) is some(rivals) and any rival in rivals { rival == other }
     }
   } by {
-    if added.entries.first_where(missing => spells_keys(missing.keys, other.selectors))
-        is some(missing) {
+    if added.entries.first_where(missing => spells_keys(missing.keys, other)) is some(missing) {
       theirs = missing.example.map(count => rules.category(count))
       prove every at in 0..counts.size { theirs[at] == categories[at] }
 
@@ -48,7 +46,7 @@ proof fn every_rival_is_found(counts: [Count], added: Added, message: Message, r
 proof fn only_the_best_matter(
   counts: [Count],
   original: Variant,
-  rival: Variant,
+  rival: [Selector],
   list: [MissingVariant],
   message: Message,
   rules: Rules,
@@ -57,17 +55,18 @@ proof fn only_the_best_matter(
 
   require message.variants.has(original), message.is_best(original, counts, categories)
   require is_listed(rival, list), fits(rival, counts, categories)
-  require every other: Variant {
+  require every other: List<Selector> {
     if is_listed(other, list) and fits(other, counts, categories) { ties_or_beats(rival, other) }
   }
 
   claim lose_exact_key(counts, list, message, rules)
-    == (ties_or_beats(rival, original) and not has_exact_keys_of(rival, original))
+    == (ties_or_beats(rival, original.selectors)
+      and not has_exact_keys_of(rival, original.selectors))
 
   prove every loser in message.variants {
-    every winner: Variant {
+    every winner: List<Selector> {
       if lose_to(counts, loser, winner, list, message, rules) {
-        loser.selectors == original.selectors and winner.selectors == rival.selectors
+        loser.selectors == original.selectors and winner == rival
       }
     }
   }
@@ -138,7 +137,7 @@ proof fn alike_counts_are_safe(
     }
   } by {
     prove every original in message.variants {
-      every rival: Variant { not lose_to(counts, original, rival, list, message, rules) }
+      every rival: List<Selector> { not lose_to(counts, original, rival, list, message, rules) }
     } by {
       alike_counts_lose_the_same(tried, counts, original, rival, list, message, rules)
     }
@@ -149,7 +148,7 @@ proof fn alike_counts_lose_the_same(
   a: [Count],
   b: [Count],
   original: Variant,
-  rival: Variant,
+  rival: [Selector],
   list: [MissingVariant],
   message: Message,
   rules: Rules,
@@ -164,11 +163,11 @@ proof fn alike_counts_lose_the_same(
   categories = a.map(count => rules.category(count))
   prove categories == b.map(count => rules.category(count))
   prove every variant in message.variants {
-    fits(variant, a, categories) == fits(variant, b, categories)
+    fits(variant.selectors, a, categories) == fits(variant.selectors, b, categories)
   }
 
-  prove every variant: Variant {
-    if is_listed(variant, list) { fits(variant, a, categories) == fits(variant, b, categories) }
+  prove every listed: List<Selector> {
+    if is_listed(listed, list) { fits(listed, a, categories) == fits(listed, b, categories) }
   }
 }
 
@@ -237,19 +236,19 @@ internal proof fn mending_keeps_exact_keys(
   claim every original in draft.variants {
     every later in mended.variants {
       if draft.is_best(original, counts, categories) and mended.is_best(later, counts, categories) {
-        has_exact_keys_of(later, original)
+        has_exact_keys_of(later.selectors, original.selectors)
       }
     }
   } by {
-    prove ties_or_beats(later, original)
-    prove every other: Variant {
+    prove ties_or_beats(later.selectors, original.selectors)
+    prove every other: List<Selector> {
       if is_listed(other, missing) and fits(other, counts, categories) {
-        ties_or_beats(later, other)
+        ties_or_beats(later.selectors, other)
       }
     }
 
-    prove not lose_to(counts, original, later, missing, draft, rules)
-    prove is_listed(later, missing)
+    prove not lose_to(counts, original, later.selectors, missing, draft, rules)
+    prove is_listed(later.selectors, missing)
       or any earlier in draft.variants { earlier.selectors == later.selectors }
   }
 }

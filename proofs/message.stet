@@ -2,7 +2,7 @@
 
 part of message
 
-proof fn beats_in_turn(first: Variant, second: Variant, third: Variant) {
+proof fn beats_in_turn(first: [Selector], second: [Selector], third: [Selector]) {
   claim if beats(first, second) and ties_or_beats(second, third) { beats(first, third) }
 }
 
