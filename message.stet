@@ -5,8 +5,9 @@ part proofs/message
 import ./number { Count, Number, is_number, spells, text_spells_one_number }
 import ./rules { Category, Rules }
 
-// What a variant asks of one argument.
-internal type Selector = exact(Number) | category(Category) | anything
+// What a variant asks of one argument. The number is boxed because most selectors have none, and a
+// search may keep millions. A Frozen would stop callers from making a Message a constant.
+internal type Selector = exact(Box<Number>) | category(Category) | anything
 
 internal data Variant { selectors: List<Selector>, wording: Text }
 
@@ -95,24 +96,36 @@ fn parse_key(key: Str) -> Selector? {
 
   if key == "*" { return :anything }
   if Category.from_name(key) is some(category) { return :category(category) }
-  :exact(try number.parse(key.trim_prefix("=")))
+  :exact(Box.of(try number.parse(key.trim_prefix("="))))
 }
 
 // Writes keys as Message.new reads them.
 internal fn write_keys(selectors: [Selector]) -> Text {
   claim spells_keys(result, selectors)
 
-  keys = selectors.map(write_key)
-  keys.join(" ")
+  var keys = ""
+  spec var words = List<[u8]>()
+  keys.reserve(selectors.size * "other ".size)
+  for at, selector in selectors {
+    invariant words.size == at and keys.bytes == words.join(" ")
+    invariant every done, word in words { spells_key(word, selectors[done]) }
+
+    if at > 0 { keys.push(' ') }
+    spec start = keys.size
+    add_key(edit keys, selector)
+    spec words = words + [keys.bytes[start..]]
+  }
+
+  keys
 }
 
-fn write_key(selector: Selector) -> Text {
-  claim spells_key(result, selector)
+fn add_key(edit keys: Text, selector: Selector) {
+  claim keys.bytes.starts_with(old keys.bytes) and spells_key(keys.bytes[old keys.size..], selector)
 
   match selector {
-    :exact(number) => "={number}"
-    :category(category) => category.name
-    :anything => "*"
+    :exact(number) => keys.add("={number.value}")
+    :category(category) => keys.add(category.name)
+    :anything => keys.push('*')
   }
 }
 
@@ -211,7 +224,7 @@ fn accepts(selectors: [Selector], counts: [Count], categories: [Category]) -> Bo
 
   for at, selector in selectors {
     is_accepted = match selector {
-      :exact(exact) => counts[at] is :number(number) and number == exact
+      :exact(exact) => counts[at] is :number(number) and number == exact.value
       :category(category) => categories[at] == category
       :anything => true
     }

@@ -69,3 +69,9 @@ test "a message needs one count for each argument" {
   expect chosen(english, ["*"], "1 2") fails WrongArgumentCount { expected: 1, given: 2 }
   expect chosen(english, [""], "") == ""
 }
+
+const one_or_more: Message = Message([("=1", "one"), ("*", "more")]) catch _ { panic("it's valid") }
+
+test "a message can be a constant" {
+  expect one_or_more.choose(Rules(english), counts_of("1")) == "one"
+}
