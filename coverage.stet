@@ -12,8 +12,10 @@ import ./exact_keys {
   are_at_risk, no_counts_lose_exact_key, restore_exact_keys, may_lose_exact_key, puts_keys_back,
   stand_for_all_at_risk,
 }
-import ./listing { Listing, MissingVariant, is_mended, is_spelled_out, spells_out_example }
-import ./message { Message, Selector, Variant, fits, spells_keys, ties_or_beats, write_keys }
+import ./listing {
+  Entry, Listing, MissingVariant, spell_entries, is_mended, is_spelled_out, spells_out_example,
+}
+import ./message { Message, Selector, Variant, fits, spells_keys, ties_or_beats }
 import ./number { Count, Number }
 import ./ranges { ends_to_try, first_ranges, stand_for_all_ranges }
 import ./rules { Category, Rules }
@@ -31,36 +33,41 @@ type Findings {
   at_risk: List<List<Size>>,
 }
 
-internal fn missing_variants(
-  message: Message,
-  rules: Rules,
-  search: Search,
-) -> List<MissingVariant> {
-  claim if succeeds { are_all_needed(result, message, rules, search) }
-  claim if succeeds { leave_nothing_out(result, message, rules, search) }
-  claim if succeeds { no_counts_lose_exact_key(result, message, rules, search) }
+internal fn list_missing(message: Message, rules: Rules, search: Search) -> Listing {
+  claim if succeeds { are_all_needed(result.entries(), message, rules, search) }
+  claim if succeeds { leave_nothing_out(result.entries(), message, rules, search) }
+  claim if succeeds {
+    no_counts_lose_exact_key(result.entries(), message, rules, search)
+  }
 
   var budget = Budget(search.max_steps)
   choices = counts_to_try(message, rules, search, edit budget)
-  (uncovered, at_risk) = try_combinations(choices, message, rules, search, edit budget)
-  proof uncovered_are_needed(uncovered, message, rules, search)
-  restore_exact_keys(uncovered, at_risk, choices, message, rules, search, edit budget)
+  findings = try_combinations(choices, message, rules, search, edit budget)
+  var list = take findings.uncovered
+  proof uncovered_are_needed(list.entries(), message, rules, search)
+  restore_exact_keys(edit list, findings.at_risk, choices, message, rules, search, edit budget)
+  list
 }
 
-// Returns the entries for uncovered counts, and the positions of those that may lose an exact key.
 fn try_combinations(
   choices: [List<Count>],
   message: Message,
   rules: Rules,
   search: Search,
   edit budget: Budget,
-) -> (List<MissingVariant>, List<List<Size>>) {
+) -> Findings {
   require choices.size == message.argument_count
   proved require every at, counts in choices { stand_for_all(counts, message, at, rules, search) }
-  claim if succeeds { are_all_uncovered(result.0, message, rules, search) }
-  claim if succeeds { leave_nothing_out(result.0, message, rules, search) }
   claim if succeeds {
-    stand_for_all_at_risk(result.1, choices, message, rules, search)
+    are_all_uncovered(result.uncovered.entries(), message, rules, search)
+  }
+
+  claim if succeeds {
+    leave_nothing_out(result.uncovered.entries(), message, rules, search)
+  }
+
+  claim if succeeds {
+    stand_for_all_at_risk(result.at_risk, choices, message, rules, search)
   }
 
   var findings = Findings { uncovered: Listing(), at_risk: [] }, walk = Walk(choices)
@@ -75,7 +82,7 @@ fn try_combinations(
   }
 
   proof picks_stand_for_all(choices, findings, message, rules, search)
-  (findings.uncovered.into_entries(), findings.at_risk)
+  findings
 }
 
 // Adds what the walk's latest combination shows.
@@ -109,7 +116,7 @@ fn Findings.add(
   if selectors_to_add(chosen, combination.categories) is some(needed) {
     prove need_selectors(message, rules, tried, needed)
     example = take combination.counts
-    @uncovered.offer(MissingVariant { keys: write_keys(needed), example }, edit budget)
+    @uncovered.offer(Entry { selectors: needed, example }, edit budget)
   }
 
   // Positions are so much smaller than counts that the walk's steps pay for keeping them.
@@ -119,7 +126,13 @@ fn Findings.add(
     walk.positions, tried, chosen, walk.choices, before.at_risk, @at_risk, message, rules,
   )
   proof one_more_is_done(
-    latest, tried, walk.choices, before.uncovered.entries, @uncovered.entries, message, rules,
+    latest,
+    tried,
+    walk.choices,
+    before.uncovered.entries(),
+    @uncovered.entries(),
+    message,
+    rules,
   )
 }
 
@@ -218,24 +231,24 @@ fn stand_in(
 // Each example is among the counts that are tried, and needs the keys that it's listed with. It's
 // uncovered, or else it loses an exact key to a part of the list that comes before it.
 internal spec fn are_all_needed(
-  list: [MissingVariant],
+  list: [Entry],
   message: Message,
   rules: Rules,
   search: Search,
 ) -> Bool {
-  every at, missing in list {
-    are_tried(missing.example, message, search)
-      and spells_out_example(missing, message, rules)
-      and if missing.copy_from is none {
-        need_keys(message, rules, missing.example, missing.keys)
+  every at, entry in list {
+    are_tried(entry.example, message, search)
+      and spells_out_example(entry, message, rules)
+      and if entry.copy_from is none {
+        need_selectors(message, rules, entry.example, entry.selectors)
       } else {
-        any size in 1..=at { puts_keys_back(missing, list[..size], message, rules) }
+        any size in 1..=at { puts_keys_back(entry, list[..size], message, rules) }
       }
   }
 }
 
 internal spec fn leave_nothing_out(
-  list: [MissingVariant],
+  list: [Entry],
   message: Message,
   rules: Rules,
   search: Search,
@@ -246,14 +259,9 @@ internal spec fn leave_nothing_out(
 }
 
 // If the counts are uncovered, the list has the keys that they need.
-spec fn is_dealt_with(
-  counts: [Count],
-  list: [MissingVariant],
-  message: Message,
-  rules: Rules,
-) -> Bool {
+spec fn is_dealt_with(counts: [Count], list: [Entry], message: Message, rules: Rules) -> Bool {
   if is_uncovered(message, rules, counts) {
-    any missing in list { need_keys(message, rules, counts, missing.keys) }
+    any entry in list { need_selectors(message, rules, counts, entry.selectors) }
   }
 }
 
@@ -269,12 +277,6 @@ internal spec fn is_uncovered(message: Message, rules: Rules, counts: [Count]) -
 
 // The counts are uncovered, and these are the keys of the variant that they get, with a count's
 // category in place of each "*".
-internal spec fn need_keys(message: Message, rules: Rules, counts: [Count], keys: [u8]) -> Bool {
-  is_uncovered(message, rules, counts) and any selectors: List<Selector> {
-    spells_keys(keys, selectors) and need_selectors(message, rules, counts, selectors)
-  }
-}
-
 spec fn need_selectors(
   message: Message,
   rules: Rules,
@@ -282,9 +284,12 @@ spec fn need_selectors(
   selectors: [Selector],
 ) -> Bool {
   categories = counts.map(count => rules.category(count))
-  selectors.size == counts.size and any variant in message.variants {
-    message.is_best(variant, counts, categories) and every at, chosen in variant.selectors {
-      selectors[at] == if chosen == :anything { Selector.category(categories[at]) } else { chosen }
+  is_uncovered(message, rules, counts)
+    and selectors.size == counts.size
+    and any variant in message.variants {
+      message.is_best(variant, counts, categories) and every at, chosen in variant.selectors {
+        selectors[at]
+          == if chosen == :anything { Selector.category(categories[at]) } else { chosen }
+      }
     }
-  }
 }

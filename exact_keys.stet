@@ -7,20 +7,21 @@ part proofs/exact_keys
 
 import ./budget { Budget }
 import ./combinations { counts_at, picks_at }
-import ./listing { Listing, MissingVariant, is_mended, is_spelled_out, spells_out_example }
-import ./message {
-  Message, Selector, Variant, fits, outranks, parse_keys, spells_keys, ties_or_beats, write_keys,
-}
+import ./listing { Entry, Listing, is_listed, is_mended, is_spelled_out, spells_out_example }
+import ./message { Message, Selector, Variant, fits, outranks, ties_or_beats }
 import ./number { Count }
 import ./rules { Category, Rules }
 import ./sampling { Search }
 import ./tried { are_tried, is_tried, look_alike }
 
-// A listed variant has no "*", so all the counts that it fits have the same categories. Looking it
-// up by those saves comparing all counts with the whole of a long list.
+// The first `size` variants of the list, which are those of the rounds before this one.
 type Added {
+  size: Size = 0,
+  entries: ProofOnly<List<Entry>> = proof_only([]),
+
+  // A listed variant has no "*", so all the counts that it fits have the same categories. Looking
+  // it up by those saves comparing all counts with the whole of a long list.
   by_categories: Map<List<Category>, List<List<Selector>>> = Map(),
-  entries: ProofOnly<List<MissingVariant>> = proof_only([]),
 }
 
 // Only a variant that wins on an earlier argument can take counts from an exact key.
@@ -29,67 +30,69 @@ internal fn may_lose_exact_key(variant: Variant) -> Bool {
   variant.selectors[first..].any(selector => selector is :exact(_))
 }
 
-// Extends the list until no counts lose an exact key to it. `at_risk` has the positions in
-// `choices` of the counts that might.
+// Extends the list in rounds, until no counts lose an exact key to it. `at_risk` has the positions
+// in `choices` of the counts that might.
 internal fn restore_exact_keys(
-  take uncovered: List<MissingVariant>,
+  edit list: Listing,
   at_risk: [List<Size>],
   choices: [List<Count>],
   message: Message,
   rules: Rules,
   search: Search,
   edit budget: Budget,
-) -> List<MissingVariant> {
-  proved require every missing in uncovered { spells_out_example(missing, message, rules) }
+) {
+  spec uncovered = (old list).entries()
+
+  proved require every entry in list.entries() { spells_out_example(entry, message, rules) }
   proved require stand_for_all_at_risk(at_risk, choices, message, rules, search)
   claim if succeeds {
-    only_restores_after(result, old uncovered, message, rules, search)
+    only_restores_after(list.entries(), uncovered, message, rules, search)
   }
 
-  claim if succeeds { no_counts_lose_exact_key(result, message, rules, search) }
+  claim if succeeds {
+    no_counts_lose_exact_key(list.entries(), message, rules, search)
+  }
 
-  if at_risk.is_empty() { return uncovered }
+  if at_risk.is_empty() { return }
 
-  var list = List<MissingVariant>(), added = Added {}, newest = uncovered
-  while not newest.is_empty() {
+  var added = Added {}
+  while added.size < list.size() {
     decreases budget.left
-    invariant added.entries == list and added.is_right(message, rules)
+    invariant added.is_right(message, rules) and list.entries().starts_with(added.entries)
 
     // A later round never undoes the reason for an earlier entry.
-    invariant only_restores_after(list + newest, old uncovered, message, rules, search)
-    invariant if newest.is_empty() {
-      every positions in at_risk { are_safe(positions, choices, list, message, rules) }
+    invariant only_restores_after(list.entries(), uncovered, message, rules, search)
+    invariant if added.size == list.size() {
+      every positions in at_risk { are_safe(positions, choices, list.entries(), message, rules) }
     }
 
-    budget.spend(newest.size)
-    added.extend(newest, message, rules)
-    list.append(newest)
-    newest = next_round(added, at_risk, choices, message, rules, search, edit budget)
-    proof a_round_only_restores(newest, list, old uncovered, message, rules, search)
+    budget.spend(list.size() - added.size)
+    added.catch_up(list, message, rules)
+    add_round(edit list, added, at_risk, choices, message, rules, search, edit budget)
+    proof a_round_only_restores(list.entries(), added.entries, uncovered, message, rules, search)
   }
 
-  proof safe_positions_stand_for_all(at_risk, choices, list, message, rules, search)
-  list
+  proof safe_positions_stand_for_all(at_risk, choices, list.entries(), message, rules, search)
 }
 
-fn Added.extend(edit self, entries: [MissingVariant], message: Message, rules: Rules) {
-  proved require @is_right(message, rules)
-  proved require every missing in entries { spells_out_example(missing, message, rules) }
-  claim @entries == old @entries + entries and @is_right(message, rules)
+fn Added.catch_up(edit self, list: Listing, message: Message, rules: Rules) {
+  proved require @is_right(message, rules), list.entries().starts_with(@entries)
+  proved require every entry in list.entries() { spells_out_example(entry, message, rules) }
+  claim @entries == list.entries() and @is_right(message, rules)
 
-  for at, missing in entries {
-    invariant @entries == old @entries + entries[..at] and @is_right(message, rules)
+  while @size < list.size() {
+    invariant list.entries().starts_with(@entries) and @is_right(message, rules)
 
-    selectors = parse_keys(missing.keys) catch _ { panic("listed keys are valid") }
-    categories = missing.example.map(count => rules.category(count))
-    prove is_spelled_out(selectors, message) and fits(selectors, missing.example, categories)
-    @by_categories.get_or_insert(categories, []).push(selectors)
-    @entries = proof_only(@entries + [missing])
+    categories = list.example_at(@size).map(count => rules.category(count))
+    @by_categories.get_or_insert(categories, []).push(list.selectors_at(@size))
+    @entries = proof_only(@entries + [list.entries()[@size]])
+    @size += 1
   }
 }
 
-// Returns the entries for the counts that lose an exact key to the variants that are added so far.
-fn next_round(
+// Lists the entries for the counts that lose an exact key to the variants that are added so far.
+fn add_round(
+  edit list: Listing,
   added: Added,
   at_risk: [List<Size>],
   choices: [List<Count>],
@@ -97,53 +100,54 @@ fn next_round(
   rules: Rules,
   search: Search,
   edit budget: Budget,
-) -> List<MissingVariant> {
-  proved require added.is_right(message, rules)
+) {
+  proved require added.is_right(message, rules), added.entries == list.entries()
   proved require stand_for_all_at_risk(at_risk, choices, message, rules, search)
   claim budget.left <= old budget.left
   claim if succeeds {
-    all_put_keys_back(result, added.entries, message, rules, search)
+    is_one_round_after(list.entries(), added.entries, message, rules, search)
   }
 
-  claim if succeeds and result.is_empty() {
+  claim if succeeds and list.size() == added.size {
     every positions in at_risk { are_safe(positions, choices, added.entries, message, rules) }
   }
 
-  var found = Listing()
   for at, positions in at_risk {
-    invariant all_put_keys_back(found.entries, added.entries, message, rules, search)
+    invariant is_one_round_after(list.entries(), added.entries, message, rules, search)
 
     // Until something is listed, none of the counts so far loses an exact key.
-    invariant if found.entries.is_empty() {
+    invariant if list.size() == added.size {
       every done in at_risk[..at] { are_safe(done, choices, added.entries, message, rules) }
     }
 
     counts = counts_at(positions, choices)
     prove are_tried(counts, message, search)
     proof alike_counts_are_safe(counts, positions, choices, added.entries, message, rules)
-    missing = restoring_entry(counts, added, message, rules, edit budget) else continue
-    found.offer(missing, edit budget)
+    entry = restoring_entry(counts, added, message, rules, edit budget) else continue
+    list.offer(entry, edit budget)
   }
-
-  found.into_entries()
 }
 
 // Returns the entry that puts back the exact keys that these counts lose, if they lose any.
 fn restoring_entry(
-  counts: [Count],
+  take counts: List<Count>,
   added: Added,
   message: Message,
   rules: Rules,
   edit budget: Budget,
-) -> MissingVariant? {
+) -> Entry? {
   require counts.size == message.argument_count
   proved require added.is_right(message, rules)
   claim budget.left <= old budget.left
-  claim if succeeds and result is none { not lose_exact_key(counts, added.entries, message, rules) }
-  claim if succeeds and result is some(missing) {
-    missing.example == counts
-      and spells_out_example(missing, message, rules)
-      and puts_keys_back(missing, added.entries, message, rules)
+  claim if succeeds and result is none {
+    not lose_exact_key(old counts, added.entries, message, rules)
+  }
+
+  claim if succeeds and result is some(entry) {
+    entry.example == old counts
+      and spells_out_example(entry, message, rules)
+      and puts_keys_back(entry, added.entries, message, rules)
+      and not is_listed(entry.selectors, added.entries)
   }
 
   proof every_rival_is_found(counts, added, message, rules)
@@ -163,11 +167,7 @@ fn restoring_entry(
   prove lose_to(counts, original, rival, added.entries, message, rules)
   prove is_spelled_out(restored, message)
   prove fits(restored, counts, categories)
-  MissingVariant {
-    keys: write_keys(restored),
-    example: counts,
-    copy_from: write_keys(original.selectors),
-  }
+  Entry { selectors: restored, example: counts, copy_from: original.selectors }
 }
 
 // What has to be listed. Only claims use these.
@@ -175,25 +175,25 @@ fn restoring_entry(
 // The list begins with these entries. Each later one puts back exact keys that its example loses to
 // a part of the list that comes before it.
 internal spec fn only_restores_after(
-  list: [MissingVariant],
-  uncovered: [MissingVariant],
+  list: [Entry],
+  uncovered: [Entry],
   message: Message,
   rules: Rules,
   search: Search,
 ) -> Bool {
-  uncovered.size <= list.size and every at, missing in list {
-    spells_out_example(missing, message, rules)
+  uncovered.size <= list.size and every at, entry in list {
+    spells_out_example(entry, message, rules)
       and if at < uncovered.size {
-        missing == uncovered[at]
+        entry == uncovered[at]
       } else {
-        are_tried(missing.example, message, search)
-          and any size in 1..=at { puts_keys_back(missing, list[..size], message, rules) }
+        are_tried(entry.example, message, search)
+          and any size in 1..=at { puts_keys_back(entry, list[..size], message, rules) }
       }
   }
 }
 
 internal spec fn no_counts_lose_exact_key(
-  list: [MissingVariant],
+  list: [Entry],
   message: Message,
   rules: Rules,
   search: Search,
@@ -203,12 +203,7 @@ internal spec fn no_counts_lose_exact_key(
   }
 }
 
-spec fn lose_exact_key(
-  counts: [Count],
-  list: [MissingVariant],
-  message: Message,
-  rules: Rules,
-) -> Bool {
+spec fn lose_exact_key(counts: [Count], list: [Entry], message: Message, rules: Rules) -> Bool {
   any original in message.variants {
     any rival: List<Selector> { lose_to(counts, original, rival, list, message, rules) }
   }
@@ -220,7 +215,7 @@ spec fn lose_to(
   counts: [Count],
   original: Variant,
   rival: [Selector],
-  list: [MissingVariant],
+  list: [Entry],
   message: Message,
   rules: Rules,
 ) -> Bool {
@@ -235,10 +230,6 @@ spec fn lose_to(
     }
 }
 
-spec fn is_listed(selectors: [Selector], list: [MissingVariant]) -> Bool {
-  any missing in list { spells_keys(missing.keys, selectors) }
-}
-
 internal spec fn has_exact_keys_of(selectors: [Selector], other: [Selector]) -> Bool {
   every at, selector in other {
     if selector is :exact(_) { selectors.get(at) == some(selector) }
@@ -248,17 +239,15 @@ internal spec fn has_exact_keys_of(selectors: [Selector], other: [Selector]) -> 
 // Its example loses an exact key to the list. Its keys are those that the example would get, with
 // the lost ones put back, and it names the variant that the example gets without the list.
 internal spec fn puts_keys_back(
-  missing: MissingVariant,
-  list: [MissingVariant],
+  entry: Entry,
+  list: [Entry],
   message: Message,
   rules: Rules,
 ) -> Bool {
-  missing.copy_from is some(source) and any original in message.variants {
-    spells_keys(source, original.selectors) and any rival: List<Selector> {
-      lose_to(missing.example, original, rival, list, message, rules)
-        and any selectors: List<Selector> {
-          spells_keys(missing.keys, selectors) and are_restored(selectors, original, rival)
-        }
+  any original in message.variants {
+    entry.copy_from == some(original.selectors) and any rival: List<Selector> {
+      lose_to(entry.example, original, rival, list, message, rules)
+        and are_restored(entry.selectors, original, rival)
     }
   }
 }

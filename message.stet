@@ -81,7 +81,7 @@ fn is_catch_all(variant: Variant) -> Bool {
   variant.selectors.all(selector => selector == :anything)
 }
 
-internal fn parse_keys(keys: Str) -> List<Selector> fails InvalidMessage {
+fn parse_keys(keys: Str) -> List<Selector> fails InvalidMessage {
   claim succeeds == every key in keys.bytes.word_list() { is_key(key) }
   claim if succeeds { spells_keys(keys, result) }
 

@@ -7,7 +7,7 @@ import ./budget
 import ./coverage { are_all_needed, leave_nothing_out }
 import ./exact_keys { no_counts_lose_exact_key }
 import ./hidden { are_all_hidden, leave_none_hidden }
-import ./listing
+import ./listing { Entry, spell_entries }
 import ./message as variants
 import ./number
 import ./padding
@@ -78,11 +78,16 @@ pub fn missing_variants(
   search: Search = Search {},
 ) -> List<MissingVariant> fails TooComplex {
   claim terminates
-  claim if succeeds { are_all_needed(result, message, rules, search) }
-  claim if succeeds { leave_nothing_out(result, message, rules, search) }
-  claim if succeeds { no_counts_lose_exact_key(result, message, rules, search) }
+  claim if succeeds {
+    any entries: List<Entry> {
+      spell_entries(result, entries)
+        and are_all_needed(entries, message, rules, search)
+        and leave_nothing_out(entries, message, rules, search)
+        and no_counts_lose_exact_key(entries, message, rules, search)
+    }
+  }
 
-  coverage.missing_variants(message, rules, search)
+  coverage.list_missing(message, rules, search).write()
 }
 
 // Lists each variant that has no placeholder for an argument, though the counts that get it differ

@@ -1,7 +1,10 @@
 // Rules about several calls of the package.
 
-import ./coverage { is_uncovered, mending_covers, the_same_keys_mend }
-import ./exact_keys { has_exact_keys_of, mending_keeps_exact_keys }
+import ./coverage {
+  are_all_needed, is_uncovered, leave_nothing_out, mending_covers, the_same_keys_mend,
+}
+import ./exact_keys { has_exact_keys_of, mending_keeps_exact_keys, no_counts_lose_exact_key }
+import ./listing { Entry, spell_entries }
 import ./plurals {
   Count, Message, MissingVariant, PreparedMessage, Rules, Search, Style, missing_variants,
 }
@@ -29,9 +32,15 @@ pub proof fn adding_the_missing_leaves_none(
       and Message(variants) returns mended
       and missing_variants(mended, rules, search) returns still_missing
       and are_keys_of(variants[added..], missing) {
-    the_same_keys_mend(variants, draft, missing, mended)
     if still_missing.first() is some(gap) {
-      mending_covers(gap.example, draft, missing, mended, rules, search)
+      prove every list: List<Entry> {
+        if are_entries_of(missing, list, draft, rules, search) {
+          not is_uncovered(mended, rules, gap.example)
+        }
+      } by {
+        the_same_keys_mend(variants, draft, missing, list, mended)
+        mending_covers(gap.example, draft, list, mended, rules, search)
+      }
     }
   }
 }
@@ -45,8 +54,6 @@ pub proof fn adding_the_missing_covers_counts_and_keeps_exact_keys(
   search: Search,
   counts: [Count],
 ) {
-  spec categories = counts.map(count => rules.category(count))
-
   require added <= variants.size
 
   claim if Message(variants[..added]) returns draft
@@ -54,14 +61,7 @@ pub proof fn adding_the_missing_covers_counts_and_keeps_exact_keys(
       and Message(variants) returns mended
       and are_keys_of(variants[added..], missing)
       and are_tried(counts, draft, search) {
-    not is_uncovered(mended, rules, counts) and every original in draft.variants {
-      every later in mended.variants {
-        if draft.is_best(original, counts, categories)
-            and mended.is_best(later, counts, categories) {
-          has_exact_keys_of(later.selectors, original.selectors)
-        }
-      }
-    }
+    not is_uncovered(mended, rules, counts) and have_their_exact_keys(counts, draft, mended, rules)
   }
 
   if Message(variants[..added]) returns draft
@@ -69,10 +69,48 @@ pub proof fn adding_the_missing_covers_counts_and_keeps_exact_keys(
       and Message(variants) returns mended
       and are_keys_of(variants[added..], missing)
       and are_tried(counts, draft, search) {
-    // The mended message has the draft's keys, and then the listed ones.
-    the_same_keys_mend(variants, draft, missing, mended)
-    mending_covers(counts, draft, missing, mended, rules, search)
-    mending_keeps_exact_keys(counts, draft, missing, mended, rules)
+    prove every list: List<Entry> {
+      if are_entries_of(missing, list, draft, rules, search) {
+        not is_uncovered(mended, rules, counts)
+          and have_their_exact_keys(counts, draft, mended, rules)
+      }
+    } by {
+      // The mended message has the draft's keys, and then the listed ones.
+      the_same_keys_mend(variants, draft, missing, list, mended)
+      mending_covers(counts, draft, list, mended, rules, search)
+      mending_keeps_exact_keys(counts, draft, list, mended, rules)
+    }
+  }
+}
+
+// What missing_variants claims of the entries that it wrote.
+spec fn are_entries_of(
+  missing: [MissingVariant],
+  list: [Entry],
+  message: Message,
+  rules: Rules,
+  search: Search,
+) -> Bool {
+  spell_entries(missing, list)
+    and are_all_needed(list, message, rules, search)
+    and leave_nothing_out(list, message, rules, search)
+    and no_counts_lose_exact_key(list, message, rules, search)
+}
+
+// The variant that the counts get from `mended` has all the exact keys of the one from `draft`.
+spec fn have_their_exact_keys(
+  counts: [Count],
+  draft: Message,
+  mended: Message,
+  rules: Rules,
+) -> Bool {
+  categories = counts.map(count => rules.category(count))
+  every original in draft.variants {
+    every later in mended.variants {
+      if draft.is_best(original, counts, categories) and mended.is_best(later, counts, categories) {
+        has_exact_keys_of(later.selectors, original.selectors)
+      }
+    }
   }
 }
 

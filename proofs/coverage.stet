@@ -138,7 +138,7 @@ proof fn these_stand_for_all(
 // The combinations
 
 spec fn Findings.are_right(self, message: Message, rules: Rules, search: Search) -> Bool {
-  are_all_uncovered(@uncovered.entries, message, rules, search)
+  are_all_uncovered(@uncovered.entries(), message, rules, search)
     and every positions in @at_risk { positions.size == message.argument_count }
 }
 
@@ -149,14 +149,14 @@ spec fn Findings.account_for(
   message: Message,
   rules: Rules,
 ) -> Bool {
-  are_done(picks, choices, @uncovered.entries, message, rules)
+  are_done(picks, choices, @uncovered.entries(), message, rules)
     and are_noted(picks, choices, @at_risk, message, rules)
 }
 
 spec fn are_done(
   picks: Picks,
   choices: [List<Count>],
-  found: [MissingVariant],
+  found: [Entry],
   message: Message,
   rules: Rules,
 ) -> Bool {
@@ -170,7 +170,7 @@ spec fn are_done(
 proof fn alike_counts_need_the_same(
   a: [Count],
   b: [Count],
-  found: [MissingVariant],
+  found: [Entry],
   message: Message,
   rules: Rules,
 ) {
@@ -194,13 +194,14 @@ proof fn one_more_is_done(
   current: Picks,
   tried: [Count],
   choices: [List<Count>],
-  before: [MissingVariant],
-  found: [MissingVariant],
+  before: [Entry],
+  found: [Entry],
   message: Message,
   rules: Rules,
 ) {
   require current.give(tried, choices), is_dealt_with(tried, found, message, rules)
-  require before.size <= found.size, every at, missing in before { found[at].keys == missing.keys }
+  require before.size <= found.size,
+    every at, entry in before { found[at].selectors == entry.selectors }
   claim are_done(current, choices, found, message, rules)
   claim every picks: Picks {
     if are_done(picks, choices, before, message, rules) {
@@ -265,39 +266,17 @@ proof fn one_more_is_noted(
   }
 }
 
-spec fn are_all_uncovered(
-  list: [MissingVariant],
-  message: Message,
-  rules: Rules,
-  search: Search,
-) -> Bool {
-  every missing in list {
-    missing.copy_from is none
-      and are_tried(missing.example, message, search)
-      and need_keys(message, rules, missing.example, missing.keys)
+spec fn are_all_uncovered(list: [Entry], message: Message, rules: Rules, search: Search) -> Bool {
+  every entry in list {
+    entry.copy_from is none
+      and are_tried(entry.example, message, search)
+      and need_selectors(message, rules, entry.example, entry.selectors)
   }
 }
 
-proof fn uncovered_are_needed(
-  list: [MissingVariant],
-  message: Message,
-  rules: Rules,
-  search: Search,
-) {
+proof fn uncovered_are_needed(list: [Entry], message: Message, rules: Rules, search: Search) {
   require are_all_uncovered(list, message, rules, search)
   claim are_all_needed(list, message, rules, search)
-
-  prove every missing in list {
-    every selectors: List<Selector> {
-      if spells_keys(missing.keys, selectors)
-          and need_selectors(message, rules, missing.example, selectors) {
-        spells_out_example(missing, message, rules)
-      }
-    }
-  } by {
-    categories = missing.example.map(count => rules.category(count))
-    prove fits(selectors, missing.example, categories)
-  }
 }
 
 proof fn picks_stand_for_all(
@@ -314,7 +293,7 @@ proof fn picks_stand_for_all(
     if picks.are_in(choices) { findings.account_for(picks, choices, message, rules) }
   }
 
-  claim leave_nothing_out(findings.uncovered.entries, message, rules, search)
+  claim leave_nothing_out(findings.uncovered.entries(), message, rules, search)
   claim stand_for_all_at_risk(findings.at_risk, choices, message, rules, search)
 
   prove every counts: List<Count> {
@@ -338,26 +317,27 @@ internal proof fn the_same_keys_mend(
   given: [(Str, Str)],
   draft: Message,
   missing: [MissingVariant],
+  list: [Entry],
   mended: Message,
 ) {
-  require given.size == mended.variants.size == draft.variants.size + missing.size
+  require given.size == mended.variants.size == draft.variants.size + list.size
   require every at, variant in draft.variants { spells_keys(given[at].0, variant.selectors) }
   require every at, variant in mended.variants { spells_keys(given[at].0, variant.selectors) }
+  require spell_entries(missing, list)
   require every at, gap in missing { given[draft.variants.size + at].0 == gap.keys }
-  claim is_mended(mended, draft, missing)
+  claim is_mended(mended, draft, list)
 }
 
 internal proof fn mending_covers(
   counts: [Count],
   draft: Message,
-  missing: [MissingVariant],
+  list: [Entry],
   mended: Message,
   rules: Rules,
   search: Search,
 ) {
-  require is_mended(mended, draft, missing)
-  require are_all_needed(missing, draft, rules, search),
-    leave_nothing_out(missing, draft, rules, search)
+  require is_mended(mended, draft, list)
+  require are_all_needed(list, draft, rules, search), leave_nothing_out(list, draft, rules, search)
   require are_tried(counts, draft, search) or are_tried(counts, mended, search)
   claim not is_uncovered(mended, rules, counts)
 
@@ -375,9 +355,9 @@ internal proof fn mending_covers(
 
       // The draft gave these counts the same keys, so better ones were listed, and added.
       prove is_uncovered(draft, rules, counts)
-      if missing.find_where(listed => need_keys(draft, rules, counts, listed.keys)) is some(at) {
+      if list.find_where(listed => need_selectors(draft, rules, counts, listed.selectors))
+          is some(at) {
         added = mended.variants[draft.variants.size + at]
-        keys_give_needed_selectors(draft, rules, counts, missing[at].keys, added.selectors)
         needed_keys_win(added, chosen, draft, rules, counts)
       }
     }
@@ -393,17 +373,6 @@ spec fn has_wrong_star(variant: Variant, categories: [Category]) -> Bool {
   any at, selector in variant.selectors {
     selector == :anything and categories.get(at) != some(Category.other)
   }
-}
-
-proof fn keys_give_needed_selectors(
-  message: Message,
-  rules: Rules,
-  counts: [Count],
-  keys: [u8],
-  selectors: [Selector],
-) {
-  require need_keys(message, rules, counts, keys), spells_keys(keys, selectors)
-  claim need_selectors(message, rules, counts, selectors)
 }
 
 proof fn needed_keys_win(

@@ -6,21 +6,20 @@ part of exact_keys
 
 // It holds just the listed variants, each under the categories of any counts that it fits.
 spec fn Added.is_right(self, message: Message, rules: Rules) -> Bool {
-  (every _, variants in @by_categories {
-    every selectors in variants {
-      is_listed(selectors, @entries) and is_spelled_out(selectors, message)
-    }
-  })
-    and every missing in @entries {
-      spells_out_example(missing, message, rules) and @holds(missing, rules)
+  @size == @entries.size
+    and (every _, variants in @by_categories {
+      every selectors in variants {
+        is_listed(selectors, @entries) and is_spelled_out(selectors, message)
+      }
+    })
+    and every entry in @entries {
+      spells_out_example(entry, message, rules) and @holds(entry, rules)
     }
 }
 
-spec fn Added.holds(self, missing: MissingVariant, rules: Rules) -> Bool {
-  categories = missing.example.map(count => rules.category(count))
-  @by_categories.get(categories) is some(variants) and any selectors in variants {
-    spells_keys(missing.keys, selectors) and fits(selectors, missing.example, categories)
-  }
+spec fn Added.holds(self, entry: Entry, rules: Rules) -> Bool {
+  categories = entry.example.map(count => rules.category(count))
+  @by_categories.get(categories) is some(variants) and variants.has(entry.selectors)
 }
 
 proof fn every_rival_is_found(counts: [Count], added: Added, message: Message, rules: Rules) {
@@ -33,8 +32,8 @@ proof fn every_rival_is_found(counts: [Count], added: Added, message: Message, r
       added.by_categories.get(categories) is some(rivals) and any rival in rivals { rival == other }
     }
   } by {
-    if added.entries.first_where(missing => spells_keys(missing.keys, other)) is some(missing) {
-      theirs = missing.example.map(count => rules.category(count))
+    if added.entries.first_where(entry => entry.selectors == other) is some(entry) {
+      theirs = entry.example.map(count => rules.category(count))
       prove every at in 0..counts.size { theirs[at] == categories[at] }
 
       // It has no "*", and fits both these counts and its example.
@@ -47,7 +46,7 @@ proof fn only_the_best_matter(
   counts: [Count],
   original: Variant,
   rival: [Selector],
-  list: [MissingVariant],
+  list: [Entry],
   message: Message,
   rules: Rules,
 ) {
@@ -106,7 +105,7 @@ internal spec fn stand_for_all_at_risk(
 spec fn are_safe(
   positions: [Size],
   choices: [List<Count>],
-  list: [MissingVariant],
+  list: [Entry],
   message: Message,
   rules: Rules,
 ) -> Bool {
@@ -121,12 +120,12 @@ proof fn alike_counts_are_safe(
   tried: [Count],
   positions: [Size],
   choices: [List<Count>],
-  list: [MissingVariant],
+  list: [Entry],
   message: Message,
   rules: Rules,
 ) {
   require picks_at(positions).give(tried, choices)
-  require every missing in list { spells_out_example(missing, message, rules) }
+  require every entry in list { spells_out_example(entry, message, rules) }
   claim lose_exact_key(tried, list, message, rules)
     or are_safe(positions, choices, list, message, rules)
 
@@ -149,13 +148,13 @@ proof fn alike_counts_lose_the_same(
   b: [Count],
   original: Variant,
   rival: [Selector],
-  list: [MissingVariant],
+  list: [Entry],
   message: Message,
   rules: Rules,
 ) {
   require a.size == b.size, message.variants.has(original)
   require every at in 0..a.size { look_alike(a[at], b[at], message, at, rules) }
-  require every missing in list { spells_out_example(missing, message, rules) }
+  require every entry in list { spells_out_example(entry, message, rules) }
   claim if lose_to(b, original, rival, list, message, rules) {
     lose_to(a, original, rival, list, message, rules)
   }
@@ -174,7 +173,7 @@ proof fn alike_counts_lose_the_same(
 proof fn safe_positions_stand_for_all(
   at_risk: [List<Size>],
   choices: [List<Count>],
-  list: [MissingVariant],
+  list: [Entry],
   message: Message,
   rules: Rules,
   search: Search,
@@ -192,46 +191,48 @@ proof fn safe_positions_stand_for_all(
 
 // The longer list
 
-spec fn all_put_keys_back(
-  entries: [MissingVariant],
-  list: [MissingVariant],
+// The list begins with the earlier entries, and each other one puts back keys that are lost to
+// those.
+spec fn is_one_round_after(
+  list: [Entry],
+  earlier: [Entry],
   message: Message,
   rules: Rules,
   search: Search,
 ) -> Bool {
-  every missing in entries {
-    are_tried(missing.example, message, search)
-      and spells_out_example(missing, message, rules)
-      and puts_keys_back(missing, list, message, rules)
+  list.starts_with(earlier) and every at in earlier.size..list.size {
+    are_tried(list[at].example, message, search)
+      and spells_out_example(list[at], message, rules)
+      and puts_keys_back(list[at], earlier, message, rules)
   }
 }
 
 proof fn a_round_only_restores(
-  entries: [MissingVariant],
-  list: [MissingVariant],
-  uncovered: [MissingVariant],
+  list: [Entry],
+  earlier: [Entry],
+  uncovered: [Entry],
   message: Message,
   rules: Rules,
   search: Search,
 ) {
-  require list.size > 0, only_restores_after(list, uncovered, message, rules, search)
-  require all_put_keys_back(entries, list, message, rules, search)
-  claim only_restores_after(list + entries, uncovered, message, rules, search)
+  require earlier.size > 0, only_restores_after(earlier, uncovered, message, rules, search)
+  require is_one_round_after(list, earlier, message, rules, search)
+  claim only_restores_after(list, uncovered, message, rules, search)
 
-  longer = list + entries
-  prove longer[..list.size] == list
+  prove list[..earlier.size] == earlier
+  prove every size in 0..=earlier.size { list[..size] == earlier[..size] }
 }
 
 internal proof fn mending_keeps_exact_keys(
   counts: [Count],
   draft: Message,
-  missing: [MissingVariant],
+  list: [Entry],
   mended: Message,
   rules: Rules,
 ) {
   spec categories = counts.map(count => rules.category(count))
 
-  require is_mended(mended, draft, missing), not lose_exact_key(counts, missing, draft, rules)
+  require is_mended(mended, draft, list), not lose_exact_key(counts, list, draft, rules)
 
   claim every original in draft.variants {
     every later in mended.variants {
@@ -242,13 +243,13 @@ internal proof fn mending_keeps_exact_keys(
   } by {
     prove ties_or_beats(later.selectors, original.selectors)
     prove every other: List<Selector> {
-      if is_listed(other, missing) and fits(other, counts, categories) {
+      if is_listed(other, list) and fits(other, counts, categories) {
         ties_or_beats(later.selectors, other)
       }
     }
 
-    prove not lose_to(counts, original, later.selectors, missing, draft, rules)
-    prove is_listed(later.selectors, missing)
+    prove not lose_to(counts, original, later.selectors, list, draft, rules)
+    prove is_listed(later.selectors, list)
       or any earlier in draft.variants { earlier.selectors == later.selectors }
   }
 }
