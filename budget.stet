@@ -49,6 +49,7 @@ internal fn Budget.spend_on_count(edit self, count: Count, steps: Size) fails To
   }
 }
 
+// Pays for the memory of counts that a search holds on to.
 internal fn Budget.spend_to_keep(edit self, counts: [Count]) fails TooComplex {
   claim @left <= old @left
 

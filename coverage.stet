@@ -9,11 +9,11 @@ part proofs/coverage
 import ./budget { Budget }
 import ./combinations { Combination, Picks, Walk, picks_at }
 import ./exact_keys {
-  are_at_risk, no_counts_lose_exact_key, restore_exact_keys, may_lose_exact_key, puts_keys_back,
+  are_at_risk, may_lose_exact_key, no_counts_lose_exact_key, puts_keys_back, restore_exact_keys,
   stand_for_all_at_risk,
 }
 import ./listing {
-  Entry, Listing, MissingVariant, spell_entries, is_mended, is_spelled_out, spells_out_example,
+  Entry, Listing, MissingVariant, is_mended, is_spelled_out, spell_entries, spells_out_example,
 }
 import ./message { Message, Selector, Variant, fits, spells_keys, ties_or_beats }
 import ./number { Count, Number }

@@ -105,6 +105,8 @@ internal fn write_keys(selectors: [Selector]) -> Text {
 
   var keys = ""
   spec var words = List<[u8]>()
+
+  // This is room for any categories, so the text seldom has to grow.
   keys.reserve(selectors.size * "other ".size)
   for at, selector in selectors {
     invariant words.size == at and keys.bytes == words.join(" ")
