@@ -1,5 +1,6 @@
-import ./helpers { counts_of, message_of }
+import ./helpers { both_options, counts_of, message_of }
 import ./languages { english }
+import ./plurals { PreparedMessage, Search }
 
 fn Budget.spent(self) -> Int { @max_steps - @left }
 
@@ -33,4 +34,30 @@ test "choosing a variant costs steps for each number and each variant" {
   selectors = message.variants.map(variant => variant.selectors)
   expect budget.find_best_among(selectors, counts_of(mixed), [:one, :other, :other]) == 1
   expect budget.spent() == 5 * 4
+}
+
+// Returns the smallest max_steps that's enough for a search.
+fn fewest_steps(run: fn(Search) -> Int fails TooComplex) -> Size {
+  var low = 0, high = 1_000_000
+  while low < high {
+    middle = (low + high) / 2
+    _ = run(Search { ..both_options, max_decimals: 1, max_steps: middle }) catch _ {
+      low = middle + 1
+      continue
+    }
+
+    high = middle
+  }
+
+  low
+}
+
+// A change here makes some caller's search fail, or drops a charge that bounds its time or memory.
+test "a search that uses every kind of charge takes an exact number of steps" {
+  rules = Rules(english)
+  message = message_of(["=1 * =1234567890", "* =1 *", "one * =0", "* * *"])
+  prepared = PreparedMessage(message)
+  expect fewest_steps(search => plurals.samples(rules, 5, search).size) == 3103
+  expect fewest_steps(search => plurals.missing_variants(message, rules, search).size) == 10_242
+  expect fewest_steps(search => plurals.hidden_numbers(prepared, rules, search).size) == 9840
 }
