@@ -1,51 +1,50 @@
 # plurals
-Chooses a message's wording for one or more numbers, from plural rules that you supply. Numbers are
-judged by their written digits, however many, so 1 and 1.0 can differ and nothing is rounded. It
-puts them into the wording in your style. For translators, it finds sample numbers for each category,
-the variants that a message lacks, and the wordings that hide a number.
+This package turns a language's plural rules, a message and some counts into the text that a reader sees,
+such as "1 file" or "1,200 files". You supply the rules, so it works for any language. Numbers are judged
+by their written digits, however many there are, so 1 and 1.0 can get different wordings and nothing is
+rounded.
 
-Add it with `stet add PATH/TO/THIS/FOLDER you/plurals`. demo/main.stet is a whole program.
+It also helps translators. It finds sample numbers for each category, the variants that a message lacks,
+and the wordings that hide a number.
+
+## Getting started
+Make a program, and add this folder to it as a package:
+
+    stet new app tool empty
+    cd app
+    stet add PATH/TO/THIS/FOLDER you/plurals
+
+Put this in src/main.stet, and then run `stet run`.
 
 ```stet
-import you/plurals { Count, Message, Rules }
+import you/plurals { Count, Message, PreparedMessage, Rules, Style }
 
-test "choosing a wording" {
-  english = Rules("one: i = 1 and v = 0; other..one: other")
-  expect english.category(Count("1")) == :one
-  expect english.category(Count("1.0")) == :other
-  expect english.category(Count("0–1")) == :other
+fn main() {
+  english = Rules("one: i = 1 and v = 0")
+  files = PreparedMessage(Message([("=0", "no files"), ("one", "# file"), ("*", "# files")]))
+  style = Style(group_mark: ",")
 
-  found = Message([
-    ("one one", "a file in a folder"),
-    ("=2 one", "a pair of files in a folder"),
-    ("* one", "files in a folder"),
-    ("* *", "files in folders"),
-  ])
-
-  expect found.choose(english, [Count("2"), Count.of_int(1)]) == "a pair of files in a folder"
-
-  // This is what a translator needs.
-  expect plurals.samples(english)[0].integers == [Count("1")]
-  missing = plurals.missing_variants(found, english)
-  expect missing.size == 1 and missing[0].keys == "one other"
-  expect missing[0].example == [Count("1"), Count("0")]
+  for written in ["0", "1", "1.0", "1200", "2..5"] {
+    Console.print(files.fill(english, [Count(written)], style))
+  }
 }
 ```
 
-| Call | What it does | Fails with |
-|-|-|-|
-| `Count(text)` | Reads a number such as `-1.50`, or a range such as `1..3`, `1–3` or `1-3`. | `InvalidNumber` |
-| `Count.of_int(n)` | Makes a count with no decimals. | |
-| `Rules(text)` | Reads a language's rules. | `InvalidRules`, with a line and a column |
-| `rules.category(count)` | Returns `zero`, `one`, `two`, `few`, `many` or `other`. | |
-| `Message(variants)` | Makes a message from pairs of keys and a wording. | `InvalidMessage` |
-| `message.choose(rules, counts)` | Returns a wording as you gave it. | `WrongArgumentCount` |
-| `PreparedMessage(message)` | Reads the placeholders in a message's wordings. | `InvalidPlaceholder` |
-| `prepared.fill(rules, counts, style, min_decimals)` | Returns the chosen wording with the counts in it. The last two are optional. | `WrongArgumentCount`, or `InvalidMinDecimals` with the reason |
-| `Style(…)` | Says how counts are written. | `InvalidStyle`, with the reason |
-| `samples(rules, count, search)` | Lists each category's first `count` (5) integers and decimals. | `TooComplex` |
-| `missing_variants(message, rules, search)` | Lists keys to add, each with example counts. | `TooComplex` |
-| `hidden_numbers(prepared, rules, search)` | Lists the variants that need a placeholder, each with two lists of counts. | `TooComplex` |
+It prints:
+
+    no files
+    1 file
+    1.0 files
+    1,200 files
+    2–5 files
+
+A *count* is a number or a range. The *rules* put each count in a *category*, which is `zero`, `one`,
+`two`, `few`, `many` or `other`. A *message* has one or more *arguments*, and takes a count for each. It
+lists *variants*, each of which has *keys* that say which counts it's for, and a *wording*. `fill` chooses
+the best variant, and puts the counts into its wording in your *style*.
+
+A longer program, which also runs the translator's checks, is in demo/main.stet. Run it from this folder
+with `stet run demo/main.stet`.
 
 ## Rules
 Rules are written as in Unicode's CLDR, and separated by semicolons or line breaks. The first that a
@@ -78,46 +77,38 @@ and digits, and an optional `c` or `e` and digits. A list may span lines, and it
 Any other text after an `@` is refused.
 
 ## Messages
-A variant has one key for each argument: an exact number such as `=1`, a category, or `*`. An exact
-number beats a category, which beats `*`, and the first argument where two variants differ decides.
-`=1` doesn't take 1.0, -1 or a range. A message is refused unless one variant has only `*`.
+A variant has one key for each argument. A key is an exact number such as `=1`, a category, or `*`, which
+takes any count. An exact number beats a category, which beats `*`, and the first argument where two
+variants differ decides. An exact key takes only its written digits, so `=1` doesn't take 1.0, -1 or a range.
 
-A `*` is taken to be worded for `other`. So a variant is missing when some numbers get a `*` for one
-in any other category.
-
-## Keeping exact keys
-Earlier arguments decide first, so a variant that you add can take counts from one that has an exact key
-for a later argument. `missing_variants` therefore ends its list with the entries that prevent that. Only
-these have a `copy_from`, which is the keys of the variant that their example gets today.
+A message is refused unless it has a *catch-all*, which is a variant whose keys are all `*`. `other` is an
+ordinary category, so it can't take the catch-all's place. A message is also refused if two variants' keys
+mean the same. Its wordings may hold anything, and `choose` returns one just as you gave it.
 
 ```stet
 import you/plurals { Count, Message, Rules }
 
-test "keeping the wording for free tickets" {
-  french = Rules("one: i = 0,1")
-  tickets = Message([
-    ("one =0", "#1 billet gratuit"),
-    ("* =0", "#1 billets gratuits"),
-    ("one one", "#1 billet pour #2 euro"),
-    ("one *", "#1 billet pour #2 euros"),
-    ("* *", "#1 billets pour #2 euros"),
+test "choosing a wording" {
+  english = Rules("one: i = 1 and v = 0; other..one: other")
+  expect english.category(Count("1")) == :one
+  expect english.category(Count("1.0")) == :other
+  expect english.category(Count("0–1")) == :other
+
+  found = Message([
+    ("one one", "a file in a folder"),
+    ("=2 one", "a pair of files in a folder"),
+    ("* one", "files in a folder"),
+    ("* *", "files in folders"),
   ])
 
-  missing = plurals.missing_variants(tickets, french)
-  expect missing.size == 2
-  expect missing[0].keys == "other one" and missing[0].copy_from is none
-  expect missing[1].keys == "other =0" and missing[1].copy_from == "* =0"
-  expect missing[1].example == [Count("2"), Count("0")]
+  expect found.choose(english, [Count("2"), Count.of_int(1)]) == "a pair of files in a folder"
 }
 ```
 
-Counts lose an exact key if their variant has one for an argument, and the variant that they'd get once
-the list is added has none for it. For all such counts that the search covers, it also lists the keys of
-the variant that they'd get, with the lost exact keys put back. It repeats that with the longer list until
-no counts lose one. Each entry is listed once, with such counts as its example, though they may be covered
-today.
-
 ## Putting the numbers in
+`PreparedMessage` reads the placeholders in a message's wordings once, and you can then fill it as often as
+you like.
+
 ```stet
 import you/plurals { Count, Message, PreparedMessage, Rules, Style }
 
@@ -139,6 +130,8 @@ that no counts get, and gives the first one and its variant's keys. A wording ma
 several times or never, and what's put in is never read for placeholders. `prepared.message` is the
 message that was prepared.
 
+A style says how a count is written, and each of its parts is optional.
+
 | Part of a style | Default | Meaning |
 |-|-|-|
 | `decimal_mark` | `.` | Goes before the fraction, which is never grouped. |
@@ -153,6 +146,7 @@ message that was prepared.
 A style is refused if it lacks exactly ten different digits, if a group size is 0, if the decimal mark,
 minus sign or range mark is empty, if any two of the decimal, group and range marks are equal, if the
 minus sign is the decimal mark, or if a mark or the minus sign holds an ASCII digit or one of the style's.
+Any other style is accepted, so the minus sign may be the same as the group mark or the range mark.
 
 ## Showing prices with their cents
 `min_decimals` lists the fewest decimals to show, with one whole number from 0 to 20 for each argument.
@@ -185,7 +179,87 @@ With two decimals, 1 is in the category of 1.00, and 0 gets a variant for `=0.00
 `choose` and the searches take no such list. To have a search cover your prices, leave `max_decimals` at
 least as high as the decimals that they show.
 
-## Hidden numbers
+## Checks for translators
+Three searches help a translator to finish a message. Each takes an optional `Search`, which says which
+counts it covers and how long it may take.
+
+### Samples
+`samples` shows which numbers each category's wording has to suit. It lists the first five integers and the
+first five decimals of each category, or as many as you ask for with `count`.
+
+```stet
+import you/plurals { Count, Rules }
+
+test "listing sample numbers" {
+  english = Rules("one: i = 1 and v = 0")
+  found = plurals.samples(english, 2)
+  expect found[0].category == :one and found[0].integers == [Count("1")]
+  expect found[1].category == :other and found[1].integers == [Count("0"), Count("2")]
+  expect found[1].decimals == [Count("0.0"), Count("0.1")]
+}
+```
+
+### Missing variants
+A `*` is taken to be worded for `other`. So counts are *uncovered* if their variant has a `*` for one that's
+in any other category. `missing_variants` lists the variants to add, each with its keys and with example
+counts that need it. The keys are those of the variant that the example gets, with a category in place of
+each `*`. They spell out `other` too, since a new `*` could take counts from another variant.
+
+```stet
+import you/plurals { Count, Message, Rules }
+
+test "finding a missing variant" {
+  english = Rules("one: i = 1 and v = 0")
+  found = Message([
+    ("one one", "a file in a folder"),
+    ("* one", "files in a folder"),
+    ("* *", "files in folders"),
+  ])
+
+  missing = plurals.missing_variants(found, english)
+  expect missing.size == 1 and missing[0].keys == "one other"
+  expect missing[0].example == [Count("1"), Count("0")]
+}
+```
+
+### Keeping exact keys
+Earlier arguments decide first, so a variant that you add can take counts from one that has an exact key
+for a later argument. In the message below, adding `other one` would take the counts 2 and 0 from `* =0`,
+since 0 is in `one` in French. `missing_variants` therefore ends its list with the entries that prevent
+that. Only these have a `copy_from`, which names the variant whose wording you can copy. It's the one that
+their example gets before you add anything.
+
+```stet
+import you/plurals { Count, Message, Rules }
+
+test "keeping the wording for free tickets" {
+  french = Rules("one: i = 0,1")
+  tickets = Message([
+    ("one =0", "#1 billet gratuit"),
+    ("* =0", "#1 billets gratuits"),
+    ("one one", "#1 billet pour #2 euro"),
+    ("one *", "#1 billet pour #2 euros"),
+    ("* *", "#1 billets pour #2 euros"),
+  ])
+
+  missing = plurals.missing_variants(tickets, french)
+  expect missing.size == 2
+  expect missing[0].keys == "other one" and missing[0].copy_from is none
+  expect missing[1].keys == "other =0" and missing[1].copy_from == "* =0"
+  expect missing[1].example == [Count("2"), Count("0")]
+}
+```
+
+Counts *lose an exact key* if their variant has one for an argument, and the variant that they'd get once
+the list is added has none for it. For all such counts that it covers, the search also lists the keys of
+the variant that they'd get, with the lost exact keys put back. It repeats that with the longer list until
+no counts lose one. Each entry is listed once, with such counts as its example, even if those counts aren't
+uncovered.
+
+### Hidden numbers
+A wording such as "one file" is wrong in Russian, where 21 gets the same variant as 1. `hidden_numbers`
+lists such variants, each with the argument that it hides and two lists of counts that show it.
+
 A variant hides an argument if its wording has no placeholder for it, and two lists of counts that both
 get that variant differ in that argument's value. 1 and 1.0 have the same value, and 1 and -1 don't. A
 range differs from every single number, and from a range with another value at either end.
@@ -205,11 +279,12 @@ test "finding a wording that hides its number" {
 
 Each variant and argument is listed once, in the order of the variants and then of the arguments.
 
-## What a search covers
+### What a search covers
 All three searches cover single numbers from 0 up, of any size, with up to 20 decimals. If your counts
 are shown whole, pass `search: Search { max_decimals: 0 }`. `missing_variants` and `hidden_numbers` also try
-each number that an argument's keys name. If your counts can be negative or ranges, ask them for either
-or both:
+each number that an argument's keys name. A named number beyond `max_decimals` brings only itself into the
+search, and not its negative or a range that ends in it. If your counts can be negative or ranges, ask those
+two searches for either or both:
 
 ```stet
 import you/plurals { Count, Message, Rules, Search }
@@ -241,13 +316,29 @@ category's first ten integers or first ten decimals, as `samples` lists them. Mo
 argument's keys name ten or more numbers. So where a range rule's ends only rise further out, the
 example may not: `one: n = 10; few: v = 1; one..other: few` with whole counts gives 10–0, and not 10–11.
 
-A search that needs more than `max_steps` fails, and never returns part of a list. The default allows
-some seconds of work, and up to about a gigabyte of memory. Looking for lost exact keys takes steps too, but
-only if a variant is missing, and some variant has an exact key after a category or a `*`.
+A search that needs more than `max_steps` fails with `TooComplex`, and never returns part of a list. The
+default allows some seconds of work, and up to about a gigabyte of memory. Looking for lost exact keys takes
+steps too, but only if a variant is missing, and some variant has an exact key after a category or a `*`.
+
+## All the calls
+| Call | What it does | Fails with |
+|-|-|-|
+| `Count(text)` | Reads a number such as `-1.50`, or a range such as `1..3`, `1–3` or `1-3`. | `InvalidNumber` |
+| `Count.of_int(n)` | Makes a count with no decimals. | |
+| `Rules(text)` | Reads a language's rules. | `InvalidRules`, with a line and a column |
+| `rules.category(count)` | Returns `zero`, `one`, `two`, `few`, `many` or `other`. | |
+| `Message(variants)` | Makes a message from pairs of keys and a wording. | `InvalidMessage` |
+| `message.choose(rules, counts)` | Returns a wording as you gave it. | `WrongArgumentCount` |
+| `PreparedMessage(message)` | Reads the placeholders in a message's wordings. | `InvalidPlaceholder` |
+| `prepared.fill(rules, counts, style, min_decimals)` | Returns the chosen wording with the counts in it. The last two are optional. | `WrongArgumentCount`, or `InvalidMinDecimals` with the reason |
+| `Style(…)` | Says how counts are written. | `InvalidStyle`, with the reason |
+| `samples(rules, count, search)` | Lists each category's first `count` (5) integers and decimals. | `TooComplex` |
+| `missing_variants(message, rules, search)` | Lists keys to add, each with example counts. | `TooComplex` |
+| `hidden_numbers(prepared, rules, search)` | Lists the variants that need a placeholder, each with two lists of counts. | `TooComplex` |
 
 ## What's proved
-Reading the text of your rules and wordings is only tested. So the proofs below are about the rules and
-wordings as the package read them.
+`stet prove` checks the statements below for every input. Reading the text of your rules and wordings is only
+tested, so they're about the rules and wordings as the package read them.
 
 - **Numbers.** Every text with the form of a number is accepted, and keeps its sign, the value of its
   whole part and each of its fraction digits. Any other text that's accepted is a range, with the two
@@ -280,7 +371,7 @@ wordings as the package read them.
 - **Keeping exact keys.** Once you add the whole list, none of those counts has lost an exact key. An
   entry with a `copy_from` has an example that really would lose one to entries that come before it. Its
   keys are those that the example would then get, with the lost ones put back, and `copy_from` names the
-  variant that the example gets today.
+  variant that the example gets before you add anything.
 - **Hidden numbers.** Each listed variant has no placeholder for the listed argument. Both lists in its
   example get that variant, differ in that argument's value, and hold only counts that
   `missing_variants` covers. Among those counts, no hidden number is left out.
@@ -289,31 +380,33 @@ wordings as the package read them.
 It isn't proved that a search returns a list, since it may fail with `TooComplex`. Adding the missing
 variants makes a message larger, so a search that fitted in `max_steps` may then fail. The proofs rely
 on the claims of Stet's own libraries, and say nothing of a call that panics at one of the package's
-ten checks of its own assumptions.
+eight checks of its own assumptions.
 
 ## What's checked on every call
 - The searches use a greatest common divisor from a library that doesn't prove it. One that was wrong
   in a way that could lose numbers would cause a panic, and not a short list.
 
 ## What's only tested
-- Reading rules from text, including those for ranges, and that valid ones are accepted. Generated
-  conditions of any shape are written out and read back, and stray marks in them have to be refused.
-  So do a repeated rule, and a leading zero after a comma. Lists of samples, whole and damaged, are
-  compared with a slow model.
-- Reading a wording: which parts are placeholders, which argument each is for, which are refused, and
-  that the rest of its text is kept. Generated wordings are compared with a slow model.
-- The other reasons for refusing a style, that valid ones are accepted, and that the default one writes
-  a count as it prints.
-- The order of the hidden numbers, that none is listed twice, and which example each gets. The list is
+`stet test` checks these on chosen and generated inputs, and none of them is proved.
+
+- Valid rules are accepted and read correctly, including those for ranges. Generated conditions of any
+  shape are written out and read back, and stray marks in them have to be refused. So do a repeated rule,
+  and a leading zero after a comma. Lists of samples, whole and damaged, are compared with a slow model.
+- A wording is read correctly: its placeholders are found, each is for the right argument, bad ones are
+  refused, and the rest of its text is kept. Generated wordings are compared with a slow model.
+- A style is refused for the other reasons above, a valid one is accepted, and the default one writes a
+  count as it prints.
+- Every valid range is accepted, and each refusal gives the right error.
+- Samples are the smallest and in order, with one entry for each category, and no missing variant is listed
+  twice. These tests run on generated rules and messages, and compare those two searches with a slow model
+  that tries every small number.
+- The missing variants come in the expected order with the expected examples, whose ranges rise where they
+  can.
+- Each round of keeping exact keys starts from the whole list so far, and lists an entry for all the counts
+  that lose one, and `copy_from` has the standard spelling. The rounds are compared with really adding the
+  list, again and again.
+- The hidden numbers come in order with the expected examples, and none is listed twice. The list is
   compared with a slow model that tries every small number.
-- That every valid range is accepted, and which error each refusal gives.
-- That samples are the smallest and in order, with one entry for each category, and that no missing
-  variant is listed twice. These run on generated rules and messages, and those two searches are compared
-  with a slow model that tries every small number.
-- The order of the missing variants, which example each gets, and that its ranges rise where they can.
-- That each round of keeping exact keys starts from the whole list so far, and lists an entry for all the
-  counts that lose one, and that `copy_from` has the standard spelling. The rounds are compared with really
-  adding the list, again and again.
-- That asking for negative numbers or ranges doesn't change the samples.
-- That real languages' searches fit in `max_steps`, and that it bounds the time and memory of others.
-- The defaults for `count`, `max_decimals` and `max_steps`, and that both options are off.
+- Asking for negative numbers or ranges doesn't change the samples.
+- Real languages' searches fit in `max_steps`, and it bounds the time and memory of others.
+- `count`, `max_decimals` and `max_steps` have their defaults, and both options are off unless you ask.
