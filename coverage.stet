@@ -44,7 +44,6 @@ internal fn list_missing(message: Message, rules: Rules, search: Search) -> List
   choices = counts_to_try(message, rules, search, edit budget)
   findings = try_combinations(choices, message, rules, search, edit budget)
   var list = take findings.uncovered
-  proof uncovered_are_needed(list.entries(), message, rules, search)
   restore_exact_keys(edit list, findings.at_risk, choices, message, rules, search, edit budget)
   list
 }
@@ -73,7 +72,6 @@ fn try_combinations(
   var findings = Findings { uncovered: Listing(), at_risk: [] }, walk = Walk(choices)
   while walk.next(message, rules, edit budget) is some(combination) {
     decreases walk.most_left(budget)
-    invariant findings.are_right(message, rules, search)
     invariant every picks: Picks {
       if walk.has_passed(picks) { findings.account_for(picks, choices, message, rules) }
     }

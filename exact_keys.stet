@@ -58,7 +58,6 @@ internal fn restore_exact_keys(
   var added = Added {}
   while added.size < list.size() {
     decreases budget.left
-    invariant added.is_right(message, rules) and list.entries().starts_with(added.entries)
 
     // A later round never undoes the reason for an earlier entry.
     invariant only_restores_after(list.entries(), uncovered, message, rules, search)

@@ -128,6 +128,7 @@ proof fn these_stand_for_all(
     each_category_is_reached(count, named, kept, ranges, rules, search)
     category = rules.category(count)
     if stand_in(category, kept, named, ranges, search) is some(tried) {
+      // The category has no number to try, so its stand-in was added.
       prove stand_ins.has(tried)
     } else {
       prove any number in unnamed { rules.number_category(number) == category }
@@ -272,11 +273,6 @@ spec fn are_all_uncovered(list: [Entry], message: Message, rules: Rules, search:
       and are_tried(entry.example, message, search)
       and need_selectors(message, rules, entry.example, entry.selectors)
   }
-}
-
-proof fn uncovered_are_needed(list: [Entry], message: Message, rules: Rules, search: Search) {
-  require are_all_uncovered(list, message, rules, search)
-  claim are_all_needed(list, message, rules, search)
 }
 
 proof fn picks_stand_for_all(

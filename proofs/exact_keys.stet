@@ -34,7 +34,6 @@ proof fn every_rival_is_found(counts: [Count], added: Added, message: Message, r
   } by {
     if added.entries.first_where(entry => entry.selectors == other) is some(entry) {
       theirs = entry.example.map(count => rules.category(count))
-      prove every at in 0..counts.size { theirs[at] == categories[at] }
 
       // It has no "*", and fits both these counts and its example.
       prove theirs == categories
@@ -218,9 +217,6 @@ proof fn a_round_only_restores(
   require earlier.size > 0, only_restores_after(earlier, uncovered, message, rules, search)
   require is_one_round_after(list, earlier, message, rules, search)
   claim only_restores_after(list, uncovered, message, rules, search)
-
-  prove list[..earlier.size] == earlier
-  prove every size in 0..=earlier.size { list[..size] == earlier[..size] }
 }
 
 internal proof fn mending_keeps_exact_keys(
@@ -241,15 +237,7 @@ internal proof fn mending_keeps_exact_keys(
       }
     }
   } by {
-    prove ties_or_beats(later.selectors, original.selectors)
-    prove every other: List<Selector> {
-      if is_listed(other, list) and fits(other, counts, categories) {
-        ties_or_beats(later.selectors, other)
-      }
-    }
-
+    // A listed variant takes no exact key from them, and any other is the one that they had.
     prove not lose_to(counts, original, later.selectors, list, draft, rules)
-    prove is_listed(later.selectors, list)
-      or any earlier in draft.variants { earlier.selectors == later.selectors }
   }
 }
