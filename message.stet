@@ -67,8 +67,7 @@ pub fn Message.new(variants: [(Str, Str)]) -> Message fails InvalidMessage {
       fail :wrong_key_count(keys)
     }
 
-    if seen.has(selectors) { fail :repeated_keys(keys) }
-    seen.add(selectors)
+    if not seen.add(selectors) { fail :repeated_keys(keys) }
     parsed.push(Variant { selectors, wording })
   }
 
@@ -125,7 +124,10 @@ fn add_key(edit keys: Text, selector: Selector) {
   claim keys.bytes.starts_with(old keys.bytes) and spells_key(keys.bytes[old keys.size..], selector)
 
   match selector {
-    :exact(number) => keys.add("={number.value}")
+    :exact(number) => {
+      keys.push('=')
+      keys.add(number.text())
+    }
     :category(category) => keys.add(category.name)
     :anything => keys.push('*')
   }
