@@ -161,6 +161,11 @@ test "finding the category of each range that's tried counts against max_steps" 
   expect gaps(long_english, "*", Search { ..ranges, max_steps: 100_000 }) == "one (1)"
 }
 
+test "a catch-all for six arguments lacks every combination but the one with only other" {
+  found = plurals.missing_variants(message_of(["* * * * * *"]), Rules(arabic), both_options)
+  expect found.size == 46_655 and found[0].keys == "zero zero zero zero zero zero"
+}
+
 test "too many combinations fail, and don't give a part of the list" {
   expect gaps(arabic, "* ".repeat(30), Search { max_steps: 1_000_000 }) fails TooComplex { .. }
 }

@@ -1,5 +1,5 @@
 import ./helpers { counts_of, message_of }
-import ./languages { english, russian }
+import ./languages { arabic, english, russian }
 import ./rules
 
 fn refusal(keys: [Str]) -> InvalidMessage? {
@@ -52,6 +52,25 @@ test "an exact key takes only the number that's written the same way" {
 test "a range is chosen by its category, and never by an exact key" {
   keys: List<Text> = ["=1", "=2", "one", "few", "*"]
   expect chosen(russian, keys, "1–2") == "few" and chosen(russian, keys, "1–1") == "one"
+}
+
+// The keys from =0 up, and then the catch-all.
+fn exact_keys_below(end: Size) -> List<Text> { List.filled_by(end, at => "={at}") + ["*"] }
+
+test "each number gets its own key among many, and the rest get the catch-all" {
+  end = each(300, 3000)
+  message = message_of(exact_keys_below(end))
+  rules = Rules(arabic)
+  for count in 0..end + end / 3 {
+    expect message.choose(rules, [Count.of_int(count)])
+      == if count < end { "={count}" } else { "*" }
+  }
+}
+
+test "among many exact keys, in either order, each takes only its own number" {
+  keys = each(exact_keys_below(300), exact_keys_below(300).reversed())
+  expect chosen(arabic, keys, "299") == "=299" and chosen(arabic, keys, "007") == "=7"
+  expect chosen(arabic, keys, each("300", "299.0", "-1", "1..1")) == "*"
 }
 
 test "earlier arguments decide first" {

@@ -1,5 +1,5 @@
 import ./helpers { filled }
-import ./languages { english, russian }
+import ./languages { arabic, english, russian }
 
 const files: [(Str, Str); 2] = [("one", "# file"), ("*", "# files")]
 
@@ -68,6 +68,15 @@ test "the number that's shown is the one that chose the wording, however long it
   long = "1234567890".repeat(10_000)
   (last, noun) = each(("1", "файл"), ("2", "файла"), ("11", "файлов"))
   expect prepared.fill(Rules(russian), [Count(long + last)]) == "{long}{last} {noun}"
+}
+
+test "filling among many exact keys" {
+  keys = List.filled_by(300, at => "={at}")
+  days = PreparedMessage(Message(keys.map(key => (key[..], "day #")) + [("*", "# days")]))
+  rules = Rules(arabic)
+  expect days.fill(rules, [Count("299")]) == "day 299"
+  expect days.fill(rules, [Count("300")]) == "300 days"
+  expect days.fill(rules, [Count("299")], min_decimals: [2]) == "299.00 days"
 }
 
 table Mark | text: Str {
