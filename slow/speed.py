@@ -6,7 +6,9 @@ core. Fails if their answers differ, or if any work is measurably slower here. W
 runs the work that has that in its name.
 """
 
+import itertools
 import os
+import random
 import shutil
 import statistics
 import subprocess
@@ -23,6 +25,17 @@ NOISE = 0.05
 RUNS_PER_BATCH, MAX_BATCHES = 25, 4
 
 ARABIC = "zero: n = 0; one: n = 1; two: n = 2; few: n % 100 = 3..10; many: n % 100 = 11..99"
+ENGLISH = "one: i = 1 and v = 0"
+CATEGORIES = ["zero", "one", "two", "few", "many", "other"]
+
+# Comparing two numbers may be quick or slow according to where they differ.
+SPELLINGS = {
+    "whole numbers": lambda n: n,
+    "round numbers": lambda n: 1_000_000 + 1000 * n,
+    "decimals": lambda n: f"5.{n:03}",
+    "long, differing at the end": lambda n: 10**50 + n,
+    "long, differing at the start": lambda n: n * 10**50,
+}
 
 
 def exact(numbers):
@@ -40,6 +53,43 @@ def all_work():
     yield "choose among 3,000", "choose", ARABIC, exact(range(3000)), going_round(range(4000), 8000)
     yield "fill among 300", "fill", ARABIC, exact(range(300)), days
     yield "missing, 6 arguments", "missing", ARABIC, ["* * * * * *"], [""]
+    yield "missing, 15 arguments", "missing", ENGLISH, ["* " * 15], [""]
+    yield "hidden, 6 arguments", "hidden", ARABIC, ["* * * * * *"], [""]
+    yield "samples", "samples", ARABIC, ["*"], [""] * 10
+
+    rng = random.Random(0)
+    for name, spell in SPELLINGS.items():
+        keys = exact(map(spell, range(300)))
+        for kind, numbers in [("named", range(300)), ("unnamed", range(300, 900))]:
+            counts = [spell(number) for number in rng.choices(numbers, k=20_000)]
+            yield f"choose, {kind} {name}", "choose", ARABIC, keys, counts
+
+    pairs = itertools.product(range(20), repeat=2)
+    triples = itertools.product(CATEGORIES, repeat=3)
+    messages = {
+        "3 variants": ["=0", "one", "*"],
+        "30 keys": exact(range(30)),
+        "300 keys in reverse": exact(range(300))[::-1],
+        "3,000 keys": exact(range(3000)),
+        "100,000 keys": exact(range(100_000)),
+        "pairs of exact keys": [f"={a} ={b}" for a, b in pairs] + ["* *"],
+        "exact keys first": [f"={n} * *" for n in range(300)] + ["* * *"],
+        "exact keys last": [f"* ={n}" for n in range(300)] + ["* *"],
+        "only categories": [" ".join(keys) for keys in triples] + ["* * *"],
+    }
+
+    for name, keys in messages.items():
+        size = len(keys)
+        calls = [
+            " ".join(str(rng.randrange(size + 2)) for _ in keys[0].split())
+            for _ in range(10_000_000 // (size + 30))
+        ]
+        yield f"choose, {name}", "choose", ARABIC, keys, calls
+        yield f"fill, {name}", "fill", ARABIC, keys, calls
+        yield f"make, {name}", "make", ARABIC, keys, [""] * (200_000 // size)
+        if size < 10_000:  # A search of more would run out of steps.
+            for search in ["missing", "hidden"]:
+                yield f"{search}, {name}", search, ARABIC, keys, [""] * (1 + 1000 // (size + 30))
 
 
 def build(revision, folder):
@@ -80,7 +130,7 @@ def compare(programs, name, work, text):
 
     is_slower = difference > NOISE
     times = f"{min(old) / 1000:6.1f} ms {min(new) / 1000:6.1f} ms {difference:+5.0%}"
-    print(f"{name:42} {times}{'  SLOWER' if is_slower else ''}", flush=True)
+    print(f"{name:46} {times}{'  SLOWER' if is_slower else ''}", flush=True)
     return is_slower
 
 

@@ -1,4 +1,5 @@
 // Does one kind of work for speed.py. It prints its answers, and then the microseconds they took.
+// A search's answer is just the size of its list.
 //
 // Its input is a line of rules, a line of "keys:wording" for each variant, "---", and then a line
 // of counts for each call.
@@ -6,7 +7,7 @@
 import io
 import plurals { Count, Message, PreparedMessage, Rules, Search }
 
-type Work = choose | fill | missing
+type Work = choose | fill | make | missing | hidden | samples
 
 const all_counts = Search { include_negatives: true, include_ranges: true }
 
@@ -22,17 +23,19 @@ fn main() {
   })
 
   rules = Rules(lines[0])
-  prepared = PreparedMessage(Message(variants))
+  message = Message(variants)
+  prepared = PreparedMessage(message)
 
   start = Clock.monotonic()
   for line in lines[divider + 1..] {
     counts = line.words().map(word => Count(word))
     match work {
-      :choose => Console.print(prepared.message.choose(rules, counts))
+      :choose => Console.print(message.choose(rules, counts))
       :fill => Console.print(prepared.fill(rules, counts))
-      :missing => {
-        Console.print("{plurals.missing_variants(prepared.message, rules, all_counts).size}")
-      }
+      :make => Console.print("{Message(variants).argument_count}")
+      :missing => Console.print("{plurals.missing_variants(message, rules, all_counts).size}")
+      :hidden => Console.print("{plurals.hidden_numbers(prepared, rules, all_counts).size}")
+      :samples => Console.print("{plurals.samples(rules, 1000).size}")
     }
   }
 
