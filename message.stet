@@ -51,25 +51,23 @@ pub fn Message.new(variants: [(Str, Str)]) -> Message fails InvalidMessage {
     }
   }
 
-  var parsed = List<Variant>(), seen = Set<List<Selector>>()
+  // The keys are moved in and out of this. Choosing reads through all of them, and copies would
+  // leave them further apart in memory.
+  var wordings = Map<List<Selector>, Str>()
   for at, (keys, wording) in variants {
-    invariant parsed.size == at and every done in 0..at {
-      spells_keys(variants[done].0, parsed[done].selectors)
-        and parsed[done].wording == variants[done].1
-    }
-
-    invariant every selectors: List<Selector> {
-      seen.has(selectors) == any variant in parsed { variant.selectors == selectors }
+    invariant wordings.size == at and every done in 0..at {
+      spells_keys(variants[done].0, wordings.key_at(done))
+        and wordings.value_at(done) == variants[done].1
     }
 
     selectors = parse_keys(keys)
-    if parsed.first() is some(first) and first.selectors.size != selectors.size {
-      fail :wrong_key_count(keys)
-    }
-
-    if not seen.add(selectors) { fail :repeated_keys(keys) }
-    parsed.push(Variant { selectors, wording })
+    if at > 0 and wordings.key_at(0).size != selectors.size { fail :wrong_key_count(keys) }
+    if wordings.put(selectors, wording) is not none { fail :repeated_keys(keys) }
   }
+
+  var parsed = List<Variant>()
+  parsed.reserve(wordings.size)
+  for selectors, wording in take wordings { parsed.push(Variant { selectors, wording }) }
 
   catch_all = parsed.first_where(is_catch_all) else fail :no_catch_all
   proof read_variants_are_well_formed(variants, parsed, catch_all)
