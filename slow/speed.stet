@@ -23,8 +23,8 @@ fn main() {
   })
 
   rules = Rules(lines[0])
-  message = Message(variants)
-  prepared = PreparedMessage(message)
+  prepared = PreparedMessage(Message(variants))
+  message = prepared.message
 
   start = Clock.monotonic()
   for line in lines[divider + 1..] {
