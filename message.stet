@@ -226,7 +226,7 @@ fn accepts(selectors: [Selector], counts: [Count], categories: [Category]) -> Bo
 
   for at, selector in selectors {
     is_accepted = match selector {
-      :exact(exact) => counts[at] is :number(number) and number == exact.value
+      :exact(exact) => counts[at] is :number(number) and number.equals(exact)
       :category(category) => categories[at] == category
       :anything => true
     }

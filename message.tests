@@ -49,6 +49,16 @@ test "an exact key takes only the number that's written the same way" {
   expect chosen(english, keys, "-1") == "one"
 }
 
+test "an exact key doesn't take a number that differs in just one digit, however many it has" {
+  size = each(1..=6)
+  digits = "1".repeat(size)
+  at = each(0..size)
+  changed = "{digits[..at]}2{digits[at + 1..]}"
+  keys: List<Text> = ["={digits}.{digits}", "*"]
+  expect chosen(english, keys, "{digits}.{digits}") == keys[0]
+  expect chosen(english, keys, each("{changed}.{digits}", "{digits}.{changed}")) == "*"
+}
+
 test "a range is chosen by its category, and never by an exact key" {
   keys: List<Text> = ["=1", "=2", "one", "few", "*"]
   expect chosen(russian, keys, "1–2") == "few" and chosen(russian, keys, "1–1") == "one"

@@ -55,6 +55,27 @@ pub fn Count.of_int(value: Int) -> Count {
   :number(parse("{value}") else panic("an Int prints as a number"))
 }
 
+// Does what `==` does, but is quicker on short numbers. Choosing calls it for every exact key.
+internal fn Number.equals(self, other: Number) -> Bool {
+  claim result == (self == other)
+
+  are_same_digits(@whole, other.whole)
+    and are_same_digits(@fraction, other.fraction)
+    and @is_negative == other.is_negative
+}
+
+fn are_same_digits(a: [Digit], b: [Digit]) -> Bool {
+  if a.size != b.size { return false }
+
+  // From four digits up, `==` is the quicker, since it compares several at a time.
+  if a.size >= 4 { return a == b }
+  for at in reverse 0..a.size {
+    if a[at] != b[at] { return false }
+  }
+
+  true
+}
+
 // Returns the same digits with the other sign, or none for zero, which has no sign.
 internal fn Number.negated(self) -> Number? {
   claim (result is none) == (value_of(@whole) == 0 and value_of(@fraction) == 0)

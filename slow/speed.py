@@ -31,6 +31,7 @@ CATEGORIES = ["zero", "one", "two", "few", "many", "other"]
 # Comparing two numbers may be quick or slow according to where they differ.
 SPELLINGS = {
     "whole numbers": lambda n: n,
+    "years": lambda n: 1800 + n,
     "round numbers": lambda n: 1_000_000 + 1000 * n,
     "decimals": lambda n: f"5.{n:03}",
     "long, differing at the end": lambda n: 10**50 + n,
