@@ -57,6 +57,7 @@ pub fn Message.new(variants: [(Str, Str)]) -> Message fails InvalidMessage {
   for at, (keys, wording) in variants {
     invariant wordings.size == at and every done in 0..at {
       spells_keys(variants[done].0, wordings.key_at(done))
+        and wordings.key_at(done).size == wordings.key_at(0).size
         and wordings.value_at(done) == variants[done].1
     }
 
@@ -67,7 +68,14 @@ pub fn Message.new(variants: [(Str, Str)]) -> Message fails InvalidMessage {
 
   var parsed = List<Variant>()
   parsed.reserve(wordings.size)
-  for selectors, wording in take wordings { parsed.push(Variant { selectors, wording }) }
+  spec all = wordings
+  for selectors, wording in take wordings {
+    invariant every done, variant in parsed {
+      variant.selectors == all.key_at(done) and variant.wording == all.value_at(done)
+    }
+
+    parsed.push(Variant { selectors, wording })
+  }
 
   catch_all = parsed.first_where(is_catch_all) else fail :no_catch_all
   proof read_variants_are_well_formed(variants, parsed, catch_all)
