@@ -410,3 +410,8 @@ eight checks of its own assumptions.
 - Asking for negative numbers or ranges doesn't change the samples.
 - Real languages' searches fit in `max_steps`, and it bounds the time and memory of others.
 - `count`, `max_decimals` and `max_steps` have their defaults, and both options are off unless you ask.
+
+## Checking a change's speed
+`stet test` doesn't time anything. `slow/speed.py REVISION` compares this folder with an earlier revision on
+choosing, filling, making a message and all three searches. It takes a few minutes, and fails if any of them
+takes over 5% longer.
